@@ -1,0 +1,115 @@
+// How the instrument moves when the table shakes, and the ink that it leaves.
+import math { tau }
+import ./parts { Instrument, Link }
+
+pub const samples_per_second = 100
+
+// Ink is measured from the middle of the pen's travel, in tenths of a millimeter.
+pub const ink_per_mm = 10
+pub const stop = 25 * ink_per_mm
+
+// A pen that hits its stop records nothing beyond it, so no other value can be put on paper.
+pub type Ink = Int where -stop <= it <= stop
+
+// How far some ink is from the middle, on either side.
+pub type Swing = Int where 0 <= it <= stop
+
+// Every link is damped just enough to have no bounce of its own.
+pub const link_damping = 0.7
+
+const ink_per_meter = 1000.0 * F64(ink_per_mm)
+const stop_meters = F64(stop) / ink_per_meter
+const nib_friction_newtons = 0.000_012
+const steps_per_sample = 5
+const step_seconds = 1.0 / F64(samples_per_second * steps_per_sample)
+
+// The moving parts, in meters and seconds. The weight is measured from its rest on the stand.
+pub type Motion {
+  ground: F64 = 0.0,
+  ground_speed: F64 = 0.0,
+  weight: F64 = 0.0,
+  weight_speed: F64 = 0.0,
+  pen: F64 = 0.0,
+  pen_speed: F64 = 0.0,
+}
+
+pub fn Motion.new() -> Motion { Motion {} }
+
+// One sample of the instrument at work. `drive` is where the levers are pulling the pen to, in
+// millimeters, which may be far beyond the stop.
+pub data Pose { drive: F64 = 0.0, ink: Ink = 0 }
+
+// Moves on by one sample, during which the ground goes to `microns`.
+pub fn Motion.advance(edit self, instrument: Instrument, microns: F64) -> Pose {
+  @move_ground(microns / 1_000_000.0)
+  for _ in 0..steps_per_sample {
+    @move_weight(instrument)
+    @move_pen(instrument.link, @drive(instrument))
+  }
+
+  @pose(instrument)
+}
+
+// Moves on by one sample, while a hand holds the weight where it gives this `drive`.
+pub fn Motion.hold(edit self, instrument: Instrument, microns: F64, drive: F64) -> Pose {
+  @move_ground(microns / 1_000_000.0)
+  @weight = -drive / 1000.0 / F64(instrument.leverage())
+  @weight_speed = 0.0
+  for _ in 0..steps_per_sample { @move_pen(instrument.link, @drive(instrument)) }
+  @pose(instrument)
+}
+
+// The weight is left behind when the ground rises, so the pen's arm turns that the right way up.
+fn Motion.drive(self, instrument: Instrument) -> F64 { -@weight * F64(instrument.leverage()) }
+
+fn Motion.pose(self, instrument: Instrument) -> Pose {
+  reach = (@pen * ink_per_meter).round().to_int_clamped()
+  Pose { drive: @drive(instrument) * 1000.0, ink: mark(reach) }
+}
+
+// The weight keeps its own speed, so whatever the stand gains, the weight loses against the stand.
+fn Motion.move_ground(edit self, ground: F64) {
+  speed = (ground - @ground) * F64(samples_per_second)
+  @weight_speed -= speed - @ground_speed
+  @ground = ground
+  @ground_speed = speed
+}
+
+fn Motion.move_weight(edit self, instrument: Instrument) {
+  speed_per_newton = step_seconds / instrument.weight.kilograms
+  force = -instrument.spring.stiffness * @weight - instrument.oil.drag * @weight_speed
+  speed = @weight_speed + force * speed_per_newton
+
+  // Levers magnify the nib's friction as much as the motion, which is why they need a heavy weight.
+  friction = nib_friction_newtons * F64(instrument.leverage()) * speed_per_newton
+  @weight_speed = max(speed.abs() - friction, 0.0).copysign(speed)
+  @weight += @weight_speed * step_seconds
+}
+
+fn Motion.move_pen(edit self, link: Link, drive: F64) {
+  rate = tau * link.hertz
+  @pen_speed += (rate * (drive - @pen) - 2.0 * link_damping * @pen_speed) * rate * step_seconds
+  @pen += @pen_speed * step_seconds
+  if @pen.abs() >= stop_meters {
+    @pen = stop_meters.copysign(@pen)
+    @pen_speed = 0.0
+  }
+}
+
+// The ink left by a pen that reaches for this point.
+fn mark(reach: Int) -> Ink {
+  claim if -250 <= reach <= 250 { result == reach }
+  claim if reach > 250 { result == 250 }
+  claim if reach < -250 { result == -250 }
+
+  reach.clamp(-stop, stop)
+}
+
+// Runs the instrument from rest over the ground's motion, which is in microns.
+pub fn record(instrument: Instrument, ground: [F64]) -> List<Pose> {
+  claim result.size == ground.size
+
+  var motion = Motion(), poses = List<Pose>()
+  for microns in ground { poses.push(motion.advance(instrument, microns)) }
+  poses
+}
