@@ -1,0 +1,115 @@
+// Reading the paper. Only the ink is looked at, and never the true motion of the ground.
+import ./events { Event }
+import ./pen { Ink, Swing, ink_per_mm }
+
+// A mark stands clearly above the background when it's at least this many times as wide.
+pub const clear_factor = 3
+
+// Even a pen at rest draws a line of some width, so the background is never less than this.
+pub const least_background = ink_per_mm
+
+pub table Verdict | label: Str {
+  caught          | "Caught"
+  missed          | "Missed"
+  ignored         | "Correctly ignored"
+}
+
+// `swing` is the pen's widest during the event.
+pub data Entry { event: Event, swing: Swing, verdict: Verdict }
+
+// A tram or a footstep that was caught could be taken for an earthquake.
+pub fn Entry.is_false_alarm(self) -> Bool { @verdict == :caught and not @event.kind.is_quake }
+
+pub data Logbook { background: Swing, entries: List<Entry> }
+
+// The least swing that's caught.
+pub fn Logbook.threshold(self) -> Int { clear_factor * @background }
+
+spec fn is_lull(events: [Event], sample: Int) -> Bool {
+  every event in events { sample < event.start or event.end <= sample }
+}
+
+pub fn judge(trace: [Ink], events: [Event]) -> Logbook {
+  require events.all(event => event.end <= trace.size)
+
+  // Every event is listed exactly once, in its order.
+  claim result.entries.size == events.size
+  claim every i in 0..events.size { identical(result.entries[i].event, events[i]) }
+
+  // It's caught just when its ink reaches three times the background.
+  claim every entry in result.entries {
+    (entry.verdict == :caught) == any sample in entry.event.start..entry.event.end {
+      trace[sample].abs() >= 3 * result.background
+    }
+  }
+
+  // The background is the widest ink between events, or 1 mm if that's more.
+  claim is_background(trace, events, result.background)
+
+  // An earthquake is never said to be correctly ignored, nor a tram or a footstep to be missed.
+  claim every entry in result.entries {
+    entry.verdict != if entry.event.kind.is_quake { Verdict.ignored } else { Verdict.missed }
+  }
+
+  // Nothing is caught by a mark that's too small to see, or that any scribble between events
+  // rivals.
+  claim every entry in result.entries {
+    if entry.verdict == :caught {
+      any peak in entry.event.start..entry.event.end {
+        trace[peak].abs() >= 30 and every sample in 0..trace.size {
+          if is_lull(events, sample) { trace[peak].abs() > 2 * trace[sample].abs() }
+        }
+      }
+    }
+  }
+
+  background = background_of(trace, events)
+  Logbook { background, entries: events.map(event => read_entry(trace, event, background)) }
+}
+
+fn read_entry(trace: [Ink], event: Event, background: Swing) -> Entry {
+  swing = widest_swing(trace, event)
+  verdict = verdict_for(event.kind.is_quake, swing >= clear_factor * background)
+  Entry { event, swing, verdict }
+}
+
+table verdict_for(is_quake: Bool, stands_clear: Bool) -> Verdict {
+  _     | true  => :caught
+  true  | false => :missed
+  false | false => :ignored
+}
+
+fn widest_swing(trace: [Ink], event: Event) -> Swing {
+  claim every sample in event.start..event.end { trace[sample].abs() <= result }
+  claim any sample in event.start..event.end { trace[sample].abs() == result }
+
+  var peak: Int = event.start
+  for sample in event.start..event.end {
+    invariant event.covers(peak)
+    invariant every seen in event.start..sample { trace[seen].abs() <= trace[peak].abs() }
+
+    if trace[sample].abs() > trace[peak].abs() { peak = sample }
+  }
+
+  trace[peak].abs()
+}
+
+spec fn is_background(trace: [Ink], events: [Event], width: Int) -> Bool {
+  width >= 10
+    and (every sample in 0..trace.size {
+      if is_lull(events, sample) { trace[sample].abs() <= width }
+    })
+    and (width == 10
+      or any sample in 0..trace.size { is_lull(events, sample) and trace[sample].abs() == width })
+}
+
+fn background_of(trace: [Ink], events: [Event]) -> Swing {
+  claim is_background(trace, events, result)
+
+  var widest: Swing = least_background
+  for sample, ink in trace {
+    if not events.any(event => event.covers(sample)) { widest = max(widest, ink.abs()) }
+  }
+
+  widest
+}

@@ -1,0 +1,47 @@
+import ./events { Kind }
+
+fn event(kind: Kind, start: Int, end: Int) -> Event {
+  Event { kind, start, end, hertz: 1.0, microns: 1.0 }
+}
+
+fn verdicts(trace: [Ink], listed: [Event]) -> List<Verdict> {
+  judge(trace, listed).entries.map(entry => entry.verdict)
+}
+
+test "an earthquake is caught at three times the background, on either side, and not just under" {
+  expect verdicts([20, 60, -5], [event(:local, 1, 2)]) == [:caught]
+  expect verdicts([5, -60, -20], [event(:local, 1, 2)]) == [:caught]
+  expect verdicts([5, 59, -20], [event(:local, 1, 2)]) == [:missed]
+}
+
+test "on blank paper, a mark still has to reach 3 mm" {
+  expect verdicts([0, 0, 0], [event(:distant, 1, 2)]) == [:missed]
+  expect verdicts([0, 29, 0], [event(:distant, 1, 2)]) == [:missed]
+  expect verdicts([0, 30, 0], [event(:distant, 1, 2)]) == [:caught]
+}
+
+test "a pen that's at its stop all day catches nothing" {
+  expect verdicts([250, -250, 250], [event(:distant, 1, 2)]) == [:missed]
+}
+
+test "a tram that stands out is a false alarm, and isn't part of the background" {
+  logbook = judge(
+    [4, 200, 0, 29, 0, 40],
+    [event(:tram, 1, 2), event(:footsteps, 3, 4), event(:local, 5, 6)],
+  )
+  expect logbook.background == 10
+  expect logbook.entries.map(entry => entry.verdict) == [:caught, :ignored, :caught]
+  expect logbook.entries.map(entry => entry.is_false_alarm()) == [true, false, false]
+  expect logbook.entries.map(entry => entry.swing) == [200, 29, 40]
+}
+
+test "a weight that's still ringing from a tram doesn't catch the next earthquake" {
+  expect verdicts([0, 200, -150, 120, -90], [event(:tram, 1, 2), event(:local, 3, 4)])[1] == :missed
+}
+
+test "odd days: no events, no lull, and events that are repeated or out of order" {
+  expect judge([], []) == Logbook { background: 10, entries: [] }
+  expect verdicts([30, 0], [event(:local, 0, 2)]) == [:caught]
+  (early, late) = (event(:local, 0, 1), event(:tram, 2, 3))
+  expect verdicts([90, 0, 0], [late, early, late]) == [:ignored, :caught, :ignored]
+}
