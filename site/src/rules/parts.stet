@@ -44,10 +44,10 @@ pub data Instrument { weight: Weight, spring: Spring, oil: Oil, levers: Levers, 
 
 // What's on the bench at first. It's good at trams.
 pub const first_try = Instrument {
-  weight: :flatiron,
-  spring: :firm,
+  weight: :plumb_bob,
+  spring: :stiff,
   oil: :dry,
-  levers: [8, 6],
+  levers: [5, 4],
   link: :rod,
 }
 

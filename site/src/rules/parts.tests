@@ -11,10 +11,10 @@ test "8 kg on 500 N/m in olive oil has the textbook's frequency and damping" {
 test "there are always from one to three levers" {
   var instrument = first_try
   for _ in 0..5 { instrument.add_lever() }
-  expect instrument.levers == [8, 6, 3]
+  expect instrument.levers == [5, 4, 3]
   for _ in 0..5 { instrument.remove_lever() }
   instrument.set_ratio(1, 10)
-  expect instrument.levers == [8]
+  expect instrument.levers == [5]
   instrument.set_ratio(0, 4)
   expect instrument.levers == [4]
 }

@@ -19,7 +19,7 @@ pub const link_damping = 0.7
 
 const ink_per_meter = 1000.0 * F64(ink_per_mm)
 const stop_meters = F64(stop) / ink_per_meter
-const nib_friction_newtons = 0.000_012
+const nib_friction_newtons = 0.000_008
 const steps_per_sample = 5
 const step_seconds = 1.0 / F64(samples_per_second * steps_per_sample)
 

@@ -1,0 +1,49 @@
+// The totals and stars for a day's logbook.
+import ./pen { stop }
+import ./verdicts { Entry, Logbook }
+
+pub data Tally { quakes_caught: Int = 0, false_alarms: Int = 0, missed: Int = 0, ignored: Int = 0 }
+
+pub fn tally(entries: [Entry]) -> Tally {
+  // No event is counted twice, or left out.
+  claim result.quakes_caught + result.false_alarms + result.missed + result.ignored == entries.size
+
+  var totals = Tally {}
+  for entry in entries {
+    match entry.verdict {
+      :caught if entry.event.kind.is_quake => totals.quakes_caught += 1
+      :caught => totals.false_alarms += 1
+      :missed => totals.missed += 1
+      :ignored => totals.ignored += 1
+    }
+  }
+
+  totals
+}
+
+// Each goal is worth a star, once at least one earthquake has been caught.
+pub table Goal  | label: Str {
+  every_quake   | "Catch every earthquake"
+  nothing_else  | "Raise no false alarm"
+  off_the_stops | "Keep the pen off its stops"
+}
+
+pub type Stars = Int where 0 <= it <= 3
+
+pub fn is_met(goal: Goal, logbook: Logbook) -> Bool {
+  entries = logbook.entries
+  has_quake = entries.any(entry => entry.verdict == :caught and entry.event.kind.is_quake)
+  has_quake and match goal {
+    :every_quake => entries.all(entry => entry.verdict != :missed)
+    :nothing_else => not entries.any(entry => entry.is_false_alarm())
+    :off_the_stops => entries.all(entry => entry.swing < stop)
+  }
+}
+
+pub fn stars(logbook: Logbook) -> Stars {
+  // A pen that's too dead to draw anything earns nothing for ignoring the trams.
+  claim result == 0
+    or any entry in logbook.entries { entry.event.kind.is_quake and entry.verdict == :caught }
+
+  Goal.all.count(goal => is_met(goal, logbook))
+}

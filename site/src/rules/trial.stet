@@ -1,0 +1,26 @@
+// One instrument, run through one day, and how well it did.
+import ./day { Day }
+import ./parts { Instrument }
+import ./pen { Pose, record }
+import ./verdicts { Logbook, judge }
+
+pub type Trial {
+  pub readonly instrument: Instrument,
+  pub readonly ground: List<F64>,
+  pub readonly poses: List<Pose>,
+  pub readonly logbook: Logbook,
+}
+
+pub fn Trial.new(instrument: Instrument, day: Day) -> Trial {
+  claim result.logbook.entries.size == day.timetable.events.size
+  claim every i in 0..day.timetable.events.size {
+    identical(result.logbook.entries[i].event, day.timetable.events[i])
+  }
+
+  // The ink that's judged is the ink that's on the paper.
+  claim identical(result.logbook, judge(result.poses.map(pose => pose.ink), day.timetable.events))
+
+  poses = record(instrument, day.ground)
+  logbook = judge(poses.map(pose => pose.ink), day.timetable.events)
+  Trial { instrument, ground: day.ground, poses, logbook }
+}
