@@ -1,0 +1,41 @@
+// Which speeds of shaking an instrument magnifies, and which it misses.
+import ./events { Event }
+import ./parts { Instrument }
+import ./pen { ink_per_mm, link_damping }
+import ./verdicts { Entry }
+
+// How many times larger the pen draws a steady shaking at this speed, but for friction and stops.
+pub fn magnification(instrument: Instrument, hertz: F64) -> F64 {
+  F64(instrument.leverage()) * share(instrument, hertz)
+}
+
+// The part of the levers' own magnification that this speed gets.
+fn share(instrument: Instrument, hertz: F64) -> F64 {
+  share_felt(instrument, hertz) * share_passed(instrument, hertz)
+}
+
+// The part of the shaking that leaves the weight behind. It rides along with the slow part.
+pub fn share_felt(instrument: Instrument, hertz: F64) -> F64 {
+  ratio = hertz / instrument.natural_hertz()
+  ratio * ratio * resonance(ratio, instrument.damping())
+}
+
+// The part of the levers' motion that the link passes to the pen. It soaks up the fast part.
+pub fn share_passed(instrument: Instrument, hertz: F64) -> F64 {
+  resonance(hertz / instrument.link.hertz, link_damping)
+}
+
+// How far a damped spring gives when it's shaken at `ratio` times its own speed.
+fn resonance(ratio: F64, damping: F64) -> F64 {
+  1.0 / (1.0 - ratio * ratio).hypot(2.0 * damping * ratio)
+}
+
+// The farthest that the ground moved during an event, in microns.
+pub fn ground_swing(ground: [F64], event: Event) -> F64 { farthest(ground[event.start..event.end]) }
+
+pub fn farthest(ground: [F64]) -> F64 { ground.map(microns => microns.abs()).max() else 0.0 }
+
+// How many times larger the pen really drew an event.
+pub fn measured_magnification(ground: [F64], entry: Entry) -> F64 {
+  F64(entry.swing) / F64(ink_per_mm) * 1000.0 / ground_swing(ground, entry.event)
+}
