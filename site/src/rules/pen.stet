@@ -79,12 +79,14 @@ fn Motion.move_weight(edit self, instrument: Instrument) {
   speed_per_newton = step_seconds / instrument.weight.kilograms
   force = -instrument.spring.stiffness * @weight - instrument.oil.drag * @weight_speed
   speed = @weight_speed + force * speed_per_newton
-
-  // Levers magnify the nib's friction as much as the motion, which is why they need a heavy weight.
-  friction = nib_friction_newtons * F64(instrument.leverage()) * speed_per_newton
-  @weight_speed = max(speed.abs() - friction, 0.0).copysign(speed)
+  slowing = friction(instrument) * speed_per_newton
+  @weight_speed = max(speed.abs() - slowing, 0.0).copysign(speed)
   @weight += @weight_speed * step_seconds
 }
+
+// The nib's drag on the weight, in newtons. Levers magnify it as much as they do the motion, which
+// is why they need a heavy weight.
+pub fn friction(instrument: Instrument) -> F64 { nib_friction_newtons * F64(instrument.leverage()) }
 
 fn Motion.move_pen(edit self, link: Link, drive: F64) {
   rate = tau * link.hertz

@@ -1,0 +1,59 @@
+import ./day { Day }
+import ./parts { Instrument, Levers, Link, Oil, Spring, Weight, first_try }
+import ./places { Place, recipe }
+import ./score { stars }
+
+const lever_sets: List<Levers> = [
+  [6],
+  [4, 3],
+  [5, 4],
+  [6, 5],
+  [7, 6],
+  [8, 7],
+  [9, 9],
+  [5, 5, 5],
+  [6, 6, 5],
+  [7, 6, 6],
+  [7, 7, 7],
+]
+
+// The part that's so many places along the shelf.
+fn along<T: Equal + Copy + Owned>(shelf: [T], part: T, places: Int) -> T {
+  at = shelf.find(part) else panic("that part isn't on the shelf")
+  shelf[(at + places).clamp(0, shelf.size - 1)]
+}
+
+// Makes the smallest change that the advice's words ask for.
+fn follow(edit built: Instrument, advice: Advice) {
+  match advice {
+    :calm_the_weight => built.oil = along(Oil.all, built.oil, 1)
+    :thin_the_oil => built.oil = along(Oil.all, built.oil, -1)
+    :firm_the_link => built.link = along(Link.all, built.link, 1)
+    :soften_the_link => built.link = along(Link.all, built.link, -1)
+    :more_leverage => built.levers = along(lever_sets, built.levers, 1)
+    :beat_friction | :slow_the_bounce if built.weight != :anvil =>
+      built.weight = along(Weight.all, built.weight, 1)
+    :beat_friction | :less_leverage => built.levers = along(lever_sets, built.levers, -1)
+    :slow_the_bounce => built.spring = along(Spring.all, built.spring, -1)
+    :shut_out_the_background | :favor_the_small_ones if built.spring != :stiff =>
+      built.spring = along(Spring.all, built.spring, 1)
+    :shut_out_the_background | :favor_the_small_ones =>
+      built.weight = along(Weight.all, built.weight, -1)
+    :move_on => return
+  }
+}
+
+test "someone who only follows the advice wins each place within twenty runs" {
+  set_time_limit(120s)
+  day = Day(recipe(each(Place.all)), 1)
+  var built = first_try
+  for _ in 0..20 {
+    trial = Trial(built, day)
+    advice = advise(trial)
+    expect (advice == :move_on) == (stars(trial.logbook) == 3)
+    if advice == :move_on { return }
+    follow(edit built, advice)
+  }
+
+  panic("the advice went round in circles")
+}
