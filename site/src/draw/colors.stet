@@ -1,0 +1,12 @@
+// The colors that several drawings share.
+pub const brass = "#d9a94e"
+pub const dark_brass = "#8a6524"
+pub const iron = "#1b1f23"
+pub const steel = "#c5ced4"
+pub const paper = "#fbf5e4"
+pub const ink = "#1c2150"
+pub const alarm = "#b3261e"
+
+// A round bar, lit from the left.
+pub const brass_bar: [Str] = ["#9a7228", "#f3d58a", "#c4933c", "#6f4f19"]
+pub const iron_bar: [Str] = ["#23282d", "#69737c", "#363d44", "#171a1d"]

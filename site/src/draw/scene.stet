@@ -1,0 +1,32 @@
+// The whole picture of the workshop.
+import browser
+import ../rules/parts { Instrument }
+import ../rules/pen { Pose }
+import ./brush { Brush, box }
+import ./colors
+import ./linkage { draw_linkage, table_top }
+
+// The scene has coordinates of its own, and is scaled to fit its canvas.
+pub const scene_width = 960.0
+pub const scene_height = 500.0
+
+pub fn draw_scene(brush: Brush, instrument: Instrument) {
+  brush.context.scale(brush.width / scene_width, brush.height / scene_height)
+  brush.fill(box(0.0, 0.0, scene_width, scene_height), "#24403d")
+  draw_table(brush)
+  draw_linkage(brush, instrument, Pose {})
+}
+
+fn draw_table(brush: Brush) {
+  brush.blend(box(24.0, table_top, 912.0, 70.0), ["#1f120a", "#4d2f19"], is_downward: true)
+  brush.blend(
+    box(6.0, table_top, 948.0, 20.0),
+    ["#b98249", "#8a5729", "#6a401d"],
+    is_downward: true,
+    radius: 5.0,
+  )
+  for x in [250.0, 710.0] {
+    brush.fill(box(x - 170.0, table_top + 28.0, 340.0, 50.0), "#57361c", radius: 3.0)
+    brush.disc((x, table_top + 44.0), 6.0, colors.brass)
+  }
+}
