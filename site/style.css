@@ -2,4 +2,27 @@
 
 @palette { color: #d9a94e; gray: warm }
 
+:root {
+  --brass: #d9a94e;
+  --wall: #12201f;
+  --panel: #1b2e2c;
+  --paper: #fbf5e4;
+  --radius: 8px;
+  --font-heading: "Iowan Old Style", "Palatino Linotype", Georgia, "Liberation Serif", serif;
+}
+
+body { background: var(--wall) }
+
+.page { max-width: 1400px; margin: 0 auto; padding: 0 1.25rem 3rem }
+.masthead { display: flex; align-items: center; justify-content: space-between; gap: 1rem; padding: 0.7rem 0 0.3rem }
+.masthead h1 { color: #f3d58a; font-size: clamp(1.25rem, 4vw, 1.75rem) }
+
+.workshop { display: grid; grid-template-columns: minmax(0, 1fr) 22rem; gap: 1.25rem; align-items: start }
+.sidebar { display: grid; gap: 1rem; padding: 0.9rem; border-radius: 12px; background: var(--panel) }
+
+@media (max-width: 940px) {
+  .page { padding-inline: 0.6rem }
+  .workshop { grid-template-columns: minmax(0, 1fr) }
+}
+
 .scene { display: block; width: 100%; aspect-ratio: 960 / 500 }

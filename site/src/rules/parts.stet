@@ -1,4 +1,5 @@
 // The parts on the shelf, and the instrument that they add up to.
+import json { Json }
 import math { tau }
 
 pub table Weight | label: Str   | kilograms: F64 {
@@ -41,6 +42,7 @@ pub type Ratio = Int where least_ratio <= it <= most_ratio
 pub type Levers = List<Ratio> where 1 <= it.size <= most_levers
 
 pub data Instrument { weight: Weight, spring: Spring, oil: Oil, levers: Levers, link: Link }
+pub Instrument is Json
 
 // What's on the bench at first. It's good at trams.
 pub const first_try = Instrument {
