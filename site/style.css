@@ -24,5 +24,3 @@ body { background: var(--wall) }
   .page { padding-inline: 0.6rem }
   .workshop { grid-template-columns: minmax(0, 1fr) }
 }
-
-.scene { display: block; width: 100%; aspect-ratio: 960 / 500 }

@@ -1,7 +1,6 @@
-import ./draw/scene { draw_scene }
-import ./views/picture { Picture }
+import ./views/controls { Controls }
 import ./views/shelf { Shelf }
-import ./workshop
+import ./views/stage { Stage }
 
 view Page() {
   <div class="page dark">
@@ -9,13 +8,10 @@ view Page() {
       <h1>"Build an Earthquake Pen"</h1>
     </header>
     <main class="workshop">
-      <Picture
-        class="scene"
-        role="img"
-        aria-label="The workshop"
-        subject={workshop.instrument}
-        on.paint={draw_scene(value, workshop.instrument)}
-      />
+      <section aria-label="The workshop">
+        <Stage/>
+        <Controls/>
+      </section>
       <aside class="sidebar"><Shelf/></aside>
     </main>
   </div>

@@ -34,6 +34,11 @@ fn weight_pixels_per_mm(instrument: Instrument) -> F64 {
   nib_pixels_per_mm * tail_per_nib / drawn_ratio(instrument.leverage())
 }
 
+// The drive that comes of pulling the weight down by this much.
+pub fn drive_for_pull(instrument: Instrument, distance: F64) -> F64 {
+  (distance / weight_pixels_per_mm(instrument)).clamp(-farthest_drive, farthest_drive)
+}
+
 pub fn draw_linkage(brush: Brush, instrument: Instrument, pose: Pose) {
   drop = pose.drive.clamp(-farthest_drive, farthest_drive) * weight_pixels_per_mm(instrument)
   levers = place_levers(instrument.levers, drop)

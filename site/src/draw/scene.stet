@@ -2,19 +2,30 @@
 import browser
 import ../rules/parts { Instrument }
 import ../rules/pen { Pose }
+import ../rules/snapshot { Snapshot }
 import ./brush { Brush, box }
 import ./colors
+import ./drum { draw_drum }
 import ./linkage { draw_linkage, table_top }
 
 // The scene has coordinates of its own, and is scaled to fit its canvas.
 pub const scene_width = 960.0
 pub const scene_height = 500.0
 
-pub fn draw_scene(brush: Brush, instrument: Instrument) {
+pub data Scene { instrument: Instrument, now: Snapshot }
+
+// `poses` are those whose ink is on the drum.
+pub fn draw_scene(brush: Brush, scene: Scene, poses: [Pose]) {
   brush.context.scale(brush.width / scene_width, brush.height / scene_height)
   brush.fill(box(0.0, 0.0, scene_width, scene_height), "#24403d")
-  draw_table(brush)
-  draw_linkage(brush, instrument, Pose {})
+
+  // The table really moves by less than a pixel.
+  lift = 5.0 * (scene.now.microns / 300.0).tanh()
+  brush.moved((0.0, -lift), () => {
+    draw_table(brush)
+    draw_drum(brush, poses, scene.now.sample, false)
+    draw_linkage(brush, scene.instrument, scene.now.pose)
+  })
 }
 
 fn draw_table(brush: Brush) {

@@ -2,8 +2,8 @@
 .shelf:disabled { opacity: 0.55 }
 
 .rack { display: grid; grid-template-columns: auto 1fr; gap: 0.3rem 0.5rem; align-items: baseline }
-.rack h3 { font-size: 1rem }
-.note { color: var(--muted-foreground); font-size: 0.78rem; text-align: end }
+.rack h3 { margin: 0; font: 700 1.05rem var(--font-heading) }
+.note { margin: 0; color: var(--muted-foreground); font-size: 0.78rem; text-align: end }
 .choices { grid-column: 1 / -1; display: grid; grid-template-columns: repeat(4, 1fr); gap: 0.35rem }
 
 .choice {

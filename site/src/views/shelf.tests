@@ -1,4 +1,5 @@
-import test_tabs { css, open_blank_tab, open_tab }
+import test_tabs { css, open_blank_tab }
+import ../helpers { open_workshop }
 
 with test_tabs
 
@@ -11,7 +12,7 @@ const first_notes: List<Text> = [
 ]
 
 test "the shelf says what the fitted parts add up to, and keeps them after a reload" {
-  tab = open_tab("/")
+  tab = open_workshop()
   expect tab.texts(css(".note")) == first_notes
   for part in ["Cannonball", "Firm", "Olive oil", "Cord", "Add a lever"] { tab.click(part) }
   tab.type("Lever 2", "7")
@@ -27,7 +28,7 @@ test "the shelf says what the fitted parts add up to, and keeps them after a rel
 }
 
 test "there's room for three levers, and the last can't be taken off" {
-  tab = open_tab("/")
+  tab = open_workshop()
   tab.click("Add a lever")
   expect tab.is_disabled("Add a lever")
   tab.click("Remove a lever")

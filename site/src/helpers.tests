@@ -1,0 +1,20 @@
+import test_tabs { BrowserTab, TestColor, css, open_blank_tab, wait }
+
+// Opens the page at four frames a second, which is quicker to test.
+pub fn open_workshop() -> BrowserTab {
+  tab = open_blank_tab()
+  tab.set_frame_rate(4)
+  tab.visit("/")
+  wait(500ms)
+  tab
+}
+
+// The color at a point of the scene, which is 960 wide.
+pub fn scene_color(tab: BrowserTab, x: F64, y: F64) -> TestColor {
+  scale = tab.bounding_box(css(".scene")).width / 960.0
+  tab.color_at(css(".scene"), x * scale, y * scale)
+}
+
+// Ink is dark blue, and stays darker than the paper's other marks where it only half covers a
+// pixel.
+pub fn is_ink(color: TestColor) -> Bool { color.r < 150 and color.g < 150 and color.b > color.r }
