@@ -1,4 +1,4 @@
-import ./views/controls { Controls }
+import ./views/controls { Controls, RunButton }
 import ./views/shelf { Shelf }
 import ./views/stage { Stage }
 
@@ -12,7 +12,7 @@ view Page() {
         <Stage/>
         <Controls/>
       </section>
-      <aside class="sidebar"><Shelf/></aside>
+      <aside class="sidebar"><Shelf/><RunButton/></aside>
     </main>
   </div>
 }

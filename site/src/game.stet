@@ -1,22 +1,58 @@
 // What's happening on the table now.
 import ./rules/bench { Bench }
-import ./rules/day { Batch }
+import ./rules/day { Batch, Day }
+import ./rules/events { samples_per_day }
 import ./rules/pen { samples_per_second }
 import ./rules/places
 import ./rules/snapshot { Snapshot }
+import ./rules/trial { Trial }
 import ./workshop
+
+// `rate` is how many of the table's seconds pass in each real one.
+pub table Speed | label: Str | rate: F64 {
+  paused        | "Pause"    | 0.0
+  slow          | "Slow"     | 1.0
+  fast          | "Fast"     | 6.0
+}
 
 pub var bench = Bench()
 
 // The drive at which the weight is being held, if it is.
 pub var hand: F64? = none
 
+// A day is worked out in full before it's played, so its speed can't change what's recorded.
+pub var playing: Frozen<Trial>? = none
+pub var speed = Speed.fast
+var sample = 0
+
+pub live is_running = @playing is not none
 pub live recipe = places.recipe(:attic)
-pub live now: Snapshot = @bench.snapshot()
+
+pub live now: Snapshot = if @playing is some(trial) {
+  trial.snapshot(@sample)
+} else {
+  @bench.snapshot()
+}
 
 pub fn prod(batch: Batch) { @bench.prod(batch.event_at(0)) }
 pub fn hold_weight(drive: F64) { @hand = drive }
 pub fn let_go() { @hand = none }
+
+pub fn set_speed(chosen: Speed) { @speed = chosen }
+
+pub fn start_day() {
+  @playing = Frozen.of(Trial(workshop.instrument, Day(@recipe, 1)))
+  @sample = 0
+  @hand = none
+  if @speed == :paused { @speed = :fast }
+}
+
+pub fn finish_day() { abandon_day() }
+
+pub fn abandon_day() {
+  @playing = none
+  @bench = Bench()
+}
 
 task keep_time {
   var last_frame = await Window.next_frame()
@@ -27,7 +63,8 @@ task keep_time {
     // A hidden tab gets no frames, so a long gap counts as a short one.
     seconds = (frame - last_frame).clamp(0.0, 250.0) / 1000.0
     last_frame = frame
-    samples_due += seconds * F64(samples_per_second)
+    rate = if @is_running { @speed.rate } else { 1.0 }
+    samples_due += rate * seconds * F64(samples_per_second)
     samples = samples_due.floor()
     samples_due -= samples
     advance(samples.to_int_clamped(0))
@@ -35,5 +72,11 @@ task keep_time {
 }
 
 fn advance(samples: Size) {
-  @bench.advance(samples, workshop.instrument, @recipe.unrest, @hand)
+  if not @is_running {
+    @bench.advance(samples, workshop.instrument, @recipe.unrest, @hand)
+  } else if @sample + samples < samples_per_day {
+    @sample += samples
+  } else {
+    finish_day()
+  }
 }

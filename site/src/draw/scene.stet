@@ -12,7 +12,7 @@ import ./linkage { draw_linkage, table_top }
 pub const scene_width = 960.0
 pub const scene_height = 500.0
 
-pub data Scene { instrument: Instrument, now: Snapshot }
+pub data Scene { instrument: Instrument, now: Snapshot, is_running: Bool }
 
 // `poses` are those whose ink is on the drum.
 pub fn draw_scene(brush: Brush, scene: Scene, poses: [Pose]) {
@@ -23,7 +23,7 @@ pub fn draw_scene(brush: Brush, scene: Scene, poses: [Pose]) {
   lift = 5.0 * (scene.now.microns / 300.0).tanh()
   brush.moved((0.0, -lift), () => {
     draw_table(brush)
-    draw_drum(brush, poses, scene.now.sample, false)
+    draw_drum(brush, poses, scene.now.sample, scene.is_running)
     draw_linkage(brush, scene.instrument, scene.now.pose)
   })
 }

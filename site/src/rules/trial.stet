@@ -2,6 +2,7 @@
 import ./day { Day }
 import ./parts { Instrument }
 import ./pen { Pose, record }
+import ./snapshot { Snapshot, passing }
 import ./verdicts { Logbook, judge }
 
 pub type Trial {
@@ -23,4 +24,14 @@ pub fn Trial.new(instrument: Instrument, day: Day) -> Trial {
   poses = record(instrument, day.ground)
   logbook = judge(poses.map(pose => pose.ink), day.timetable.events)
   Trial { instrument, ground: day.ground, poses, logbook }
+}
+
+pub fn Trial.snapshot(self, sample: Int) -> Snapshot {
+  under_way = @logbook.entries.filter(entry => entry.event.covers(sample))
+  Snapshot {
+    sample,
+    microns: @ground[sample],
+    pose: @poses[sample],
+    passing: under_way.map(entry => passing(entry.event, sample)),
+  }
 }

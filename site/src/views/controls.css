@@ -10,3 +10,8 @@
   border-radius: 0 0 12px 12px;
   background: var(--panel);
 }
+
+.clock { font-size: 1.25rem; font-weight: 600; font-variant-numeric: tabular-nums }
+progress { flex: 1 1 8rem; width: auto }
+.run { min-height: 2.9rem; background: var(--brass); color: #2a1c05; font-size: 1.05rem; font-weight: 700 }
+.run:hover { background: #f3d58a }

@@ -1,12 +1,13 @@
 // The shelf of parts that the instrument is built from.
 import icons { Icon }
 import ../draw/part_icons { link_icon, oil_icon, spring_icon, weight_icon }
+import ../game
 import ../rules/parts { Link, Oil, Spring, Weight, least_ratio, most_levers, most_ratio }
 import ../workshop
 import ./picture { Picture }
 
 pub view Shelf() {
-  <fieldset class="shelf" aria-label="Parts">
+  <fieldset class="shelf" aria-label="Parts" disabled={game.is_running}>
     <Weights/>
     <Springs/>
     <Oils/>

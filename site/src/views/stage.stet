@@ -9,9 +9,17 @@ import ./picture { Picture }
 const handle_width = 130.0
 
 pub view Stage() {
-  live shown = Scene { instrument: workshop.instrument, now: game.now }
+  // Another tab may change the parts, but a day goes on with those that it started with.
+  live instrument = game.playing?.instrument else workshop.instrument
+  live shown = Scene { instrument: @instrument, now: game.now, is_running: game.is_running }
 
-  fn paint(brush: Brush) { draw_scene(brush, @shown, game.bench.poses) }
+  fn paint(brush: Brush) {
+    if game.playing is some(trial) {
+      draw_scene(brush, @shown, trial.poses[..game.now.sample + 1])
+    } else {
+      draw_scene(brush, @shown, game.bench.poses)
+    }
+  }
 
   <div class="stage">
     <Picture
@@ -21,7 +29,7 @@ pub view Stage() {
       subject={@shown}
       on.paint={paint(value)}
     />
-    <Handle/>
+    if not game.is_running { <Handle/> }
     <p class="captions">
       for passing in game.now.passing key passing.kind {
         <span class.quake={passing.kind.is_quake}>{passing.kind.label}</span>
