@@ -11,13 +11,14 @@
   --font-heading: "Iowan Old Style", "Palatino Linotype", Georgia, "Liberation Serif", serif;
 }
 
-body { background: var(--wall) }
+html, body, .page { background: var(--wall) }
 
 .page { max-width: 1400px; margin: 0 auto; padding: 0 1.25rem 3rem }
 .masthead { display: flex; align-items: center; justify-content: space-between; gap: 1rem; padding: 0.7rem 0 0.3rem }
 .masthead h1 { color: #f3d58a; font-size: clamp(1.25rem, 4vw, 1.75rem) }
 
 .workshop { display: grid; grid-template-columns: minmax(0, 1fr) 22rem; gap: 1.25rem; align-items: start }
+.bench [role=tabpanel] { margin: 0; padding: 0 }
 .sidebar { display: grid; gap: 1rem; padding: 0.9rem; border-radius: 12px; background: var(--panel) }
 
 @media (max-width: 940px) {

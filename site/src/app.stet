@@ -1,4 +1,7 @@
+import widgets/tabs
+import widgets/tooltips
 import ./views/controls { Controls, RunButton }
+import ./views/outing { Brief, PlaceTabs }
 import ./views/shelf { Shelf }
 import ./views/stage { Stage }
 
@@ -8,11 +11,15 @@ view Page() {
       <h1>"Build an Earthquake Pen"</h1>
     </header>
     <main class="workshop">
-      <section aria-label="The workshop">
-        <Stage/>
-        <Controls/>
-      </section>
+      <div class="bench">
+        <PlaceTabs/>
+        <tabs.Panel id="places">
+          <Brief/>
+          <div id="table"><Stage/><Controls/></div>
+        </tabs.Panel>
+      </div>
       <aside class="sidebar"><Shelf/><RunButton/></aside>
     </main>
+    <tooltips.Tooltips/>
   </div>
 }

@@ -4,6 +4,7 @@ import ./rules/day { Batch, Day }
 import ./rules/events { samples_per_day }
 import ./rules/pen { samples_per_second }
 import ./rules/places
+import ./rules/score { stars }
 import ./rules/snapshot { Snapshot }
 import ./rules/trial { Trial }
 import ./workshop
@@ -26,7 +27,7 @@ pub var speed = Speed.fast
 var sample = 0
 
 pub live is_running = @playing is not none
-pub live recipe = places.recipe(:attic)
+pub live recipe = places.recipe(workshop.outing.place)
 
 pub live now: Snapshot = if @playing is some(trial) {
   trial.snapshot(@sample)
@@ -41,17 +42,27 @@ pub fn let_go() { @hand = none }
 pub fn set_speed(chosen: Speed) { @speed = chosen }
 
 pub fn start_day() {
-  @playing = Frozen.of(Trial(workshop.instrument, Day(@recipe, 1)))
+  @playing = Frozen.of(Trial(workshop.instrument, Day(@recipe, workshop.outing.day)))
   @sample = 0
   @hand = none
   if @speed == :paused { @speed = :fast }
 }
 
-pub fn finish_day() { abandon_day() }
+pub fn finish_day() {
+  trial = @playing else return
+  workshop.award(workshop.outing.place, stars(trial.logbook))
+  abandon_day()
+}
 
 pub fn abandon_day() {
   @playing = none
   @bench = Bench()
+}
+
+task clear_the_table {
+  restart on workshop.outing
+
+  abandon_day()
 }
 
 task keep_time {

@@ -18,3 +18,5 @@ pub fn scene_color(tab: BrowserTab, x: F64, y: F64) -> TestColor {
 // Ink is dark blue, and stays darker than the paper's other marks where it only half covers a
 // pixel.
 pub fn is_ink(color: TestColor) -> Bool { color.r < 150 and color.g < 150 and color.b > color.r }
+
+pub fn go_to(tab: BrowserTab, place: Str) { tab.click(css("[role=tab]", showing: place)) }

@@ -1,10 +1,29 @@
-// What the tinkerer has built, which is kept in the browser.
+// What the tinkerer has built and won, which is kept in the browser.
+import json { Json }
 import storage
 import ./rules/parts { Instrument, Link, Oil, Ratio, Spring, Weight, first_try }
+import ./rules/places { Place }
+import ./rules/score { Stars }
+
+const last_day = 9999
+
+// A day's number is its seed.
+pub type DayNumber = Int where 1 <= it <= last_day, "Choose a day from 1 to 9999."
+
+pub data Outing { place: Place = :attic, day: DayNumber = 1 }
+Outing is Json
+
+data Progress { best: Map<Place, Stars> = Map() }
+Progress is Json
 
 live saved_instrument = storage.slot("instrument", first_try)
+live saved_progress = storage.slot("progress", Progress {})
+
+// Each tab has its own outing, so that one can't end another's day.
+live saved_outing = storage.slot("outing", Outing {}, area: :session)
 
 pub live instrument: Instrument = @saved_instrument.value
+pub live outing: Outing = @saved_outing.value
 
 pub fn hang(weight: Weight) { @saved_instrument.change(it => it.weight = weight) }
 pub fn fit_spring(spring: Spring) { @saved_instrument.change(it => it.spring = spring) }
@@ -15,4 +34,18 @@ pub fn remove_lever() { @saved_instrument.change(it => it.remove_lever()) }
 
 pub fn set_ratio(lever: Size, ratio: Ratio) {
   @saved_instrument.change(it => it.set_ratio(lever, ratio))
+}
+
+pub fn go_to(place: Place) { @saved_outing.change(it => it.place = place) }
+pub fn choose_day(day: DayNumber) { @saved_outing.change(it => it.day = day) }
+
+// Picks any day but this one.
+pub fn choose_another_day() {
+  choose_day((@outing.day + Random.below(last_day - 1)) % last_day + 1)
+}
+
+pub fn best_stars(place: Place) -> Stars { @saved_progress.value.best.get(place) else 0 }
+
+pub fn award(place: Place, stars: Stars) {
+  @saved_progress.change(it => it.best[place] = max(stars, it.best.get(place) else 0))
 }
