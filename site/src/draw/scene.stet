@@ -1,23 +1,30 @@
 // The whole picture of the workshop.
 import browser
+import ../rules/events { samples_per_hour }
 import ../rules/parts { Instrument }
 import ../rules/pen { Pose }
+import ../rules/places { Place }
 import ../rules/snapshot { Snapshot }
 import ./brush { Brush, box }
 import ./colors
 import ./drum { draw_drum }
 import ./linkage { draw_linkage, table_top }
+import ./room { draw_room }
 
 // The scene has coordinates of its own, and is scaled to fit its canvas.
 pub const scene_width = 960.0
 pub const scene_height = 500.0
 
-pub data Scene { instrument: Instrument, now: Snapshot, is_running: Bool }
+// Between runs, it's always mid-morning.
+const bench_hour = 10.15
+
+pub data Scene { place: Place, instrument: Instrument, now: Snapshot, is_running: Bool }
 
 // `poses` are those whose ink is on the drum.
 pub fn draw_scene(brush: Brush, scene: Scene, poses: [Pose]) {
   brush.context.scale(brush.width / scene_width, brush.height / scene_height)
-  brush.fill(box(0.0, 0.0, scene_width, scene_height), "#24403d")
+  hour = if scene.is_running { F64(scene.now.sample) / F64(samples_per_hour) } else { bench_hour }
+  draw_room(brush, box(0.0, 0.0, scene_width, scene_height), scene.place, hour, scene.now.passing)
 
   // The table really moves by less than a pixel.
   lift = 5.0 * (scene.now.microns / 300.0).tanh()

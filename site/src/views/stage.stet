@@ -11,7 +11,12 @@ const handle_width = 130.0
 pub view Stage() {
   // Another tab may change the parts, but a day goes on with those that it started with.
   live instrument = game.playing?.instrument else workshop.instrument
-  live shown = Scene { instrument: @instrument, now: game.now, is_running: game.is_running }
+  live shown = Scene {
+    place: workshop.outing.place,
+    instrument: @instrument,
+    now: game.now,
+    is_running: game.is_running,
+  }
 
   fn paint(brush: Brush) {
     if game.playing is some(trial) {

@@ -42,3 +42,17 @@ test "a shake is named for as long as it lasts" {
   wait(2s)
   expect tab.count(css(".captions span")) == 0
 }
+
+// The tram is red below its windows, and this is near the middle of the street.
+fn is_tram_outside(tab: BrowserTab) -> Bool {
+  color = scene_color(tab, 410.0, 172.0)
+  (color.r, color.g, color.b) == (0xcf, 0x3f, 0x2c)
+}
+
+test "a tram passes the window while it shakes the table" {
+  tab = open_workshop()
+  expect not is_tram_outside(tab)
+  tab.click("Tram")
+  wait(3s)
+  expect is_tram_outside(tab)
+}
