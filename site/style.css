@@ -21,6 +21,13 @@ html, body, .page { background: var(--wall) }
 .bench [role=tabpanel] { margin: 0; padding: 0 }
 .sidebar { display: grid; gap: 1rem; padding: 0.9rem; border-radius: 12px; background: var(--panel) }
 
+#table { scroll-margin-top: 12rem }
+
+/* The parts stay beside the report, so that they can be changed while it's being read. */
+@media (min-width: 941px) {
+  .sidebar { position: sticky; top: 0.75rem; max-height: calc(100dvh - 1.5rem); overflow-y: auto }
+}
+
 @media (max-width: 940px) {
   .page { padding-inline: 0.6rem }
   .workshop { grid-template-columns: minmax(0, 1fr) }

@@ -1,7 +1,9 @@
 import widgets/tabs
 import widgets/tooltips
+import ./game
 import ./views/controls { Controls, RunButton }
 import ./views/outing { Brief, PlaceTabs }
+import ./views/report { Report }
 import ./views/shelf { Shelf }
 import ./views/stage { Stage }
 
@@ -16,6 +18,7 @@ view Page() {
         <tabs.Panel id="places">
           <Brief/>
           <div id="table"><Stage/><Controls/></div>
+          if game.finished is some(trial) { <Report trial={trial}/> }
         </tabs.Panel>
       </div>
       <aside class="sidebar"><Shelf/><RunButton/></aside>

@@ -26,6 +26,9 @@ pub var playing: Frozen<Trial>? = none
 pub var speed = Speed.fast
 var sample = 0
 
+// The last day that was played to its end.
+pub var finished: Frozen<Trial>? = none
+
 pub live is_running = @playing is not none
 pub live recipe = places.recipe(workshop.outing.place)
 
@@ -43,18 +46,22 @@ pub fn set_speed(chosen: Speed) { @speed = chosen }
 
 pub fn start_day() {
   @playing = Frozen.of(Trial(workshop.instrument, Day(@recipe, workshop.outing.day)))
+  @finished = none
   @sample = 0
   @hand = none
   if @speed == :paused { @speed = :fast }
+  Window.scroll_into_view("table")
 }
 
 pub fn finish_day() {
   trial = @playing else return
   workshop.award(workshop.outing.place, stars(trial.logbook))
-  abandon_day()
+  @finished = trial
+  return_to_bench()
+  Window.scroll_to("report")
 }
 
-pub fn abandon_day() {
+pub fn return_to_bench() {
   @playing = none
   @bench = Bench()
 }
@@ -62,7 +69,8 @@ pub fn abandon_day() {
 task clear_the_table {
   restart on workshop.outing
 
-  abandon_day()
+  @finished = none
+  return_to_bench()
 }
 
 task keep_time {

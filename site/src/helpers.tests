@@ -1,4 +1,5 @@
 import test_tabs { BrowserTab, TestColor, css, open_blank_tab, wait }
+import ./rules/parts { Instrument }
 
 // Opens the page at four frames a second, which is quicker to test.
 pub fn open_workshop() -> BrowserTab {
@@ -20,3 +21,23 @@ pub fn scene_color(tab: BrowserTab, x: F64, y: F64) -> TestColor {
 pub fn is_ink(color: TestColor) -> Bool { color.r < 150 and color.g < 150 and color.b > color.r }
 
 pub fn go_to(tab: BrowserTab, place: Str) { tab.click(css("[role=tab]", showing: place)) }
+
+pub fn run_day(tab: BrowserTab) {
+  tab.click("Run the day")
+  tab.click("Skip to the end")
+  wait(500ms)
+}
+
+// This wins the attic.
+pub const good_pen = Instrument {
+  weight: :cannonball,
+  spring: :soft,
+  oil: :medium,
+  levers: [10, 4],
+  link: :cord,
+}
+
+pub fn build_good_pen(tab: BrowserTab) {
+  for part in ["Cannonball", "Soft", "Olive oil", "Cord"] { tab.click(part) }
+  tab.type("Lever 1", "10")
+}

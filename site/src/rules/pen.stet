@@ -14,6 +14,9 @@ pub type Ink = Int where -stop <= it <= stop
 // How far some ink is from the middle, on either side.
 pub type Swing = Int where 0 <= it <= stop
 
+// A length of ink, such as "2.5 mm". Nothing is rounded, so a figure never belies its verdict.
+pub fn millimeters(ink: Size) -> Text { "{ink / ink_per_mm}.{ink % ink_per_mm} mm" }
+
 // Every link is damped just enough to have no bounce of its own.
 pub const link_damping = 0.7
 

@@ -20,6 +20,10 @@ pub data Entry { event: Event, swing: Swing, verdict: Verdict }
 // A tram or a footstep that was caught could be taken for an earthquake.
 pub fn Entry.is_false_alarm(self) -> Bool { @verdict == :caught and not @event.kind.is_quake }
 
+pub fn Entry.outcome(self) -> Text {
+  if @is_false_alarm() { "{@verdict.label}: false alarm" } else { @verdict.label }
+}
+
 pub data Logbook { background: Swing, entries: List<Entry> }
 
 // The least swing that's caught.

@@ -43,5 +43,5 @@ view Playback() {
       </button>
     }
   </div>
-  <button class="small" on.click={game.abandon_day()}>"Back to the bench"</button>
+  <button class="small" on.click={game.return_to_bench()}>"Back to the bench"</button>
 }

@@ -1,0 +1,73 @@
+// The list of every event in the day, with its verdict.
+import fields
+import extra/data_table
+import ../rules/events { clock_time }
+import ../rules/pen { millimeters }
+import ../rules/response { ground_swing }
+import ../rules/score { tally }
+import ../rules/trial { Trial }
+import ../rules/verdicts { Entry, clear_factor }
+
+// `index` is the event's place in the logbook.
+pub data Line { index: Int, time: Text, event: Text, ground: F64, ink: Int, verdict: Text }
+pub Line is fields.Fields
+
+fn lines_of(trial: Trial) -> List<Line> {
+  List.filled_by(trial.logbook.entries.size, index => {
+    entry = trial.logbook.entries[index]
+    Line {
+      index,
+      time: clock_time(entry.event.start),
+      event: entry.event.kind.label,
+      ground: ground_swing(trial.ground, entry.event) / 1000.0,
+      ink: entry.swing,
+      verdict: entry.outcome(),
+    }
+  })
+}
+
+pub view EventLog(trial: Frozen<Trial>) {
+  live logbook = trial.logbook
+  live totals = tally(@logbook.entries)
+  live columns = [
+    data_table.column("time", "Time"),
+    data_table.column("event", "Event", cell_class: "card-top"),
+    data_table.column("ground", "Ground"),
+    data_table.column("ink", "Ink"),
+    data_table.column("verdict", "Verdict"),
+  ]
+  live table =
+    data_table.table(lines_of(trial), line => "{line.index}", @columns, default_sort: "time")
+
+  <section>
+    <h3>"Every event"</h3>
+    <p class="explanation">
+      <b class="totals">
+        "{@totals.quakes_caught + @totals.false_alarms} caught, {@totals.missed} missed, {@totals.ignored} correctly ignored."
+      </b>
+      " The background scribble was {millimeters(@logbook.background)}, so a mark had to reach "
+      "{clear_factor} times that, {millimeters(@logbook.threshold())}, to be caught."
+    </p>
+    <data_table.Table table={@table} label="Every event">
+      view cell(line, field) {
+        match field {
+          "ground" => "{line.ground.to_fixed(3)} mm"
+          "ink" => "{millimeters(line.ink)}"
+          "verdict" => <Outcome entry={@logbook.entries[line.index]}/>
+          else => "{@table.cell_text(line, field)}"
+        }
+      }
+    </data_table.Table>
+  </section>
+}
+
+pub view Outcome(entry: Entry) {
+  <span
+    class="badge"
+    class.success={entry.verdict == :caught and entry.event.kind.is_quake}
+    class.warning={entry.is_false_alarm()}
+    class.danger={entry.verdict == :missed}
+  >
+    {entry.outcome()}
+  </span>
+}

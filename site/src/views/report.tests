@@ -1,0 +1,106 @@
+import test_tabs { BrowserTab, css, role, wait }
+import ../helpers { build_good_pen, go_to, good_pen, open_workshop, run_day }
+import ../rules/day { Day }
+import ../rules/parts { Instrument, first_try }
+import ../rules/pen { record }
+import ../rules/places { recipe }
+
+with test_tabs
+
+// The log's rows and the background, worked out from the bare ink, without the page's own judging.
+fn expected_log(instrument: Instrument, day: Day) -> (List<Text>, Int) {
+  swings = record(instrument, day.ground).map(pose => Int(pose.ink).abs())
+  var between = copy swings
+  for event in day.timetable.events { between[event.start..event.end].fill(10) }
+  background = between.max() else 0
+  rows = day.timetable.events.map(event => {
+    ink = swings[event.start..event.end].max() else 0
+    microns = day.ground[event.start..event.end].map(it => it.abs()).max() else 0.0
+    verdict = match (ink >= 3 * background, event.kind is :tram | :footsteps) {
+      (true, false) => "Caught"
+      (true, true) => "Caught: false alarm"
+      (false, false) => "Missed"
+      (false, true) => "Correctly ignored"
+    }
+
+    time = "{(event.start / 600).zero_pad(2)}:{(event.start % 600 / 10).zero_pad(2)}"
+    sizes = "{(microns / 1000.0).to_fixed(3)} mm {(F64(ink) / 10.0).to_fixed(1)} mm"
+    "{time} {event.kind.label} {sizes} {verdict}"
+  })
+
+  (rows, background)
+}
+
+fn best_stars(tab: BrowserTab) -> Text { tab.name_of(css("[aria-selected=true] .stars")) }
+
+test "the first day plays to its end by itself, and records only the trams" {
+  set_time_limit(120s)
+  tab = open_workshop()
+  tab.click("Run the day")
+  wait(23s)
+  expect tab.count(css("#report")) == 0
+  wait(2s)
+  expect tab.texts(css("#report h2")) == ["Caught 0 of 1 earthquake, with 4 false alarms"]
+  expect tab.texts(css(".totals")) == ["4 caught, 1 missed, 3 correctly ignored."]
+  expect tab.texts(css("tbody tr")) == expected_log(first_try, Day(recipe(:attic), 1)).0
+  expect tab.has_text(css(".advice"), "a heavier weight or a softer spring")
+  expect tab.count(css(".goals .earned")) == 0 and best_stars(tab) == "0 of 3 stars"
+}
+
+test "a good pen earns three stars, which outlast a worse run and a reload" {
+  set_time_limit(120s)
+  tab = open_workshop()
+  build_good_pen(tab)
+  run_day(tab)
+  expect tab.texts(css("#report h2")) == ["Caught 1 of 1 earthquake, with no false alarms"]
+  expect tab.count(css(".goals .earned")) == 3
+
+  tab.click("Steel rod")
+  expect tab.texts(css("tbody tr")) == expected_log(good_pen, Day(recipe(:attic), 1)).0
+  run_day(tab)
+  expect tab.texts(css(".goals li"))
+    == ["★ Catch every earthquake", "☆ Raise no false alarm", "★ Keep the pen off its stops"]
+  tab.reload()
+  expect best_stars(tab) == "3 of 3 stars"
+  go_to(tab, "Tram street")
+  expect best_stars(tab) == "0 of 3 stars"
+}
+
+test "the log is of the chosen place and day, and goes when either changes" {
+  set_time_limit(120s)
+  tab = open_workshop()
+  go_to(tab, "Lighthouse")
+  for part in ["Anvil", "Soft"] { tab.click(part) }
+  tab.type("Day", "77")
+  run_day(tab)
+  swaying = Instrument { ..first_try, weight: :anvil, spring: :soft }
+  (rows, background) = expected_log(swaying, Day(recipe(:lighthouse), 77))
+  expect tab.texts(css("tbody tr")) == rows and rows.size == 9 and background > 20
+  expect tab.has_text(css("#report"), "scribble was {(F64(background) / 10.0).to_fixed(1)} mm")
+  expect tab.has_text(css("#report"), "that, {(F64(background) * 0.3).to_fixed(1)} mm")
+
+  tab.click(role(:button, "Verdict"))
+  expect tab.texts(css("tbody tr")).sorted() == rows
+  tab.click("Another day")
+  expect tab.count(css("#report")) == 0
+}
+
+test "a day that's abandoned earns nothing" {
+  tab = open_workshop()
+  build_good_pen(tab)
+  tab.click("Run the day")
+  tab.click("Back to the bench")
+  expect tab.count(css("#report")) == 0 and best_stars(tab) == "0 of 3 stars"
+}
+
+test "two tabs that run at once each keep their own parts, and the better score stands" {
+  set_time_limit(120s)
+  first = open_workshop()
+  second = open_workshop()
+  first.click("Run the day")
+  build_good_pen(second)
+  run_day(second)
+  first.click("Skip to the end")
+  expect first.texts(css("#report h2")) == ["Caught 0 of 1 earthquake, with 4 false alarms"]
+  expect best_stars(first) == "3 of 3 stars" and best_stars(second) == "3 of 3 stars"
+}
