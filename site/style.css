@@ -32,3 +32,9 @@ html, body, .page { background: var(--wall) }
   .page { padding-inline: 0.6rem }
   .workshop { grid-template-columns: minmax(0, 1fr) }
 }
+
+.legend { display: flex; flex-wrap: wrap; gap: 0.2rem 1.2rem; margin: 0.5rem 0 0; padding: 0; color: #655a45; font-size: 0.8rem; list-style: none }
+.legend li { display: flex; align-items: center; gap: 0.4rem; margin: 0 }
+.legend li::before { content: ""; width: 1.3rem }
+.key-ink::before { border-top: 3px solid #1c2150 }
+.key-ground::before { border-top: 3px solid #f08a3c }

@@ -72,6 +72,12 @@ pub fn Brush.line(self, points: [Point], color: Str, width: F64 = 1.0) {
   @context.stroke()
 }
 
+pub fn Brush.outline(self, area: Box, color: Str, width: F64 = 1.0) {
+  @context.stroke_style = color
+  @context.line_width = width
+  @context.stroke_rect(area.x, area.y, area.width, area.height)
+}
+
 pub fn Brush.dashes(self, points: [Point], color: Str, width: F64 = 1.0) {
   @context.save()
   @context.set_line_dash([4.0, 5.0])

@@ -1,4 +1,6 @@
 // The colors that several drawings share.
+import ../rules/verdicts { Entry }
+
 pub const brass = "#d9a94e"
 pub const dark_brass = "#8a6524"
 pub const iron = "#1b1f23"
@@ -10,3 +12,16 @@ pub const alarm = "#b3261e"
 // A round bar, lit from the left.
 pub const brass_bar: [Str] = ["#9a7228", "#f3d58a", "#c4933c", "#6f4f19"]
 pub const iron_bar: [Str] = ["#23282d", "#69737c", "#363d44", "#171a1d"]
+
+// These are for paper.
+pub const ground = "#f08a3c"
+pub const pencil = "#73684f"
+pub const ruling = "#e3d8b9"
+
+pub fn of_entry(entry: Entry) -> Str {
+  match entry.verdict {
+    :caught => if entry.is_false_alarm() { "#96610a" } else { "#1d7442" }
+    :missed => alarm
+    :ignored => pencil
+  }
+}

@@ -1,0 +1,75 @@
+// The whole day's paper, unrolled, with a line for each turn of the drum.
+import ../rules/events { clock_time, samples_per_hour }
+import ../rules/trial { Trial }
+import ../rules/verdicts { Entry }
+import ./brush { Box, Brush, Point, box }
+import ./colors
+import ./drum { samples_per_turn, turns_per_day }
+import ./strip { Strip, ground_zoom }
+
+const left_margin = 42.0
+const label_height = 20.0
+
+fn strip_for(turn: Int, width: F64, height: F64) -> Strip {
+  pitch = height / F64(turns_per_day)
+  Strip {
+    area: box(
+      left_margin,
+      pitch * F64(turn) + label_height,
+      width - left_margin - 2.0,
+      pitch - label_height - 2.0,
+    ),
+    start: turn * samples_per_turn,
+    end: (turn + 1) * samples_per_turn,
+  }
+}
+
+// The index of the event at a point of the sheet.
+pub fn entry_at(entries: [Entry], point: Point, width: F64, height: F64) -> Int? {
+  turn = (point.1 / height * F64(turns_per_day)).floor().to_int_clamped(0, turns_per_day - 1)
+  strip = strip_for(turn, width, height)
+  entries.find_where(entry => strip.span(entry) is some(span) and span.x <= point.0 <= span.right())
+}
+
+pub fn draw_sheet(brush: Brush, trial: Trial, chosen: Int, shows_ground: Bool) {
+  zoom = ground_zoom(trial.ground)
+  brush.fill(box(0.0, 0.0, brush.width, brush.height), colors.paper)
+  for turn in 0..turns_per_day {
+    strip = strip_for(turn, brush.width, brush.height)
+    draw_hours(brush, strip)
+    for index, entry in trial.logbook.entries {
+      if strip.span(entry) is some(span) { mark_event(brush, span, entry, index == chosen) }
+    }
+
+    strip.draw_ink(brush, trial.poses, 1.4)
+    if shows_ground {
+      strip.draw_ground(brush, trial.ground, zoom, min(brush.width / 1000.0, 0.9))
+    }
+  }
+}
+
+fn draw_hours(brush: Brush, strip: Strip) {
+  brush.text(clock_time(strip.start), (0.0, strip.area.middle()), colors.pencil, size: 11)
+  for sample in strip.start..=strip.end by samples_per_hour {
+    x = strip.x(sample)
+    brush.line([(x, strip.area.y), (x, strip.area.bottom())], colors.ruling)
+  }
+}
+
+fn mark_event(brush: Brush, span: Box, entry: Entry, is_chosen: Bool) {
+  color = colors.of_entry(entry)
+  brush.fill(span, "{color}18", radius: 4.0)
+  if is_chosen { brush.outline(span, color, width: 2.0) }
+
+  sign = match entry.verdict {
+    :caught => if entry.is_false_alarm() { "!" } else { "✓" }
+    :missed => "✗"
+    :ignored => ""
+  }
+
+  // The name is left out where it would run into its neighbor's, or off the sheet.
+  label = "{sign} {entry.event.kind.label}"
+  fits = 6.0 * F64(label.char_count()) < span.width + 8.0
+  at = (span.x + span.width / 2.0, span.y - 8.0)
+  brush.text(if fits { label } else { sign }, at, color, align: :center, size: 11)
+}

@@ -1,0 +1,73 @@
+import test_tabs { BrowserTab, TestColor, css }
+import ../helpers { build_good_pen, good_pen, is_ink, open_workshop, run_day }
+import ../rules/day { Day }
+import ../rules/events { Event }
+import ../rules/pen { record }
+import ../rules/places { recipe }
+
+with test_tabs
+
+// A dense screen gives even a thin line some pixels of its own color.
+fn open_report() -> BrowserTab {
+  tab = open_workshop()
+  build_good_pen(tab)
+  tab.resize(1280, 800, pixel_ratio: 2.0)
+  run_day(tab)
+  tab
+}
+
+fn first_day() -> Day { Day(recipe(:attic), 1) }
+
+// The sample at which these values are highest during an event.
+fn crest(values: [F64], event: Event) -> Int {
+  var best: Int = event.start
+  for sample in event.start..event.end {
+    if values[sample] > values[best] { best = sample }
+  }
+
+  best
+}
+
+fn quake_of(day: Day) -> Event {
+  day.timetable.events.first_where(event => event.kind.is_quake) else panic("there's no earthquake")
+}
+
+fn ink_in_mm(day: Day) -> List<F64> {
+  record(good_pen, day.ground).map(pose => F64(pose.ink) / 10.0)
+}
+
+fn is_ground(color: TestColor) -> Bool { color.r > 190 and color.b < 150 }
+
+// How much a legend says that the ground is enlarged.
+fn stated_zoom(tab: BrowserTab, legend: Int) -> F64 {
+  words = tab.texts(css(".key-ground"))[legend]
+  words.cut_text("×").1?.to_float() else panic("the legend has no number")
+}
+
+// Each line of the sheet has six hours in 100 pixels of height, and its stops are 78 apart.
+fn sheet_point(tab: BrowserTab, sample: Int, mm: F64) -> (F64, F64) {
+  width = tab.bounding_box(css(".sheet")).width - 44.0
+  (42.0 + width * F64(sample % 3600) / 3600.0, 100.0 * F64(sample / 3600) + 59.0 - mm * 39.0 / 25.0)
+}
+
+fn sheet_color(tab: BrowserTab, sample: Int, mm: F64) -> TestColor {
+  (x, y) = sheet_point(tab, sample, mm)
+  tab.color_at(css(".sheet"), x, y)
+}
+
+test "the sheet has the ink at its true size, under the ground at the size that the legend gives" {
+  set_time_limit(120s)
+  tab = open_report()
+  day = first_day()
+  ground_crest = crest(day.ground, quake_of(day))
+  ground_mm = day.ground[ground_crest] / 1000.0 * stated_zoom(tab, 0)
+  expect is_ground(sheet_color(tab, ground_crest, ground_mm - 0.2))
+  expect not is_ground(sheet_color(tab, ground_crest, ground_mm + 1.2))
+
+  tab.click("Overlay the true ground motion")
+  expect not is_ground(sheet_color(tab, ground_crest, ground_mm - 0.2))
+  ink = ink_in_mm(day)
+  ink_crest = crest(ink, quake_of(day))
+  expect ink[ink_crest] > 5.0 and is_ink(sheet_color(tab, ink_crest, ink[ink_crest]))
+  expect not is_ink(sheet_color(tab, ink_crest, ink[ink_crest] + 1.2))
+}
