@@ -38,3 +38,6 @@ html, body, .page { background: var(--wall) }
 .legend li::before { content: ""; width: 1.3rem }
 .key-ink::before { border-top: 3px solid #1c2150 }
 .key-ground::before { border-top: 3px solid #f08a3c }
+.key-background::before { border-top: 10px solid #d5d0c8 }
+.key-threshold::before { border-top: 2px dashed #1d7442 }
+.key-stop::before { border-top: 2px solid #b3261e }

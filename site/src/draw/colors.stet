@@ -15,12 +15,14 @@ pub const iron_bar: [Str] = ["#23282d", "#69737c", "#363d44", "#171a1d"]
 
 // These are for paper.
 pub const ground = "#f08a3c"
+pub const background = "#d5d0c8"
+pub const success = "#1d7442"
 pub const pencil = "#73684f"
 pub const ruling = "#e3d8b9"
 
 pub fn of_entry(entry: Entry) -> Str {
   match entry.verdict {
-    :caught => if entry.is_false_alarm() { "#96610a" } else { "#1d7442" }
+    :caught => if entry.is_false_alarm() { "#96610a" } else { success }
     :missed => alarm
     :ignored => pencil
   }

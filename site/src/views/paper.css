@@ -1,2 +1,3 @@
 .heading { display: flex; flex-wrap: wrap; align-items: center; justify-content: space-between; gap: 0.4rem 1rem; margin-bottom: 0.4rem }
 .sheet { height: 400px; cursor: pointer }
+.close-up { height: 220px }

@@ -1,7 +1,13 @@
 // The day's paper, with the true motion of the ground laid over it.
+import icons { Icon }
+import ../draw/close_up { close_up_zoom, draw_close_up }
 import ../draw/sheet { draw_sheet, entry_at }
 import ../draw/strip { ground_zoom }
+import ../rules/events { clock_time }
+import ../rules/pen { millimeters, stop }
 import ../rules/trial { Trial }
+import ../rules/verdicts { Entry }
+import ./event_log { Outcome }
 import ./picture { Picture }
 
 // `chosen` is the index of the event that's being looked at.
@@ -37,4 +43,50 @@ pub view Paper(trial: Frozen<Trial>, edit chosen: Int) {
       }
     </ul>
   </section>
+  <CloseUp trial={trial} chosen={edit @chosen} shows_ground={@shows_ground}/>
+}
+
+view CloseUp(trial: Frozen<Trial>, edit chosen: Int, shows_ground: Bool) {
+  live count = trial.logbook.entries.size
+  live entry = trial.logbook.entries[@chosen]
+  live title = "{@entry.event.kind.label} at {clock_time(@entry.event.start)}"
+
+  fn step(by: Int) { @chosen = (@chosen + by).floor_mod(@count) }
+
+  <section class="closer">
+    <div class="heading">
+      <div class="row"><h3>{@title}</h3><Outcome entry={@entry}/></div>
+      <div class="row">
+        <button class="small" aria-label="Previous event" on.click={step(-1)}>
+          <Icon name={icons.chevron_left}/>
+        </button>
+        <button class="small" aria-label="Next event" on.click={step(1)}>
+          <Icon name={icons.chevron_right}/>
+        </button>
+      </div>
+    </div>
+    <p class="explanation" aria-live="polite">{explain(@entry, trial.logbook.threshold())}</p>
+    <Picture
+      class="close-up"
+      role="img"
+      aria-label="A close look at the ink: {@title}"
+      subject={(@chosen, shows_ground)}
+      on.paint={draw_close_up(value, trial, @entry, shows_ground)}
+    />
+    <ul class="legend">
+      <li class="key-ink">"Ink"</li>
+      if shows_ground {
+        <li class="key-ground">"The ground, enlarged ×{close_up_zoom(trial, @entry.event)}"</li>
+      }
+      <li class="key-background">"Background scribble"</li>
+      if trial.logbook.threshold() <= stop { <li class="key-threshold">"Clearly above it"</li> }
+      <li class="key-stop">"The pen's stops"</li>
+    </ul>
+  </section>
+}
+
+fn explain(entry: Entry, threshold: Size) -> Text {
+  reach = if entry.swing == stop { "was cut off by the stop at" } else { "reached" }
+  beyond = if threshold > stop { ", which is beyond the stops" } else { "" }
+  "The ink {reach} {millimeters(entry.swing)}. Standing clear of the background took {millimeters(threshold)}{beyond}."
 }

@@ -71,3 +71,65 @@ test "the sheet has the ink at its true size, under the ground at the size that 
   expect ink[ink_crest] > 5.0 and is_ink(sheet_color(tab, ink_crest, ink[ink_crest]))
   expect not is_ink(sheet_color(tab, ink_crest, ink[ink_crest] + 1.2))
 }
+
+// The close-up has two seconds on either side of the event, at 4 pixels to a millimeter.
+fn close_up_color(tab: BrowserTab, event: Event, sample: Int, mm: F64) -> TestColor {
+  across = F64(sample - event.start + 200) / F64(event.end - event.start + 400)
+  tab.color_at(
+    css(".close-up"),
+    across * tab.bounding_box(css(".close-up")).width,
+    110.0 - 4.0 * mm,
+  )
+}
+
+test "the close-up has the earthquake's ink and ground, the background, the line to reach and the stops" {
+  set_time_limit(120s)
+  tab = open_report()
+  day = first_day()
+  quake = quake_of(day)
+  ink = ink_in_mm(day)
+  ink_crest = crest(ink, quake)
+  expect is_ink(close_up_color(tab, quake, ink_crest, ink[ink_crest]))
+  expect not is_ink(close_up_color(tab, quake, ink_crest, ink[ink_crest] + 0.6))
+
+  // This earthquake's widest swing is downward.
+  depth = -(ink[quake.start..quake.end].min() else 0.0)
+  expect depth > ink[ink_crest]
+  expect tab.has_text(css(".closer"), "The ink reached {depth.to_fixed(1)} mm.")
+
+  ground_crest = crest(day.ground, quake)
+  ground_mm = day.ground[ground_crest] / 1000.0 * stated_zoom(tab, 1)
+  expect is_ground(close_up_color(tab, quake, ground_crest, ground_mm))
+
+  edge = quake.start - 198
+  reds = [0.8, 1.4, 3.0, -3.0, 25.0, -25.0].map(mm => close_up_color(tab, quake, edge, mm).r)
+  expect reds == [0xd5, 0xfb, 0x1d, 0x1d, 0xb3, 0xb3]
+}
+
+test "an event is chosen by a click on the sheet, or by stepping round the day" {
+  set_time_limit(120s)
+  tab = open_report()
+  listed = first_day().timetable.events
+  titles = listed.map(event => "{event.kind.label} at {clock_time(event.start)}")
+  for sample in [listed[7].start + 50, listed[0].start - 100] {
+    (x, y) = sheet_point(tab, sample, 0.0)
+    tab.point_at(css(".sheet"), x, y)
+    tab.pointer_down()
+    tab.pointer_up()
+
+    // The second click is in a lull, and changes nothing.
+    expect tab.texts(css(".closer h3")) == [titles[7]]
+  }
+
+  tab.click("Next event")
+  expect tab.texts(css(".closer h3")) == [titles[0]]
+  tab.click("Previous event")
+  tab.click("Previous event")
+  expect tab.texts(css(".closer h3")) == [titles[6]]
+}
+
+test "the close-up says when the stop cut the ink off, and when nothing could have been caught" {
+  entry = Entry { event: quake_of(first_day()), swing: 250, verdict: :missed }
+  expect explain(entry, 252)
+    == "The ink was cut off by the stop at 25.0 mm. Standing clear of the background took 25.2 mm, which is beyond the stops."
+}

@@ -1,0 +1,49 @@
+// One event under the magnifying glass, with the lines that it was judged by.
+import ../rules/events { Event, samples_per_day }
+import ../rules/pen { samples_per_second, stop }
+import ../rules/trial { Trial }
+import ../rules/verdicts { Entry }
+import ./brush { Brush, box }
+import ./colors
+import ./strip { Strip, ground_zoom }
+
+// This much of the lull shows on either side of the event.
+const lull = 2 * samples_per_second
+const margin = 10.0
+
+fn extent(event: Event) -> (Int, Int) {
+  (max(event.start - lull, 0), min(event.end + lull, samples_per_day))
+}
+
+pub fn close_up_zoom(trial: Trial, event: Event) -> Int {
+  (start, end) = extent(event)
+  ground_zoom(trial.ground[start..end])
+}
+
+pub fn draw_close_up(brush: Brush, trial: Trial, entry: Entry, shows_ground: Bool) {
+  (start, end) = extent(entry.event)
+  strip = Strip { area: box(0.0, margin, brush.width, brush.height - 2.0 * margin), start, end }
+  brush.fill(box(0.0, 0.0, brush.width, brush.height), colors.paper)
+  if strip.span(entry) is some(span) { brush.fill(span, "{colors.of_entry(entry)}10") }
+
+  top = strip.y(F64(trial.logbook.background))
+  brush.fill(box(0.0, top, brush.width, 2.0 * (strip.area.middle() - top)), colors.background)
+  threshold = trial.logbook.threshold()
+  for side in [-1, 1] {
+    brush.line(level(strip, side * stop), colors.alarm, width: 2.0)
+    if threshold <= stop {
+      brush.dashes(level(strip, side * threshold), colors.success, width: 1.5)
+    }
+  }
+
+  strip.draw_ink(brush, trial.poses, 2.2)
+  if shows_ground {
+    strip.draw_ground(brush, trial.ground, close_up_zoom(trial, entry.event), 1.4)
+  }
+}
+
+// A line right across the strip, at the height of this ink.
+fn level(strip: Strip, ink: Int) -> List<(F64, F64)> {
+  y = strip.y(F64(ink))
+  [(strip.area.x, y), (strip.area.right(), y)]
+}
