@@ -41,3 +41,5 @@ html, body, .page { background: var(--wall) }
 .key-background::before { border-top: 10px solid #d5d0c8 }
 .key-threshold::before { border-top: 2px dashed #1d7442 }
 .key-stop::before { border-top: 2px solid #b3261e }
+.key-bench::before { border-top: 3px dashed #1878c8 }
+.legend .key-dot::before { width: 10px; height: 10px; border-radius: 50%; background: #73684f }

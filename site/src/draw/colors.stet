@@ -17,6 +17,7 @@ pub const iron_bar: [Str] = ["#23282d", "#69737c", "#363d44", "#171a1d"]
 pub const ground = "#f08a3c"
 pub const background = "#d5d0c8"
 pub const success = "#1d7442"
+pub const blueprint = "#1878c8"
 pub const pencil = "#73684f"
 pub const ruling = "#e3d8b9"
 

@@ -1,6 +1,7 @@
 // Which speeds of shaking an instrument magnifies, and which it misses.
 import math { tau }
-import ./events { Event }
+import ./events { Event, Kind }
+import ./ground { swell_hertz }
 import ./parts { Instrument }
 import ./pen { friction, ink_per_mm, link_damping }
 import ./verdicts { Entry }
@@ -45,4 +46,25 @@ pub fn farthest(ground: [F64]) -> F64 { ground.map(microns => microns.abs()).max
 // How many times larger the pen really drew an event.
 pub fn measured_magnification(ground: [F64], entry: Entry) -> F64 {
   F64(entry.swing) / F64(ink_per_mm) * 1000.0 / ground_swing(ground, entry.event)
+}
+
+// A speed of shaking, named for what shakes at it.
+pub data Band { key name: Text, hertz: F64, is_wanted: Bool }
+
+// From the slowest to the fastest. Those that are wanted are those of this day's earthquakes.
+pub fn bands(entries: [Entry]) -> List<Band> {
+  swell = Band { name: "Sea swell", hertz: swell_hertz, is_wanted: false }
+  [swell] + Kind.all.map(kind => {
+    is_wanted = kind.is_quake and entries.any(entry => entry.event.kind == kind)
+    Band { name: kind.label, hertz: kind.hertz, is_wanted }
+  })
+}
+
+// Below this, even a shake of a whole millimeter leaves too little ink to be caught.
+pub const missed_below = 2.0
+const faint_below = 20.0
+
+pub fn describe(times: F64) -> Text {
+  if times < missed_below { return "Missed" }
+  "{if times < faint_below { "Faint" } else { "Magnified" }} ×{times.floor().to_fixed(0)}"
 }

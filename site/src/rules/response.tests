@@ -26,3 +26,5 @@ test "5 mm of ink for 50 microns of ground is a hundred times" {
   entry = Entry { event, swing: 50, verdict: :caught }
   expect measured_magnification([900.0, 20.0, -50.0, 900.0], entry) == 100.0
 }
+
+expect [1.9, 2.0, 19.9, 20.0].map(describe) == ["Missed", "Faint ×2", "Faint ×19", "Magnified ×20"]

@@ -6,6 +6,7 @@ import ../rules/trial { Trial }
 import ../rules/verdicts { Entry }
 import ./event_log { EventLog }
 import ./paper { Paper }
+import ./speeds { Speeds }
 
 // The report goes while a day is playing, so it's never given a second trial.
 pub view Report(trial: Frozen<Trial>) {
@@ -14,6 +15,7 @@ pub view Report(trial: Frozen<Trial>) {
   <section id="report" class="report light" aria-label="The day's record" tabindex="-1">
     <Summary trial={trial}/>
     <Paper trial={trial} chosen={edit @chosen}/>
+    <Speeds trial={trial}/>
     <EventLog trial={trial}/>
   </section>
 }

@@ -1,0 +1,38 @@
+import test_tabs { BrowserTab, css }
+import ../helpers { build_good_pen, open_workshop, run_day }
+import ../rules/day { Day }
+import ../rules/places { recipe }
+
+with test_tabs
+
+const ink = (0x1c, 0x21, 0x50)
+const green = (0x1d, 0x74, 0x42)
+
+// The chart spans 0.12 to 12 shakes a second, and has 60 pixels for each factor of ten above ×0.3.
+fn chart_color(tab: BrowserTab, hertz: F64, times: F64) -> (Int, Int, Int) {
+  x = 46.0 + (tab.bounding_box(css(".chart")).width - 48.0) * (hertz / 0.12).log10() / 2.0
+  color = tab.color_at(css(".chart"), x, 264.0 - 60.0 * (times / 0.3).log10())
+  (color.r, color.g, color.b)
+}
+
+// These figures were worked out separately, from the transfer function of 8 kg on 160 N/m with a
+// drag of 35 N s/m, levers of ×40 and a link of 1.6 Hz.
+test "the chart and its figures are of the pen that ran, even after its parts are changed" {
+  set_time_limit(120s)
+  tab = open_workshop()
+  build_good_pen(tab)
+  run_day(tab)
+  expect tab.count(css(".key-bench")) == 0
+  tab.click("Stiff")
+  expect tab.count(css(".key-bench")) == 1
+
+  expect tab.texts(css(".bands dd"))
+    == ["Faint ×3", "Faint ×14", "Magnified ×44", "Magnified ×26", "Faint ×6", "Faint ×2"]
+  expect tab.texts(css(".wanted dt")) == ["Regional earthquake"]
+  expect chart_color(tab, 0.4, 14.4) == ink and chart_color(tab, 1.8, 27.0) == ink
+  expect chart_color(tab, 1.8, 40.0) != ink
+
+  // The earthquake, at about 0.9 a second, was drawn near the curve.
+  quakes = Day(recipe(:attic), 1).timetable.events.filter(event => event.kind.is_quake)
+  expect chart_color(tab, quakes[0].hertz, 44.6) == green
+}
