@@ -17,7 +17,7 @@ html, body, .page { background: var(--wall) }
 .masthead { display: flex; align-items: center; justify-content: space-between; gap: 1rem; padding: 0.7rem 0 0.3rem }
 .masthead h1 { color: #f3d58a; font-size: clamp(1.25rem, 4vw, 1.75rem) }
 
-.workshop { display: grid; grid-template-columns: minmax(0, 1fr) 22rem; gap: 1.25rem; align-items: start }
+.workshop { display: grid; grid-template-columns: minmax(0, 1fr) 22rem; grid-template-rows: auto 1fr; gap: 1.25rem; align-items: start }
 .bench [role=tabpanel] { margin: 0; padding: 0 }
 .sidebar { display: grid; gap: 1rem; padding: 0.9rem; border-radius: 12px; background: var(--panel) }
 
@@ -25,7 +25,7 @@ html, body, .page { background: var(--wall) }
 
 /* The parts stay beside the report, so that they can be changed while it's being read. */
 @media (min-width: 941px) {
-  .sidebar { position: sticky; top: 0.75rem; max-height: calc(100dvh - 1.5rem); overflow-y: auto }
+  .sidebar { grid-area: 1 / 2 / span 2; position: sticky; top: 0.75rem; max-height: calc(100dvh - 1.5rem); overflow-y: auto }
 }
 
 @media (max-width: 940px) {
@@ -37,7 +37,7 @@ html, body, .page { background: var(--wall) }
 .legend li { display: flex; align-items: center; gap: 0.4rem; margin: 0 }
 .legend li::before { content: ""; width: 1.3rem }
 .key-ink::before { border-top: 3px solid #1c2150 }
-.key-ground::before { border-top: 3px solid #f08a3c }
+.key-ground::before { border-top: 3px solid #ec7620 }
 .key-background::before { border-top: 10px solid #d5d0c8 }
 .key-threshold::before { border-top: 2px dashed #1d7442 }
 .key-stop::before { border-top: 2px solid #b3261e }

@@ -9,7 +9,7 @@ import ./views/stage { Stage }
 
 view Page() {
   <div class="page dark">
-    <header class="masthead">
+    <header id="top" class="masthead">
       <h1>"Build an Earthquake Pen"</h1>
     </header>
     <main class="workshop">
@@ -18,10 +18,10 @@ view Page() {
         <tabs.Panel id="places">
           <Brief/>
           <div id="table"><Stage/><Controls/></div>
-          if game.finished is some(trial) { <Report trial={trial}/> }
         </tabs.Panel>
       </div>
-      <aside class="sidebar"><Shelf/><RunButton/></aside>
+      <aside id="parts" class="sidebar"><Shelf/><RunButton/></aside>
+      if game.finished is some(trial) { <Report trial={trial}/> }
     </main>
     <tooltips.Tooltips/>
   </div>

@@ -1,9 +1,27 @@
-import test_tabs { css, open_tab, wait }
+import test_tabs { BrowserTab, css, wait }
+import ./helpers { open_workshop, run_day, scene_color }
 
-test "the instrument stands on its table" with test_tabs {
-  tab = open_tab("/")
-  wait(100ms)
-  scale = tab.bounding_box(css(".scene")).width / 960.0
-  rod = tab.color_at(css(".scene"), 596.0 * scale, 320.0 * scale)
+with test_tabs
+
+test "the instrument on the table has the link that's fitted" {
+  tab = open_workshop()
+  rod = scene_color(tab, 596.0, 320.0)
   expect (rod.r, rod.g, rod.b) == (0xc5, 0xce, 0xd4)
+  tab.click("Rubber")
+  expect scene_color(tab, 596.0, 320.0) != rod
+}
+
+fn is_in_view(tab: BrowserTab, selector: Str) -> Bool {
+  -1.0 <= tab.bounding_box(css(selector)).y < 400.0
+}
+
+test "the page fits its window, and shows the table for a run and the report after it" {
+  set_time_limit(120s)
+  tab = open_workshop()
+  tab.resize(each(360, 1280), 720)
+  run_day(tab)
+  expect is_in_view(tab, "#report") and not tab.overflows_horizontally(css("html"))
+  tab.click("Run the day")
+  wait(500ms)
+  expect is_in_view(tab, "#table")
 }

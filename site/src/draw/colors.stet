@@ -14,7 +14,7 @@ pub const brass_bar: [Str] = ["#9a7228", "#f3d58a", "#c4933c", "#6f4f19"]
 pub const iron_bar: [Str] = ["#23282d", "#69737c", "#363d44", "#171a1d"]
 
 // These are for paper.
-pub const ground = "#f08a3c"
+pub const ground = "#ec7620"
 pub const background = "#d5d0c8"
 pub const success = "#1d7442"
 pub const blueprint = "#1878c8"

@@ -38,12 +38,18 @@ pub fn draw_sheet(brush: Brush, trial: Trial, chosen: Int, shows_ground: Bool) {
     strip = strip_for(turn, brush.width, brush.height)
     draw_hours(brush, strip)
     for index, entry in trial.logbook.entries {
-      if strip.span(entry) is some(span) { mark_event(brush, span, entry, index == chosen) }
+      span = strip.span(entry) else continue
+      brush.fill(span, "{colors.of_entry(entry)}18", radius: 4.0)
+      if index == chosen { brush.outline(span, colors.of_entry(entry), width: 2.0) }
+
+      // An event that runs on to the next line is named only on the one that has its middle.
+      middle = (entry.event.start + entry.event.end) / 2
+      if strip.start <= middle < strip.end { label_event(brush, span, entry) }
     }
 
     strip.draw_ink(brush, trial.poses, 1.4)
     if shows_ground {
-      strip.draw_ground(brush, trial.ground, zoom, min(brush.width / 1000.0, 0.9))
+      strip.draw_ground(brush, trial.ground, zoom, (brush.width / 700.0).clamp(0.7, 1.1))
     }
   }
 }
@@ -56,11 +62,7 @@ fn draw_hours(brush: Brush, strip: Strip) {
   }
 }
 
-fn mark_event(brush: Brush, span: Box, entry: Entry, is_chosen: Bool) {
-  color = colors.of_entry(entry)
-  brush.fill(span, "{color}18", radius: 4.0)
-  if is_chosen { brush.outline(span, color, width: 2.0) }
-
+fn label_event(brush: Brush, span: Box, entry: Entry) {
   sign = match entry.verdict {
     :caught => if entry.is_false_alarm() { "!" } else { "✓" }
     :missed => "✗"
@@ -71,5 +73,5 @@ fn mark_event(brush: Brush, span: Box, entry: Entry, is_chosen: Bool) {
   label = "{sign} {entry.event.kind.label}"
   fits = 6.0 * F64(label.char_count()) < span.width + 8.0
   at = (span.x + span.width / 2.0, span.y - 8.0)
-  brush.text(if fits { label } else { sign }, at, color, align: :center, size: 11)
+  brush.text(if fits { label } else { sign }, at, colors.of_entry(entry), align: :center, size: 11)
 }

@@ -13,5 +13,5 @@
 
 .clock { font-size: 1.25rem; font-weight: 600; font-variant-numeric: tabular-nums }
 progress { flex: 1 1 8rem; width: auto }
-.run { min-height: 2.9rem; background: var(--brass); color: #2a1c05; font-size: 1.05rem; font-weight: 700 }
+.run { position: sticky; bottom: 0.5rem; min-height: 2.9rem; background: var(--brass); color: #2a1c05; font-size: 1.05rem; font-weight: 700 }
 .run:hover { background: #f3d58a }

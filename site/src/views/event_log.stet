@@ -45,7 +45,7 @@ pub view EventLog(trial: Frozen<Trial>) {
       <b class="totals">
         "{@totals.quakes_caught + @totals.false_alarms} caught, {@totals.missed} missed, {@totals.ignored} correctly ignored."
       </b>
-      " The background scribble was {millimeters(@logbook.background)}, so a mark had to reach "
+      " The background scribble stayed within {millimeters(@logbook.background)}, so a mark had to reach "
       "{clear_factor} times that, {millimeters(@logbook.threshold())}, to be caught."
     </p>
     <data_table.Table table={@table} label="Every event">

@@ -1,10 +1,10 @@
 .report {
   --background: var(--paper);
   --card: var(--paper);
+  --row-background: var(--paper);
   display: grid;
   grid-template-columns: minmax(0, 1fr);
   gap: 1.6rem;
-  margin-top: 1.25rem;
   padding: clamp(0.8rem, 2.5vw, 1.6rem);
   border-radius: 12px;
   outline: none;
@@ -20,6 +20,8 @@
 .summary > :first-child { flex: 1 1 20rem }
 .summary h2 { margin: 0 0 0.5rem; font: 700 1.6rem / 1.15 var(--font-heading) }
 .advice { margin: 0; padding-left: 0.8rem; border-left: 3px solid var(--brass); font-size: 1rem }
+
+.onward { margin-top: 0.8rem }
 
 .goals { margin: 0; padding: 0; color: #73684f; list-style: none }
 .goals li { margin: 0 }

@@ -1,9 +1,11 @@
 // What the paper shows, once the day is over.
 import ../rules/advice { advise, wording }
 import ../rules/pen { stop }
-import ../rules/score { Goal, Tally, is_met, tally }
+import ../rules/places { Place }
+import ../rules/score { Goal, Tally, is_met, stars, tally }
 import ../rules/trial { Trial }
 import ../rules/verdicts { Entry }
+import ../workshop
 import ./event_log { EventLog }
 import ./paper { Paper }
 import ./speeds { Speeds }
@@ -35,6 +37,7 @@ view Summary(trial: Frozen<Trial>) {
     <div>
       <h2>{headline(@totals)}</h2>
       <p class="advice">{wording(advise(trial))}</p>
+      <Onward is_won={stars(trial.logbook) == Goal.all.size}/>
     </div>
     <div>
       <ul class="goals">
@@ -51,6 +54,21 @@ view Summary(trial: Frozen<Trial>) {
       if @totals.quakes_caught == 0 { <small>"No stars until an earthquake is caught."</small> }
     </div>
   </header>
+}
+
+view Onward(is_won: Bool) {
+  fn move_on(place: Place) {
+    Window.scroll_to("top")
+    workshop.go_to(place)
+  }
+
+  if not is_won {
+    <button class="onward narrow-only" on.click={Window.scroll_to("parts")}>
+      "Back to the parts"
+    </button>
+  } else if Place.all.get(Int(workshop.outing.place) + 1) is some(next) {
+    <button class="onward primary" on.click={move_on(next)}>"Next: {next.label}"</button>
+  }
 }
 
 fn headline(totals: Tally) -> Text {

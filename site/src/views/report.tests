@@ -76,7 +76,10 @@ test "the log is of the chosen place and day, and goes when either changes" {
   swaying = Instrument { ..first_try, weight: :anvil, spring: :soft }
   (rows, background) = expected_log(swaying, Day(recipe(:lighthouse), 77))
   expect tab.texts(css("tbody tr")) == rows and rows.size == 9 and background > 20
-  expect tab.has_text(css("#report"), "scribble was {(F64(background) / 10.0).to_fixed(1)} mm")
+  expect tab.has_text(
+    css("#report"),
+    "scribble stayed within {(F64(background) / 10.0).to_fixed(1)} mm",
+  )
   expect tab.has_text(css("#report"), "that, {(F64(background) * 0.3).to_fixed(1)} mm")
 
   tab.click(role(:button, "Verdict"))
@@ -103,4 +106,19 @@ test "two tabs that run at once each keep their own parts, and the better score 
   first.click("Skip to the end")
   expect first.texts(css("#report h2")) == ["Caught 0 of 1 earthquake, with 4 false alarms"]
   expect best_stars(first) == "3 of 3 stars" and best_stars(second) == "3 of 3 stars"
+}
+
+test "on a phone, a loss leads back to the parts, and a win on to the next place" {
+  set_time_limit(120s)
+  tab = open_workshop()
+  tab.resize(390, 600)
+  run_day(tab)
+  tab.click("Back to the parts")
+  expect tab.bounding_box(css("#parts")).y.abs() < 1.0
+  expect not tab.is_visible("Next: Tram street")
+  build_good_pen(tab)
+  run_day(tab)
+  tab.click("Next: Tram street")
+  expect tab.has_text(css(".brief"), "number 12") and tab.count(css("#report")) == 0
+  expect tab.bounding_box(css(".brief")).y > 0.0
 }
