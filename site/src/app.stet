@@ -2,6 +2,7 @@ import widgets/tabs
 import widgets/tooltips
 import ./game
 import ./views/controls { Controls, RunButton }
+import ./views/help { Help }
 import ./views/outing { Brief, PlaceTabs }
 import ./views/report { Report }
 import ./views/shelf { Shelf }
@@ -11,6 +12,7 @@ view Page() {
   <div class="page dark">
     <header id="top" class="masthead">
       <h1>"Build an Earthquake Pen"</h1>
+      <Help/>
     </header>
     <main class="workshop">
       <div class="bench">

@@ -25,3 +25,14 @@ test "the page fits its window, and shows the table for a run and the report aft
   wait(500ms)
   expect is_in_view(tab, "#table")
 }
+
+test "the help gives the rules' numbers" {
+  tab = open_workshop()
+  tab.click("How it works")
+  for words in ["at least 1.0 mm", "reaches 3 times", "25.0 mm to each side"] {
+    expect tab.has_text(css("dialog"), words)
+  }
+
+  tab.click("Got it")
+  expect tab.count(css("dialog")) == 0
+}

@@ -1,0 +1,44 @@
+// How a seismograph works, and how the paper is read.
+import icons { Icon }
+import widgets/dialog
+import ../rules/pen { millimeters, stop }
+import ../rules/verdicts { clear_factor, least_background }
+
+pub view Help() {
+  var is_open = false
+
+  <button class="ghost" aria-label="How it works" on.click={@is_open = true}>
+    <Icon name={icons.lightbulb}/><span class="wide-only">"How it works"</span>
+  </button>
+  if @is_open {
+    <dialog.Dialog class="help" aria-label="How a seismograph works" on.close={@is_open = false}>
+      <h2 tabindex="-1" autofocus>"How a seismograph works"</h2>
+      <Parts/>
+      <Reading/>
+      <button class="primary" on.click={@is_open = false}>"Got it"</button>
+    </dialog.Dialog>
+  }
+}
+
+view Parts() {
+  <p>
+    "When the ground moves, a hanging weight is left behind, and the pen draws the difference. "
+    "Far earthquakes sway slowly, and trams rattle fast, so the trick is to listen at the right speed."
+  </p>
+  <ul>
+    <li><b>"The weight and spring"</b>" miss whatever is slower than their own bounce."</li>
+    <li><b>"Oil"</b>" stops the weight from ringing on afterward."</li>
+    <li><b>"Levers"</b>" magnify everything, including the friction of the nib."</li>
+    <li><b>"A soft link"</b>" soaks up fast shaking before it gets to the pen."</li>
+  </ul>
+}
+
+view Reading() {
+  <h3>"Reading the paper"</h3>
+  <p>
+    "The background scribble is the pen's widest swing between events, and counts as at least "
+    "{millimeters(least_background)}. An event is caught if its ink reaches {clear_factor} times that. "
+    "A tram or a footstep that's caught is a false alarm. The pen records nothing beyond its stops, "
+    "which are {millimeters(stop)} to each side."
+  </p>
+}
