@@ -25,7 +25,7 @@ html, body, .page { background: var(--wall) }
 
 /* The parts stay beside the report, so that they can be changed while it's being read. */
 @media (min-width: 941px) {
-  .sidebar { grid-area: 1 / 2 / span 2; position: sticky; top: 0.75rem; max-height: calc(100dvh - 1.5rem); overflow-y: auto }
+  .sidebar { grid-area: 1 / 2 / span 2; position: sticky; top: 0.75rem; max-height: calc(100dvh - 4.2rem); overflow-y: auto }
 }
 
 @media (max-width: 940px) {

@@ -36,3 +36,8 @@ test "the help gives the rules' numbers" {
   tab.click("Got it")
   expect tab.count(css("dialog")) == 0
 }
+
+test "clicking about at random breaks nothing" {
+  set_time_limit(180s)
+  open_workshop().run_random_steps(40)
+}

@@ -5,7 +5,7 @@ import ./rules/parts { Instrument, Link, Oil, Ratio, Spring, Weight, first_try }
 import ./rules/places { Place }
 import ./rules/score { Stars }
 
-const last_day = 9999
+pub const last_day = 9999
 
 // A day's number is its seed.
 pub type DayNumber = Int where 1 <= it <= last_day, "Choose a day from 1 to 9999."

@@ -18,7 +18,14 @@ pub const scene_height = 500.0
 // Between runs, it's always mid-morning.
 const bench_hour = 10.15
 
-pub data Scene { place: Place, instrument: Instrument, now: Snapshot, is_running: Bool }
+// `is_steady` keeps the table from being drawn shaking, for those who prefer less motion.
+pub data Scene {
+  place: Place,
+  instrument: Instrument,
+  now: Snapshot,
+  is_running: Bool,
+  is_steady: Bool,
+}
 
 // `poses` are those whose ink is on the drum.
 pub fn draw_scene(brush: Brush, scene: Scene, poses: [Pose]) {
@@ -27,7 +34,7 @@ pub fn draw_scene(brush: Brush, scene: Scene, poses: [Pose]) {
   draw_room(brush, box(0.0, 0.0, scene_width, scene_height), scene.place, hour, scene.now.passing)
 
   // The table really moves by less than a pixel.
-  lift = 5.0 * (scene.now.microns / 300.0).tanh()
+  lift = if scene.is_steady { 0.0 } else { 5.0 * (scene.now.microns / 300.0).tanh() }
   brush.moved((0.0, -lift), () => {
     draw_table(brush)
     draw_drum(brush, poses, scene.now.sample, scene.is_running)

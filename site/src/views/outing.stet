@@ -35,6 +35,7 @@ pub view Brief() {
       <input
         id="day"
         inputmode="numeric"
+        data-tip="From 1 to {workshop.last_day}. The same number always gives the same day."
         value={workshop.outing.day}
         on.change={workshop.choose_day(value)}
       />

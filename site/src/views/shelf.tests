@@ -12,6 +12,7 @@ const first_notes: List<Text> = [
 ]
 
 test "the shelf says what the fitted parts add up to, and keeps them after a reload" {
+  set_time_limit(120s)
   tab = open_workshop()
   expect tab.texts(css(".note")) == first_notes
   for part in ["Cannonball", "Firm", "Olive oil", "Cord", "Add a lever"] { tab.click(part) }

@@ -9,6 +9,8 @@ import ./picture { Picture }
 const handle_width = 130.0
 
 pub view Stage() {
+  var is_steady = Window.matches_media("(prefers-reduced-motion: reduce)")
+
   // Another tab may change the parts, but a day goes on with those that it started with.
   live instrument = game.playing?.instrument else workshop.instrument
   live shown = Scene {
@@ -16,6 +18,7 @@ pub view Stage() {
     instrument: @instrument,
     now: game.now,
     is_running: game.is_running,
+    is_steady: @is_steady,
   }
 
   fn paint(brush: Brush) {

@@ -1,5 +1,9 @@
+import math { tau }
 import test_tabs { BrowserTab, css, wait }
-import ../helpers { is_ink, open_workshop, scene_color }
+import ../helpers { build_good_pen, good_pen, is_ink, open_workshop, scene_color }
+import ../rules/day { Day }
+import ../rules/pen { record }
+import ../rules/places { recipe }
 
 with test_tabs
 
@@ -55,4 +59,32 @@ test "a tram passes the window while it shakes the table" {
   tab.click("Tram")
   wait(3s)
   expect is_tram_outside(tab)
+}
+
+test "the drum has the day's ink so far, and with reduced motion it's drawn still in an earthquake" {
+  set_time_limit(120s)
+  tab = open_workshop()
+  build_good_pen(tab)
+  tab.set_reduced_motion(true)
+  tab.reload()
+  wait(500ms)
+  tab.click("Run the day")
+  wait(11_250ms)
+  tab.click("Pause")
+  tab.resize(1400, 800, pixel_ratio: 2.0)
+  wait(500ms)
+  expect tab.texts(css(".clock")) == ["11:15"]
+  expect tab.texts(css(".captions span")) == ["Regional earthquake"]
+
+  ink = record(good_pen, Day(recipe(:attic), 1).ground)[..6751].map(pose => Int(pose.ink))
+  expect is_nib_at(tab, F64(ink[6750]) / 10.0)
+
+  // The drum has a radius of 104 about x = 822, and turns once in 3600 samples.
+  lowest = ink.min() else 0
+  turns_ago = F64(6750 - (ink.find(lowest) else 0)) / 3600.0
+  x = 822.0 + 104.0 * ((-60.0 / 104.0).asin() + tau * turns_ago).sin()
+  y = 262.0 - 0.18 * F64(lowest)
+  expect lowest < -50
+    and is_ink(scene_color(tab, x, y))
+    and not is_ink(scene_color(tab, x, y + 2.0))
 }
