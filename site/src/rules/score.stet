@@ -7,6 +7,10 @@ pub data Tally { quakes_caught: Int = 0, false_alarms: Int = 0, missed: Int = 0,
 pub fn tally(entries: [Entry]) -> Tally {
   // No event is counted twice, or left out.
   claim result.quakes_caught + result.false_alarms + result.missed + result.ignored == entries.size
+  claim result.missed == entries.count(entry => entry.verdict == :missed)
+  claim result.false_alarms == entries.count(entry => entry.is_false_alarm())
+  claim result.quakes_caught
+    == entries.count(entry => entry.verdict == :caught and entry.event.kind.is_quake)
 
   var totals = Tally {}
   for entry in entries {
@@ -44,6 +48,14 @@ pub fn stars(logbook: Logbook) -> Stars {
   // A pen that's too dead to draw anything earns nothing for ignoring the trams.
   claim result == 0
     or any entry in logbook.entries { entry.event.kind.is_quake and entry.verdict == :caught }
+
+  // Nobody is told that a record is perfect when it has a fault, nor denied that when it hasn't.
+  spec totals = tally(logbook.entries)
+  claim (result == 3)
+    == (totals.quakes_caught > 0
+      and totals.missed == 0
+      and totals.false_alarms == 0
+      and every entry in logbook.entries { entry.swing < 250 })
 
   Goal.all.count(goal => is_met(goal, logbook))
 }
