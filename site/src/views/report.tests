@@ -43,6 +43,7 @@ test "the first day plays to its end by itself, and records only the trams" {
   expect tab.texts(css("#report h2")) == ["Caught 0 of 1 earthquake, with 4 false alarms"]
   expect tab.texts(css(".totals")) == ["4 caught, 1 missed, 3 correctly ignored."]
   expect tab.texts(css("tbody tr")) == expected_log(first_try, Day(recipe(:attic), 1)).0
+  expect tab.texts(css(".closer .badge")) == ["Missed"]
   expect tab.has_text(css(".advice"), "a heavier weight or a softer spring")
   expect tab.count(css(".goals .earned")) == 0 and best_stars(tab) == "0 of 3 stars"
 }
@@ -60,6 +61,7 @@ test "a good pen earns three stars, which outlast a worse run and a reload" {
   run_day(tab)
   expect tab.texts(css(".goals li"))
     == ["★ Catch every earthquake", "☆ Raise no false alarm", "★ Keep the pen off its stops"]
+  expect tab.texts(css(".closer .badge")) == ["Caught: false alarm"]
   tab.reload()
   expect best_stars(tab) == "3 of 3 stars"
   go_to(tab, "Tram street")

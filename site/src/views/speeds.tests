@@ -6,6 +6,7 @@ import ../rules/places { recipe }
 with test_tabs
 
 const ink = (0x1c, 0x21, 0x50)
+const blue = (0x18, 0x78, 0xc8)
 const green = (0x1d, 0x74, 0x42)
 
 // The chart spans 0.12 to 12 shakes a second, and has 60 pixels for each factor of ten above ×0.3.
@@ -31,6 +32,10 @@ test "the chart and its figures are of the pen that ran, even after its parts ar
   expect tab.texts(css(".wanted dt")) == ["Regional earthquake"]
   expect chart_color(tab, 0.4, 14.4) == ink and chart_color(tab, 1.8, 27.0) == ink
   expect chart_color(tab, 1.8, 40.0) != ink
+
+  // With 1600 N/m the curve would be down here. It's dashed, so one point might fall in a gap.
+  stiffer = [(0.6, 3.03), (0.61, 3.13), (0.62, 3.24)]
+  expect stiffer.any(((hertz, times)) => chart_color(tab, hertz, times) == blue)
 
   // The earthquake, at about 0.9 a second, was drawn near the curve.
   quakes = Day(recipe(:attic), 1).timetable.events.filter(event => event.kind.is_quake)
