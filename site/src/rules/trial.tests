@@ -1,0 +1,53 @@
+import ./events { clock_time }
+import ./parts { first_try }
+import ./places { Place, recipe }
+import ./score { Tally, tally }
+import ./verdicts { Entry }
+
+fn logbook_of(instrument: Instrument, place: Place, day: Int) -> Logbook {
+  Trial(instrument, Day(recipe(place), day)).logbook
+}
+
+fn false_alarm_times(logbook: Logbook) -> List<Text> {
+  logbook.entries
+    .filter(entry => entry.is_false_alarm())
+    .map(entry => clock_time(entry.event.start))
+}
+
+fn entry_at(logbook: Logbook, time: Str) -> Entry {
+  logbook.entries.first_where(entry => clock_time(entry.event.start) == time)
+    else panic("no event starts then")
+}
+
+fn is_about(ink: Int, mm: F64) -> Bool { (F64(ink) / 10.0).is_near(mm, 0.04 * mm) }
+
+test "loud trams are false alarms, even on a day when the weight rings on after one" {
+  logbook = logbook_of(first_try, :attic, 2)
+  expect false_alarm_times(logbook) == ["03:08", "12:26", "14:40", "16:08"]
+  expect tally(logbook.entries) == Tally { false_alarms: 4, missed: 1, ignored: 3 }
+  footsteps = entry_at(logbook, "06:14")
+  expect footsteps.verdict == :ignored and is_about(footsteps.swing, 10.9)
+}
+
+test "on such a day, a tram under 10 mm is still ignored, and an earthquake over it is missed" {
+  logbook = logbook_of(first_try, :attic, 9999)
+  expect false_alarm_times(logbook) == ["02:26", "11:41", "13:13"]
+  tram = entry_at(logbook, "16:12")
+  expect tram.verdict == :ignored and is_about(tram.swing, 8.2)
+  quakes = logbook.entries.filter(entry => entry.event.kind.is_quake)
+  expect quakes[0].verdict == :missed and is_about(quakes[0].swing, 14.0)
+}
+
+test "a swell that fills the paper all day raises no false alarm" {
+  swaying = Instrument {
+    weight: :anvil,
+    spring: :limp,
+    oil: :medium,
+    levers: [8, 8],
+    link: :rubber,
+  }
+
+  entries = logbook_of(swaying, :lighthouse, 1).entries
+  expect entries.all(entry => 115 <= entry.swing <= 220)
+  expect tally(entries) == Tally { missed: 3, ignored: 6 }
+}
