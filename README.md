@@ -17,6 +17,7 @@ There are six places, with three stars to win in each. A day's number is its see
 - **An earthquake is caught only when its ink stands clearly above the background scribble.** The background is the pen's widest swing between events, and counts as at least 1 mm. "Clearly" means three times that.
 - **Every event is listed exactly once,** as caught, missed or correctly ignored.
 - **A pen that hits its stop records nothing beyond it.** The stops are 25 mm to each side.
+- **A loud tram or footsteps is never correctly ignored.** It's a false alarm when it stands clearly above the background, and also when its ink reaches both 10 mm and three times the widest ink in the 25 minutes just before it. So a tram that comes while the pen is still swinging widely can pass as ignored.
 
 The brief left these open, so they were decided here:
 
@@ -27,7 +28,7 @@ The brief left these open, so they were decided here:
 
 ## What's proved
 
-- For any ink, an event is caught exactly when its ink reaches three times the background, and that background is as defined above. Nothing is caught by a mark under 3 mm, or by one that any scribble between events rivals.
+- For any ink, an event is caught exactly when its ink reaches three times the background, or it's a tram or footsteps that reaches both 10 mm and three times the ink just before it. That background is as defined above. Apart from such a tram or footsteps, nothing is caught by a mark under 3 mm, or by one that any scribble between events rivals.
 - The logbook has each of the day's events once, in order, and is judged from the ink that was recorded. An earthquake is never "correctly ignored", and nothing else is ever "missed". Which kinds count as earthquakes is only tested.
 - A pen that reaches past 25 mm marks exactly 25 mm, and one that doesn't marks where it is. The type of ink can hold nothing beyond the stops.
 - No two events overlap.

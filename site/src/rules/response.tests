@@ -23,7 +23,7 @@ test "the formula agrees with the moving parts, to 8% and a hair of ink" {
 
 test "5 mm of ink for 50 microns of ground is a hundred times" {
   event = Event { kind: :local, start: 1, end: 3, hertz: 1.0, microns: 1.0 }
-  entry = Entry { event, swing: 50, verdict: :caught }
+  entry = Entry { event, swing: 50, lead_in: 0, verdict: :caught }
   expect measured_magnification([900.0, 20.0, -50.0, 900.0], entry) == 100.0
 }
 

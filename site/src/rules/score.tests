@@ -3,7 +3,8 @@ import ./pen { Swing }
 import ./verdicts { Verdict }
 
 fn entry(kind: Kind, verdict: Verdict, swing: Swing = 50) -> Entry {
-  Entry { event: Event { kind, start: 0, end: 1, hertz: 1.0, microns: 1.0 }, swing, verdict }
+  event = Event { kind, start: 0, end: 1, hertz: 1.0, microns: 1.0 }
+  Entry { event, swing, lead_in: 0, verdict }
 }
 
 fn goals_met(entries: List<Entry>) -> List<Goal> {

@@ -1,5 +1,5 @@
 // Reading the paper. Only the ink is looked at, and never the true motion of the ground.
-import ./events { Event }
+import ./events { Event, samples_per_hour }
 import ./pen { Ink, Swing, ink_per_mm }
 
 // A mark stands clearly above the background when it's at least this many times as wide.
@@ -8,14 +8,24 @@ pub const clear_factor = 3
 // Even a pen at rest draws a line of some width, so the background is never less than this.
 pub const least_background = ink_per_mm
 
+// A weight that rings on after one tram can widen the background enough to hide them all. So a tram
+// or footsteps whose ink is this wide is also judged against just the minutes before it.
+pub const least_loud = 10 * ink_per_mm
+pub const minutes_before = 25
+
+// The sample at which those minutes begin.
+pub fn start_of_lead_in(event: Event) -> Int {
+  max(event.start - minutes_before * samples_per_hour / 60, 0)
+}
+
 pub table Verdict | label: Str {
   caught          | "Caught"
   missed          | "Missed"
   ignored         | "Correctly ignored"
 }
 
-// `swing` is the pen's widest during the event.
-pub data Entry { event: Event, swing: Swing, verdict: Verdict }
+// `swing` is the pen's widest during the event, and `lead_in` its widest in the minutes before.
+pub data Entry { event: Event, swing: Swing, lead_in: Swing, verdict: Verdict }
 
 // A tram or a footstep that was caught could be taken for an earthquake.
 pub fn Entry.is_false_alarm(self) -> Bool { @verdict == :caught and not @event.kind.is_quake }
@@ -26,8 +36,11 @@ pub fn Entry.outcome(self) -> Text {
 
 pub data Logbook { background: Swing, entries: List<Entry> }
 
-// The least swing that's caught.
+// The least swing that stands clear of the background.
 pub fn Logbook.threshold(self) -> Int { clear_factor * @background }
+
+// The least swing that makes a tram or footsteps a false alarm, whatever the background is.
+pub fn loud_threshold(lead_in: Swing) -> Int { max(least_loud, clear_factor * lead_in) }
 
 spec fn is_lull(events: [Event], sample: Int) -> Bool {
   every event in events { sample < event.start or event.end <= sample }
@@ -49,11 +62,14 @@ pub fn judge(trace: [Ink], events: [Event]) -> Logbook {
   claim result.entries.size == events.size
   claim every i in 0..events.size { identical(result.entries[i].event, events[i]) }
 
-  // It's caught just when its ink reaches three times the background.
+  // It's caught just when its ink reaches three times the background, or it's a loud tram or
+  // footsteps.
   claim every entry in result.entries {
-    (entry.verdict == :caught) == any sample in entry.event.start..entry.event.end {
-      trace[sample].abs() >= 3 * result.background
-    }
+    (entry.verdict == :caught)
+      == ((not entry.event.kind.is_quake and is_loud(trace, entry.event))
+        or any sample in entry.event.start..entry.event.end {
+          trace[sample].abs() >= 3 * result.background
+        })
   }
 
   // The background is the widest ink between events, or 1 mm if that's more.
@@ -71,9 +87,9 @@ pub fn judge(trace: [Ink], events: [Event]) -> Logbook {
   }
 
   // Nothing is caught by a mark that's too small to see, or that any scribble between events
-  // rivals.
+  // rivals, apart from a loud tram or footsteps.
   claim every entry in result.entries {
-    if entry.verdict == :caught {
+    if entry.verdict == :caught and (entry.event.kind.is_quake or not is_loud(trace, entry.event)) {
       any peak in entry.event.start..entry.event.end {
         trace[peak].abs() >= 30 and every sample in 0..trace.size {
           if is_lull(events, sample) { trace[peak].abs() > 2 * trace[sample].abs() }
@@ -87,30 +103,28 @@ pub fn judge(trace: [Ink], events: [Event]) -> Logbook {
 }
 
 fn read_entry(trace: [Ink], event: Event, background: Swing) -> Entry {
-  swing = widest_swing(trace, event)
-  verdict = verdict_for(event.kind.is_quake, swing >= clear_factor * background)
-  Entry { event, swing, verdict }
+  swing = widest_swing(trace, event.start, event.end)
+  lead_in = widest_swing(trace, start_of_lead_in(event), event.start)
+  stands_clear = swing >= clear_factor * background
+  verdict = verdict_for(event.kind.is_quake, stands_clear, swing >= loud_threshold(lead_in))
+  Entry { event, swing, lead_in, verdict }
 }
 
-table verdict_for(is_quake: Bool, stands_clear: Bool) -> Verdict {
-  _     | true  => :caught
-  true  | false => :missed
-  false | false => :ignored
+table verdict_for(is_quake: Bool, stands_clear: Bool, is_loud_mark: Bool) -> Verdict {
+  _     | true  | _     => :caught
+  true  | false | _     => :missed
+  false | false | true  => :caught
+  false | false | false => :ignored
 }
 
-fn widest_swing(trace: [Ink], event: Event) -> Swing {
-  claim every sample in event.start..event.end { trace[sample].abs() <= result }
-  claim any sample in event.start..event.end { trace[sample].abs() == result }
+fn widest_swing(trace: [Ink], start: Int, end: Int) -> Swing {
+  require 0 <= start and end <= trace.size
+  claim every sample in start..end { trace[sample].abs() <= result }
+  claim result == 0 or any sample in start..end { trace[sample].abs() == result }
 
-  var peak: Int = event.start
-  for sample in event.start..event.end {
-    invariant event.covers(peak)
-    invariant every seen in event.start..sample { trace[seen].abs() <= trace[peak].abs() }
-
-    if trace[sample].abs() > trace[peak].abs() { peak = sample }
-  }
-
-  trace[peak].abs()
+  var widest: Swing = 0
+  for sample in start..end { widest = max(widest, trace[sample].abs()) }
+  widest
 }
 
 spec fn is_background(trace: [Ink], events: [Event], width: Int) -> Bool {

@@ -39,6 +39,29 @@ test "a weight that's still ringing from a tram doesn't catch the next earthquak
   expect verdicts([0, 200, -150, 120, -90], [event(:tram, 1, 2), event(:local, 3, 4)])[1] == :missed
 }
 
+// The verdict on an event that draws `swing`, with one mark so many samples before it. The pen is
+// at its stop afterward, so nothing stands clear of the background.
+fn on_a_wild_day(kind: Kind, swing: Ink, mark: Ink, samples_before: Int) -> Verdict {
+  var trace: List<Ink> = List.filled(300, 0)
+  trace[300 - samples_before] = mark
+  trace.extend([swing, 250])
+  verdicts(trace, [event(kind, 300, 301)])[0]
+}
+
+test on_a_wild_day {
+  :tram, 100, 0, 1        => :caught
+  :tram, 99, 0, 1         => :ignored
+  :footsteps, -120, 40, 1 => :caught
+  :footsteps, 119, -40, 1 => :ignored
+  :tram, 250, 84, 250     => :ignored
+  :tram, 250, 84, 251     => :caught
+  :local, 250, 0, 1       => :missed
+}
+
+test "a loud tram at the very start of the day is a false alarm" {
+  expect verdicts([100, 250], [event(:tram, 0, 1)]) == [:caught]
+}
+
 test "odd days: no events, no lull, and events that are repeated or out of order" {
   expect judge([], []) == Logbook { background: 10, entries: [] }
   expect verdicts([30, 0], [event(:local, 0, 2)]) == [:caught]

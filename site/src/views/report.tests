@@ -16,10 +16,12 @@ fn expected_log(instrument: Instrument, day: Day) -> (List<Text>, Int) {
   rows = day.timetable.events.map(event => {
     ink = swings[event.start..event.end].max() else 0
     microns = day.ground[event.start..event.end].map(it => it.abs()).max() else 0.0
+    before = swings[event.start - 250..event.start].max() else 0
     verdict = match (ink >= 3 * background, event.kind is :tram | :footsteps) {
       (true, false) => "Caught"
       (true, true) => "Caught: false alarm"
       (false, false) => "Missed"
+      (false, true) if ink >= 100 and ink >= 3 * before => "Caught: false alarm"
       (false, true) => "Correctly ignored"
     }
 
