@@ -29,6 +29,7 @@ The brief left these open, so they were decided here:
 ## What's proved
 
 - For any ink, an event is caught exactly when its ink reaches three times the background, or it's a tram or footsteps that reaches both 10 mm and three times the ink just before it. That background is as defined above. Apart from such a tram or footsteps, nothing is caught by a mark under 3 mm, or by one that any scribble between events rivals.
+- The line that the close-up is given for an event is reached exactly when that event is caught.
 - The logbook has each of the day's events once, in order, and is judged from the ink that was recorded. An earthquake is never "correctly ignored", and nothing else is ever "missed". Which kinds count as earthquakes is only tested.
 - A pen that reaches past 25 mm marks exactly 25 mm, and one that doesn't marks where it is. The type of ink can hold nothing beyond the stops.
 - No two events overlap.

@@ -39,6 +39,7 @@ html, body, .page { background: var(--wall) }
 .key-ink::before { border-top: 3px solid #1c2150 }
 .key-ground::before { border-top: 3px solid #ec7620 }
 .key-background::before { border-top: 10px solid #d5d0c8 }
+.key-lead-in::before { border-top: 10px solid #a9cbe8 }
 .key-threshold::before { border-top: 2px dashed #1d7442 }
 .key-stop::before { border-top: 2px solid #b3261e }
 .key-bench::before { border-top: 3px dashed #1878c8 }

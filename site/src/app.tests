@@ -33,6 +33,7 @@ test "the help gives the rules' numbers" {
     expect tab.has_text(css("dialog"), words)
   }
 
+  expect tab.has_text(css("dialog"), "both 10.0 mm and 3 times the widest ink in the 25 minutes")
   tab.click("Got it")
   expect tab.count(css("dialog")) == 0
 }

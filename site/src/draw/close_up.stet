@@ -2,7 +2,7 @@
 import ../rules/events { Event, samples_per_day }
 import ../rules/pen { samples_per_second, stop }
 import ../rules/trial { Trial }
-import ../rules/verdicts { Entry }
+import ../rules/verdicts { Entry, start_of_lead_in }
 import ./brush { Brush, box }
 import ./colors
 import ./strip { Strip, ground_zoom }
@@ -11,8 +11,10 @@ import ./strip { Strip, ground_zoom }
 const lull = 2 * samples_per_second
 const margin = 10.0
 
+// A tram or footsteps is shown with all of the ink that it was compared with.
 fn extent(event: Event) -> (Int, Int) {
-  (max(event.start - lull, 0), min(event.end + lull, samples_per_day))
+  start = if event.kind.is_quake { max(event.start - lull, 0) } else { start_of_lead_in(event) }
+  (start, min(event.end + lull, samples_per_day))
 }
 
 pub fn close_up_zoom(trial: Trial, event: Event) -> Int {
@@ -28,7 +30,8 @@ pub fn draw_close_up(brush: Brush, trial: Trial, entry: Entry, shows_ground: Boo
 
   top = strip.y(F64(trial.logbook.background))
   brush.fill(box(0.0, top, brush.width, 2.0 * (strip.area.middle() - top)), colors.background)
-  threshold = trial.logbook.threshold()
+  if not entry.event.kind.is_quake { draw_lead_in(brush, strip, entry) }
+  threshold = trial.logbook.threshold_for(entry)
   for side in [-1, 1] {
     brush.line(level(strip, side * stop), colors.alarm, width: 2.0)
     if threshold <= stop {
@@ -40,6 +43,14 @@ pub fn draw_close_up(brush: Brush, trial: Trial, entry: Entry, shows_ground: Boo
   if shows_ground {
     strip.draw_ground(brush, trial.ground, close_up_zoom(trial, entry.event), 1.4)
   }
+}
+
+// The outline keeps it in sight where the pen was still.
+fn draw_lead_in(brush: Brush, strip: Strip, entry: Entry) {
+  top = strip.y(F64(entry.lead_in))
+  area = box(0.0, top, strip.x(entry.event.start), 2.0 * (strip.area.middle() - top))
+  brush.fill(area, colors.lead_in)
+  brush.outline(area, colors.lead_in, width: 4.0)
 }
 
 // A line right across the strip, at the height of this ink.

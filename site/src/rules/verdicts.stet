@@ -42,6 +42,12 @@ pub fn Logbook.threshold(self) -> Int { clear_factor * @background }
 // The least swing that makes a tram or footsteps a false alarm, whatever the background is.
 pub fn loud_threshold(lead_in: Swing) -> Int { max(least_loud, clear_factor * lead_in) }
 
+// The least swing at which this event would have been caught.
+pub fn Logbook.threshold_for(self, entry: Entry) -> Int {
+  if entry.event.kind.is_quake { return @threshold() }
+  min(@threshold(), loud_threshold(entry.lead_in))
+}
+
 spec fn is_lull(events: [Event], sample: Int) -> Bool {
   every event in events { sample < event.start or event.end <= sample }
 }
@@ -70,6 +76,11 @@ pub fn judge(trace: [Ink], events: [Event]) -> Logbook {
         or any sample in entry.event.start..entry.event.end {
           trace[sample].abs() >= 3 * result.background
         })
+  }
+
+  // The line that an event is shown against never belies its verdict.
+  claim every entry in result.entries {
+    (entry.verdict == :caught) == (entry.swing >= result.threshold_for(entry))
   }
 
   // The background is the widest ink between events, or 1 mm if that's more.

@@ -6,7 +6,7 @@ import ../rules/pen { millimeters }
 import ../rules/response { ground_swing }
 import ../rules/score { tally }
 import ../rules/trial { Trial }
-import ../rules/verdicts { Entry, clear_factor }
+import ../rules/verdicts { Entry, clear_factor, least_loud, minutes_before }
 
 // `index` is the event's place in the logbook.
 pub data Line { index: Int, time: Text, event: Text, ground: F64, ink: Int, verdict: Text }
@@ -45,8 +45,10 @@ pub view EventLog(trial: Frozen<Trial>) {
       <b class="totals">
         "{@totals.quakes_caught + @totals.false_alarms} caught, {@totals.missed} missed, {@totals.ignored} correctly ignored."
       </b>
-      " The background scribble stayed within {millimeters(@logbook.background)}, so a mark had to reach "
-      "{clear_factor} times that, {millimeters(@logbook.threshold())}, to be caught."
+      " The background scribble stayed within {millimeters(@logbook.background)}, so an earthquake had to reach "
+      "{clear_factor} times that, {millimeters(@logbook.threshold())}, to be caught. "
+      "A tram or footsteps was a false alarm if it reached the same, or reached both "
+      "{millimeters(least_loud)} and {clear_factor} times the widest ink in the {minutes_before} minutes before it."
     </p>
     <data_table.Table table={@table} label="Every event">
       view cell(line, field) {

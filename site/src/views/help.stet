@@ -2,7 +2,7 @@
 import icons { Icon }
 import widgets/dialog
 import ../rules/pen { millimeters, stop }
-import ../rules/verdicts { clear_factor, least_background }
+import ../rules/verdicts { clear_factor, least_background, least_loud, minutes_before }
 
 pub view Help() {
   var is_open = false
@@ -38,7 +38,11 @@ view Reading() {
   <p>
     "The background scribble is the pen's widest swing between events, and counts as at least "
     "{millimeters(least_background)}. An event is caught if its ink reaches {clear_factor} times that. "
-    "A tram or a footstep that's caught is a false alarm. The pen records nothing beyond its stops, "
-    "which are {millimeters(stop)} to each side."
+    "The pen records nothing beyond its stops, which are {millimeters(stop)} to each side."
+  </p>
+  <p>
+    "A tram or a footstep that's caught is a false alarm. So is a loud one, whatever the background: "
+    "its ink reaches both {millimeters(least_loud)} and {clear_factor} times the widest ink in the "
+    "{minutes_before} minutes before it."
   </p>
 }

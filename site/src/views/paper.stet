@@ -6,7 +6,7 @@ import ../draw/strip { ground_zoom }
 import ../rules/events { clock_time }
 import ../rules/pen { millimeters, stop }
 import ../rules/trial { Trial }
-import ../rules/verdicts { Entry }
+import ../rules/verdicts { Entry, loud_threshold, minutes_before }
 import ./event_log { Outcome }
 import ./picture { Picture }
 
@@ -49,6 +49,7 @@ pub view Paper(trial: Frozen<Trial>, edit chosen: Int) {
 view CloseUp(trial: Frozen<Trial>, edit chosen: Int, shows_ground: Bool) {
   live count = trial.logbook.entries.size
   live entry = trial.logbook.entries[@chosen]
+  live is_quake = @entry.event.kind.is_quake
   live title = "{@entry.event.kind.label} at {clock_time(@entry.event.start)}"
 
   fn step(by: Int) { @chosen = (@chosen + by).floor_mod(@count) }
@@ -79,7 +80,14 @@ view CloseUp(trial: Frozen<Trial>, edit chosen: Int, shows_ground: Bool) {
         <li class="key-ground">"The ground, enlarged ×{close_up_zoom(trial, @entry.event)}"</li>
       }
       <li class="key-background">"Background scribble"</li>
-      if trial.logbook.threshold() <= stop { <li class="key-threshold">"Clearly above it"</li> }
+      if not @is_quake {
+        <li class="key-lead-in">"The {minutes_before} minutes before"</li>
+      }
+      if trial.logbook.threshold_for(@entry) <= stop {
+        <li class="key-threshold">
+          if @is_quake { "Clearly above it" } else { "A false alarm from here" }
+        </li>
+      }
       <li class="key-stop">"The pen's stops"</li>
     </ul>
   </section>
@@ -87,6 +95,11 @@ view CloseUp(trial: Frozen<Trial>, edit chosen: Int, shows_ground: Bool) {
 
 fn explain(entry: Entry, threshold: Size) -> Text {
   reach = if entry.swing == stop { "was cut off by the stop at" } else { "reached" }
-  beyond = if threshold > stop { ", which is beyond the stops" } else { "" }
-  "The ink {reach} {millimeters(entry.swing)}. Standing clear of the background took {millimeters(threshold)}{beyond}."
+  words = "The ink {reach} {millimeters(entry.swing)}. Standing clear of the background took {to_reach(threshold)}."
+  if entry.event.kind.is_quake { return words }
+  "{words} With {millimeters(entry.lead_in)} of ink in the {minutes_before} minutes before, counting as loud took {to_reach(loud_threshold(entry.lead_in))}. Either makes a false alarm."
+}
+
+fn to_reach(threshold: Size) -> Text {
+  "{millimeters(threshold)}{if threshold > stop { ", which is beyond the stops" } else { "" }}"
 }

@@ -2,6 +2,7 @@ import test_tabs { BrowserTab, TestColor, css }
 import ../helpers { build_good_pen, good_pen, is_ink, open_workshop, run_day }
 import ../rules/day { Day }
 import ../rules/events { Event }
+import ../rules/parts { first_try }
 import ../rules/pen { record }
 import ../rules/places { recipe }
 
@@ -132,4 +133,39 @@ test "the close-up says when the stop cut the ink off, and when nothing could ha
   entry = Entry { event: quake_of(first_day()), swing: 250, lead_in: 0, verdict: :missed }
   expect explain(entry, 252)
     == "The ink was cut off by the stop at 25.0 mm. Standing clear of the background took 25.2 mm, which is beyond the stops."
+}
+
+// The close-up of a tram or footsteps begins 25 minutes before it.
+fn alarm_close_up_red(tab: BrowserTab, event: Event, sample: Int, mm: F64) -> Int {
+  across = F64(sample - event.start + 250) / F64(event.end - event.start + 450)
+  x = across * tab.bounding_box(css(".close-up")).width
+  tab.color_at(css(".close-up"), x, 110.0 - 4.0 * mm).r
+}
+
+test "the close-up of a tram or footsteps has the ink before it, and the line for a false alarm" {
+  set_time_limit(120s)
+  tab = open_workshop()
+  tab.resize(1280, 800, pixel_ratio: 2.0)
+  tab.type("Day", "2")
+  run_day(tab)
+  [tram, footsteps, ..] = Day(recipe(:attic), 2).timetable.events else panic("too few events")
+  while tab.texts(css(".closer h3")) != ["Tram at 03:08"] { tab.click("Next event") }
+  expect tab.texts(css(".closer .badge")) == ["Caught: false alarm"]
+  expect tab.has_text(css(".closer"), "counting as loud took 10.0 mm. Either makes a false alarm.")
+  expect tab.texts(css(".key-threshold")) == ["A false alarm from here"]
+  expect [10.0, -10.0].all(mm => alarm_close_up_red(tab, tram, tram.start - 248, mm) == 0x1d)
+
+  tab.click("Next event")
+  ink = record(first_try, Day(recipe(:attic), 2).ground).map(pose => F64(pose.ink).abs() / 10.0)
+  before = ink[footsteps.start - 250..footsteps.start].max() else 0.0
+  expect tab.texts(css(".closer .badge")) == ["Correctly ignored"]
+  expect tab.has_text(
+    css(".closer"),
+    "With {before.to_fixed(1)} mm of ink in the 25 minutes before",
+  )
+  expect tab.has_text(css(".closer"), "loud took {(3.0 * before).to_fixed(1)} mm, which is beyond")
+  expect tab.count(css(".key-threshold")) == 0
+  expect alarm_close_up_red(tab, footsteps, footsteps.start - 5, before - 0.5) == 0xa9
+  expect alarm_close_up_red(tab, footsteps, footsteps.start - 5, before + 1.0) != 0xa9
+  expect alarm_close_up_red(tab, footsteps, footsteps.start + 5, before - 0.5) != 0xa9
 }

@@ -50,6 +50,17 @@ test "the first day plays to its end by itself, and records only the trams" {
   expect tab.count(css(".goals .earned")) == 0 and best_stars(tab) == "0 of 3 stars"
 }
 
+test "loud trams are listed as false alarms, under words that say why" {
+  set_time_limit(120s)
+  tab = open_workshop()
+  tab.type("Day", "2")
+  run_day(tab)
+  expect tab.texts(css("#report h2")) == ["Caught 0 of 1 earthquake, with 4 false alarms"]
+  expect tab.texts(css(".totals")) == ["4 caught, 1 missed, 3 correctly ignored."]
+  expect tab.texts(css("tbody tr")) == expected_log(first_try, Day(recipe(:attic), 2)).0
+  expect tab.has_text(css("#report"), "both 10.0 mm and 3 times the widest ink in the 25 minutes")
+}
+
 test "a good pen earns three stars, which outlast a worse run and a reload" {
   set_time_limit(120s)
   tab = open_workshop()
