@@ -1,7 +1,7 @@
 import ./events { clock_time }
 import ./parts { first_try }
 import ./places { Place, recipe }
-import ./score { Tally, tally }
+import ./score { Tally, stars, tally }
 import ./verdicts { Entry }
 
 fn logbook_of(instrument: Instrument, place: Place, day: Int) -> Logbook {
@@ -50,4 +50,25 @@ test "a swell that fills the paper all day raises no false alarm" {
   entries = logbook_of(swaying, :lighthouse, 1).entries
   expect entries.all(entry => 115 <= entry.swing <= 220)
   expect tally(entries) == Tally { missed: 3, ignored: 6 }
+}
+
+test "a light weight in thick oil draws a tram at its full size" {
+  oily = Instrument { weight: :plumb_bob, spring: :limp, oil: :thick, levers: [10, 10], link: :rod }
+  logbook = logbook_of(oily, :tramway, 1)
+  expect 110 <= entry_at(logbook, "00:43").swing <= 128
+  expect tally(logbook.entries).missed == 2
+}
+
+test "a heavy weight in olive oil draws the attic's earthquake at 9.2 mm, for three stars" {
+  good = Instrument {
+    weight: :cannonball,
+    spring: :soft,
+    oil: :medium,
+    levers: [10, 4],
+    link: :cord,
+  }
+
+  logbook = logbook_of(good, :attic, 1)
+  expect is_about(logbook.entries.filter(entry => entry.event.kind.is_quake)[0].swing, 9.2)
+  expect stars(logbook) == 3
 }
