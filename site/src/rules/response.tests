@@ -1,6 +1,6 @@
 import math { tau }
-import ./parts { Link, Spring }
-import ./pen { record }
+import ./parts { Link, Oil, Spring, Weight }
+import ./pen { Motion, record }
 
 test "the formula agrees with the moving parts, to 8% and a hair of ink" {
   set_time_limit(120s)
@@ -19,6 +19,62 @@ test "the formula agrees with the moving parts, to 8% and a hair of ink" {
   // The ground moves by 2 mm, which is 20 of the ink's units.
   expected = 20.0 * magnification(instrument, hertz)
   expect F64(drawn).is_near(expected, 0.08 * expected + 0.5)
+}
+
+// The widest ink of a steady shaking that the formula says is drawn at 20 mm, which is inside the
+// stops. It's eased in, and watched for ten seconds once the weight's own bounce has died away.
+fn settled_swing(instrument: Instrument, hertz: F64, phase: F64) -> Int {
+  microns = 20_000.0 / magnification(instrument, hertz)
+  settling = 30.0 + 10.0 * instrument.weight.kilograms / instrument.oil.drag
+  var motion = Motion(), widest = 0
+  for sample in 0..(100.0 * (settling + 10.0)).to_int_clamped() {
+    seconds = F64(sample) / 100.0
+    ease = (tau / 4.0 * min(seconds / 20.0, 1.0)).sin().powi(2)
+    pose = motion.advance(instrument, ease * microns * (tau * hertz * seconds + phase).sin())
+    if seconds > settling { widest = max(widest, pose.ink.abs()) }
+  }
+
+  widest
+}
+
+// One short lever keeps the nib's friction too small to matter.
+fn with_little_friction(weight: Weight, spring: Spring, oil: Oil, link: Link) -> Instrument {
+  Instrument { weight, spring, oil, levers: [3], link }
+}
+
+test "any parts draw within 8% and 0.1 mm of the curve, at its ends and around their own bounce" {
+  set_time_limit(120s)
+  instrument =
+    with_little_friction(each(Weight.all), each(Spring.all), each(Oil.all), each(Link.all))
+
+  // The curve is steepest just beside the bounce, where a slight error in its speed shows most.
+  bounce = instrument.natural_hertz()
+  beside = 1.0 + min(instrument.damping(), 0.5)
+  for hertz in [0.12, 7.0, 12.0, bounce / beside, bounce, bounce * beside] {
+    expect 183 <= settled_swing(instrument, hertz, 0.0) <= 217
+  }
+}
+
+// The chart goes from 0.12 to 12 shakes a second.
+type Centihertz = Int where 12 <= it <= 1200
+type Degrees = Int where 0 <= it < 360
+
+test "and so they do at any speed on the chart" (
+  parts: Instrument,
+  speed: Centihertz,
+  phase: Degrees,
+) {
+  set_time_limit(120s)
+  instrument = with_little_friction(parts.weight, parts.spring, parts.oil, parts.link)
+  expect 183 <= settled_swing(instrument, F64(speed) / 100.0, tau * F64(phase) / 360.0) <= 217
+}
+
+test "and at ten shakes a second, where every crest can fall between two samples" {
+  set_time_limit(120s)
+  instrument = with_little_friction(:plumb_bob, each(Spring.all), each(Oil.all), each(Link.all))
+  for degrees in 0..36 by 2 {
+    expect 183 <= settled_swing(instrument, 10.0, tau * F64(degrees) / 360.0) <= 217
+  }
 }
 
 test "5 mm of ink for 50 microns of ground is a hundred times" {
