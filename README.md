@@ -37,7 +37,7 @@ The brief left these open, so they were decided here:
 
 ## What's only tested
 
-- The physics, which is compared with the formula that the chart draws.
+- The physics. For all 256 choices of parts, once the weight has settled, and apart from friction and the stops, steady shaking is drawn within 8% and 0.1 mm of the chart's curve.
 - That a seed repeats its day, and that the day has all of its place's events.
 - That each place can be won on its first twelve days, and on day 1 by following the hints alone.
 - All that the page shows and does. Its tests read back the figures, the list, and pixels of the drum, the sheet, the close-up and the chart.

@@ -44,9 +44,9 @@ pub data Pose { drive: F64 = 0.0, ink: Ink = 0 }
 
 // Moves on by one sample, during which the ground goes to `microns`.
 pub fn Motion.advance(edit self, instrument: Instrument, microns: F64) -> Pose {
-  @move_ground(microns / 1_000_000.0)
-  for _ in 0..steps_per_sample {
-    @move_weight(instrument)
+  jolt = @move_ground(microns / 1_000_000.0)
+  for step in 0..steps_per_sample {
+    @move_weight(instrument, if step == 0 { jolt } else { 0.0 })
     @move_pen(instrument.link, @drive(instrument))
   }
 
@@ -55,7 +55,7 @@ pub fn Motion.advance(edit self, instrument: Instrument, microns: F64) -> Pose {
 
 // Moves on by one sample, while a hand holds the weight where it gives this `drive`.
 pub fn Motion.hold(edit self, instrument: Instrument, microns: F64, drive: F64) -> Pose {
-  @move_ground(microns / 1_000_000.0)
+  _ = @move_ground(microns / 1_000_000.0)
   @weight = -drive / 1000.0 / F64(instrument.leverage())
   @weight_speed = 0.0
   for _ in 0..steps_per_sample { @move_pen(instrument.link, @drive(instrument)) }
@@ -70,21 +70,31 @@ fn Motion.pose(self, instrument: Instrument) -> Pose {
   Pose { drive: @drive(instrument) * 1000.0, ink: mark(reach) }
 }
 
-// The weight keeps its own speed, so whatever the stand gains, the weight loses against the stand.
-fn Motion.move_ground(edit self, ground: F64) {
+// Returns the speed that the stand gains.
+fn Motion.move_ground(edit self, ground: F64) -> F64 {
   speed = (ground - @ground) * F64(samples_per_second)
-  @weight_speed -= speed - @ground_speed
+  jolt = speed - @ground_speed
   @ground = ground
   @ground_speed = speed
+  jolt
 }
 
-fn Motion.move_weight(edit self, instrument: Instrument) {
+// The weight keeps its own speed, so whatever the stand gains, the weight loses against the stand.
+fn Motion.move_weight(edit self, instrument: Instrument, jolt: F64) {
   speed_per_newton = step_seconds / instrument.weight.kilograms
-  force = -instrument.spring.stiffness * @weight - instrument.oil.drag * @weight_speed
-  speed = @weight_speed + force * speed_per_newton
+  push = -instrument.spring.stiffness * @weight * speed_per_newton - jolt
+  drag = instrument.oil.drag * speed_per_newton
   slowing = friction(instrument) * speed_per_newton
-  @weight_speed = max(speed.abs() - slowing, 0.0).copysign(speed)
+  @weight_speed = next_speed(@weight_speed, push, drag, slowing: slowing)
   @weight += @weight_speed * step_seconds
+}
+
+// A part's speed after a step in which it gains `push`, loses the share `drag` of its speed, and
+// loses up to `slowing` to friction. Drag acts on the average of the old speed and the new. On the
+// old one alone it would take too much, since thick oil slows a light weight a lot within a step.
+fn next_speed(speed: F64, push: F64, drag: F64, slowing: F64 = 0.0) -> F64 {
+  free = speed * (1.0 - drag / 2.0) + push
+  max(free.abs() - slowing, 0.0).copysign(free) / (1.0 + drag / 2.0)
 }
 
 // The nib's drag on the weight, in newtons. Levers magnify it as much as they do the motion, which
@@ -93,7 +103,8 @@ pub fn friction(instrument: Instrument) -> F64 { nib_friction_newtons * F64(inst
 
 fn Motion.move_pen(edit self, link: Link, drive: F64) {
   rate = tau * link.hertz
-  @pen_speed += (rate * (drive - @pen) - 2.0 * link_damping * @pen_speed) * rate * step_seconds
+  push = rate * rate * (drive - @pen) * step_seconds
+  @pen_speed = next_speed(@pen_speed, push, 2.0 * link_damping * rate * step_seconds)
   @pen += @pen_speed * step_seconds
   if @pen.abs() >= stop_meters {
     @pen = stop_meters.copysign(@pen)

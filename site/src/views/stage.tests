@@ -79,11 +79,11 @@ test "the drum has the day's ink so far, and with reduced motion it's drawn stil
   ink = record(good_pen, Day(recipe(:attic), 1).ground)[..6751].map(pose => Int(pose.ink))
   expect is_nib_at(tab, F64(ink[6750]) / 10.0)
 
-  // The drum has a radius of 104 about x = 822, and turns once in 3600 samples.
+  // The drum has a radius of 104 about x = 822, and climbs by 24 in each turn of 3600 samples.
   lowest = ink.min() else 0
   turns_ago = F64(6750 - (ink.find(lowest) else 0)) / 3600.0
   x = 822.0 + 104.0 * ((-60.0 / 104.0).asin() + tau * turns_ago).sin()
-  y = 262.0 - 0.18 * F64(lowest)
+  y = 262.0 - 0.18 * F64(lowest) - 24.0 * turns_ago
   expect lowest < -50
     and is_ink(scene_color(tab, x, y))
     and not is_ink(scene_color(tab, x, y + 2.0))
