@@ -41,3 +41,14 @@ test "the chart and its figures are of the pen that ran, even after its parts ar
   quakes = Day(recipe(:attic), 1).timetable.events.filter(event => event.kind.is_quake)
   expect chart_color(tab, quakes[0].hertz, 44.6) == green
 }
+
+// 25 kg on 1600 N/m bounces 1.273 times a second, and with no oil that speed is magnified 1000
+// times. Levers of ×5 and a rubber link, which passes 29% of it, make that 1450.
+test "the curve goes right up the narrow peak of a weight with no oil" {
+  set_time_limit(120s)
+  tab = open_workshop()
+  tab.resize(1280, 800, pixel_ratio: 2.0)
+  for part in ["Anvil", "Rubber", "Remove a lever"] { tab.click(part) }
+  run_day(tab)
+  expect chart_color(tab, 1.273, 1380.0) == ink and chart_color(tab, 1.273, 1600.0) != ink
+}
