@@ -43,10 +43,13 @@ pub fn draw_chart(brush: Brush, trial: Trial, on_bench: Instrument) {
 }
 
 fn curve(plot: Box, instrument: Instrument) -> List<Point> {
-  List.filled_by(curve_points + 1, i => {
-    hertz = slowest * (fastest / slowest).pow(F64(i) / F64(curve_points))
-    (x_for(plot, hertz), y_for(plot, magnification(instrument, hertz)))
+  even = List.filled_by(curve_points + 1, i => {
+    slowest * (fastest / slowest).pow(F64(i) / F64(curve_points))
   })
+
+  // With no oil, the peak at the weight's own speed could fall between two of those.
+  speeds = (even + [instrument.natural_hertz()]).sorted()
+  speeds.map(hertz => (x_for(plot, hertz), y_for(plot, magnification(instrument, hertz))))
 }
 
 fn draw_scale(brush: Brush, plot: Box) {
