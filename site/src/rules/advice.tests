@@ -57,3 +57,45 @@ test "someone who only follows the advice wins each place within twenty runs" {
 
   panic("the advice went round in circles")
 }
+
+// Follows the hints to three stars, and returns the instrument that earned them.
+fn play(start: Instrument, place: Place, number: Int) -> Instrument {
+  day = Day(recipe(place), number)
+  var built = start, tried = List<Instrument>()
+  for _ in 0..30 {
+    if tried.has(built) {
+      panic("the hints led back to an instrument that was already tried")
+    }
+
+    tried.push(built)
+    trial = Trial(built, day)
+    if stars(trial.logbook) == 3 { return built }
+    follow(edit built, advise(trial))
+  }
+
+  panic("the hints didn't win in 30 runs")
+}
+
+const clogged = Instrument {
+  weight: :anvil,
+  spring: :soft,
+  oil: :thick,
+  levers: [7, 7, 7],
+  link: :cord,
+}
+
+const jumpy = Instrument {
+  weight: :cannonball,
+  spring: :stiff,
+  oil: :thin,
+  levers: [7, 6],
+  link: :cord,
+}
+
+test "the hints win the observatory from an anvil in gear oil" {
+  expect play(clogged, :observatory, 1).weight == :anvil
+}
+
+test "the hints win the dance hall from a spring that's too stiff" {
+  expect play(jumpy, :dance_hall, 1) != jumpy
+}
