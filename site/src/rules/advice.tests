@@ -30,10 +30,14 @@ fn follow(edit built: Instrument, advice: Advice) {
     :thin_the_oil => built.oil = along(Oil.all, built.oil, -1)
     :firm_the_link => built.link = along(Link.all, built.link, 1)
     :soften_the_link => built.link = along(Link.all, built.link, -1)
-    :more_leverage => built.levers = along(lever_sets, built.levers, 1)
+    :more_leverage => built.levers = lever_sets.first_where(
+      levers => Instrument { ..built, levers }.leverage() > built.leverage()
+    ) else built.levers
     :beat_friction | :slow_the_bounce if built.weight != :anvil =>
       built.weight = along(Weight.all, built.weight, 1)
-    :beat_friction | :less_leverage => built.levers = along(lever_sets, built.levers, -1)
+    :beat_friction | :less_leverage => built.levers = lever_sets.last_where(
+      levers => Instrument { ..built, levers }.leverage() < built.leverage()
+    ) else built.levers
     :slow_the_bounce => built.spring = along(Spring.all, built.spring, -1)
     :shut_out_the_background | :favor_the_small_ones if built.spring != :stiff =>
       built.spring = along(Spring.all, built.spring, 1)
@@ -98,4 +102,27 @@ test "the hints win the observatory from an anvil in gear oil" {
 
 test "the hints win the dance hall from a spring that's too stiff" {
   expect play(jumpy, :dance_hall, 1) != jumpy
+}
+
+type EarlyDay = Int where 1 <= it <= 12
+
+test "from any instrument, the hints win any of a place's first twelve days" (
+  start: Instrument,
+  place: Place,
+  number: EarlyDay,
+) {
+  set_time_limit(120s)
+  won = play(start, place, number)
+  expect advise(Trial(won, Day(recipe(place), number))) == :move_on
+}
+
+test "the hints alone earn all 18 stars, with one instrument carried from place to place" {
+  set_time_limit(120s)
+  var built = first_try, earned = 0
+  for place in Place.all {
+    built = play(built, place, 1)
+    earned += stars(Trial(built, Day(recipe(place), 1)).logbook)
+  }
+
+  expect earned == 18
 }
