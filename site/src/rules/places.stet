@@ -2,6 +2,7 @@
 import ./day { Batch, Recipe }
 import ./events { Kind }
 import ./ground { Unrest }
+import ./parts { Instrument, Levers, Link, Oil, Spring, Weight }
 
 pub table Place | label: Str {
   attic         | "The attic"
@@ -46,3 +47,20 @@ fn batches(place: Place) -> List<Batch> {
 }
 
 fn batch(count: Int, kind: Kind, microns: F64) -> Batch { Batch { kind, count, microns } }
+
+// An instrument that wins here on any day, which the hints lead toward. A search through the parts
+// found these, and slow/every_day.stet tries them on every day.
+pub fn winner(place: Place) -> Instrument {
+  match place {
+    :attic => build(:cannonball, :soft, :medium, [8, 6], :cord)
+    :tramway => build(:anvil, :limp, :medium, [8, 8], :rubber)
+    :dance_hall => build(:cannonball, :firm, :medium, [8, 7], :cord)
+    :lighthouse => build(:anvil, :stiff, :thick, [10, 9], :cord)
+    :observatory => build(:anvil, :soft, :thin, [6, 6, 5], :rubber)
+    :fault => build(:flatiron, :firm, :medium, [8, 8], :cord)
+  }
+}
+
+fn build(weight: Weight, spring: Spring, oil: Oil, levers: Levers, link: Link) -> Instrument {
+  Instrument { weight, spring, oil, levers, link }
+}

@@ -1,23 +1,7 @@
 import ./day { Day }
-import ./parts { Instrument, Levers, Link, Oil, Spring, Weight, first_try }
+import ./parts { first_try }
 import ./score { stars, tally }
 import ./trial { Trial }
-
-fn build(weight: Weight, spring: Spring, oil: Oil, levers: Levers, link: Link) -> Instrument {
-  Instrument { weight, spring, oil, levers, link }
-}
-
-// A search through the parts found these.
-fn winner(place: Place) -> Instrument {
-  match place {
-    :attic => build(:cannonball, :soft, :medium, [8, 6], :cord)
-    :tramway => build(:anvil, :limp, :medium, [8, 8], :rubber)
-    :dance_hall => build(:cannonball, :firm, :medium, [8, 6], :cord)
-    :lighthouse => build(:anvil, :stiff, :thick, [10, 9], :cord)
-    :observatory => build(:anvil, :soft, :thin, [6, 6, 5], :rubber)
-    :fault => build(:flatiron, :firm, :medium, [8, 8], :cord)
-  }
-}
 
 test "every place can be won, on any of its first twelve days" {
   set_time_limit(120s)
