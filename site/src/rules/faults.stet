@@ -1,0 +1,62 @@
+// The worst thing on a day's paper.
+import ./events { clock_time }
+import ./pen { millimeters, stop }
+import ./response { magnification }
+import ./trial { Trial }
+import ./verdicts { Logbook, clear_factor, least_background }
+
+// A missed earthquake is `buried` if it would have been caught on clean paper, and `faint` if not.
+pub type Trouble = faint | buried | false_alarm | cut_off
+
+// `index` is the event's place in the logbook.
+pub data Fault { trouble: Trouble, index: Int }
+
+// That's the faintest miss, or else the loudest false alarm, or else a swing at the stop.
+pub fn worst_fault(logbook: Logbook) -> Fault? {
+  claim (result is none) == every entry in logbook.entries {
+    entry.verdict != :missed and not entry.is_false_alarm() and entry.swing < 250
+  }
+
+  entries = logbook.entries
+  indexes = List.filled_by(entries.size, i => i)
+  misses = indexes.filter(i => entries[i].verdict == :missed)
+  if misses.min_by(i => entries[i].swing) is some(index) {
+    is_faint = entries[index].swing < clear_factor * least_background
+    return Fault { trouble: if is_faint { :faint } else { :buried }, index }
+  }
+
+  false_alarms = indexes.filter(i => entries[i].is_false_alarm())
+  if false_alarms.max_by(i => entries[i].swing) is some(index) {
+    return Fault { trouble: :false_alarm, index }
+  }
+
+  Fault { trouble: :cut_off, index: try entries.find_where(entry => entry.swing == stop) }
+}
+
+// How bad this fault is in any trial of the same day, where less is better. The second figure
+// settles a tie, as when the pen is still, or at its stop, in both trials.
+pub fn Fault.severity(self, trial: Trial) -> (F64, F64) {
+  entry = trial.logbook.entries[@index]
+  times = magnification(trial.instrument, entry.event.hertz)
+  match @trouble {
+    :faint => (-F64(entry.swing), -times)
+    :buried => {
+      all_ink = trial.poses.sum(pose => F64(pose.ink.abs()))
+      (-F64(entry.swing) / F64(trial.logbook.background), all_ink)
+    }
+    :false_alarm | :cut_off => (F64(entry.swing), times)
+  }
+}
+
+pub fn Fault.describe(self, logbook: Logbook) -> Text {
+  entry = logbook.entries[@index]
+  event = "The {entry.event.kind.label.lower_ascii()} at {clock_time(entry.event.start)}"
+  drew = "{event} drew {millimeters(entry.swing)}"
+  match @trouble {
+    :faint => "{drew}, too little to be caught."
+    :buried =>
+      "{drew}, and didn't stand clear of {millimeters(logbook.background)} of background scribble."
+    :false_alarm => "{drew}, and raised a false alarm."
+    :cut_off => "{event} drove the pen into its stop."
+  }
+}
