@@ -1,71 +1,67 @@
-// What to try next, going by the worst thing on the paper.
-import ./pen { stop }
-import ./response { share_felt, share_lost, share_passed }
+// What to try next, going by the worst thing on the paper. Each hint fits one more part of the
+// place's winner, so hints can't go in circles. Which part is found by trying each on the same day.
+import ./changes { Change, Way, is_step_toward, steps_toward }
+import ./faults { Fault, Severity, Trouble, worst_fault }
+import ./places { Place, winner }
+import ./score { stars }
 import ./trial { Trial }
-import ./verdicts { Entry, clear_factor, least_background }
 
-pub type Advice =
-  | calm_the_weight
-  | shut_out_the_background
-  | beat_friction
-  | slow_the_bounce
-  | thin_the_oil
-  | firm_the_link
-  | soften_the_link
-  | more_leverage
-  | less_leverage
-  | favor_the_small_ones
-  | move_on
+// `does_help` says whether the change eases the fault by itself. `stars` and `severity` are what
+// the day would come to after it.
+pub data Hint { fault: Fault, change: Change, does_help: Bool, stars: Int, severity: Severity }
 
-pub table wording(advice: Advice) -> Str {
-  :calm_the_weight         => "The weight goes on bouncing after the shaking ends, and that scribble buries an earthquake. Calm it with thicker oil."
-  :shut_out_the_background => "Slow swaying between events buries an earthquake. A lighter weight or a stiffer spring would ride along with it."
-  :beat_friction           => "The levers magnify the nib's friction too, and it's holding the weight still. Try a heavier weight, or less leverage."
-  :slow_the_bounce         => "The weight rides along with the earthquake, when it should be left behind. Slow its bounce with a heavier weight or a softer spring."
-  :thin_the_oil            => "The oil is so thick that it drags the weight along with the earthquake. Try a thinner one."
-  :firm_the_link           => "The link is so soft that it soaks up an earthquake too. Try a firmer one."
-  :soften_the_link         => "Quick rattles are getting through to the pen. A softer link would soak them up."
-  :more_leverage           => "An earthquake reaches the pen, but it's drawn too small. Try more leverage."
-  :less_leverage           => "Everything is drawn larger than it needs to be. Try less leverage."
-  :favor_the_small_ones    => "One earthquake hits the stop while another barely shows. Bring the weight's bounce nearer to the small one's speed."
-  :move_on                 => "A clean record. See whether it holds up on another day, or in another place."
+// There's no hint for a clean record.
+pub fn advise(trial: Trial, place: Place) -> Hint? {
+  claim (result is none) == (worst_fault(trial.logbook) is none)
+  claim if result is some(hint) { is_step_toward(hint.change, trial.instrument, winner(place)) }
+
+  fault = try worst_fault(trial.logbook)
+  hints = steps_toward(trial.instrument, winner(place)).map(change => try_out(trial, fault, change))
+  hints.min_by(hint => hint.rank(trial)) else panic("the place's winner lost this day")
 }
 
-pub fn advise(trial: Trial) -> Advice {
-  entries = trial.logbook.entries
-  quakes = entries.filter(entry => entry.event.kind.is_quake)
-  faintest = quakes.min_by(entry => entry.swing) else return :move_on
-  if faintest.verdict == :missed { return for_a_miss(trial, faintest) }
-
-  false_alarms = entries.filter(entry => entry.is_false_alarm())
-  if false_alarms.max_by(entry => entry.swing) is some(loudest) {
-    is_rival = 2 * loudest.swing > faintest.swing
-    return if is_rival and trial.instrument.link != :rubber {
-      :soften_the_link
-    } else {
-      :less_leverage
-    }
-  }
-
-  if quakes.all(entry => entry.swing < stop) { return :move_on }
-  has_room = faintest.swing >= 2 * clear_factor * least_background
-  if has_room { :less_leverage } else { :favor_the_small_ones }
+fn try_out(trial: Trial, fault: Fault, change: Change) -> Hint {
+  next = trial.rerun(change.applied_to(trial.instrument))
+  (severity, earned) = (fault.severity(next), stars(next.logbook))
+  does_help = earned == 3 or severity < fault.severity(trial)
+  Hint { fault, change, does_help, stars: earned, severity }
 }
 
-fn for_a_miss(trial: Trial, quake: Entry) -> Advice {
-  instrument = trial.instrument
-  hertz = quake.event.hertz
+// The least is best: one that wins, or else helps for a reason that can be given, or else helps.
+fn Hint.rank(self, trial: Trial) -> (Bool, Bool, Bool, Int, Severity) {
+  (@stars < 3, @cause(trial) is none, not @does_help, -@stars, @severity)
+}
 
-  if share_felt(instrument, hertz) < 0.4 {
-    return if instrument.damping() > 1.0 { :thin_the_oil } else { :slow_the_bounce }
-  }
+pub fn wording(advice: Hint?, trial: Trial) -> Text {
+  hint = advice
+    else return "A clean record. See whether it holds up on another day, or in another place."
+  var sentences: List<Text> = [hint.fault.describe(trial.logbook)]
+  if hint.cause(trial) is some(cause) { sentences.push(cause) }
+  opening = if hint.does_help { "Try" } else { "As a first step, try" }
+  sentences.push("{opening} {hint.change.describe(trial.instrument)}.")
+  sentences.join(" ")
+}
 
-  // On clean paper this mark would have been caught, so the background is to blame.
-  if quake.swing >= clear_factor * least_background {
-    if instrument.damping() < 0.2 { return :calm_the_weight }
-    return if quake.swing == stop { :less_leverage } else { :shut_out_the_background }
-  }
+// A part is only blamed if changing it helps.
+fn Hint.cause(self, trial: Trial) -> Str? {
+  if @does_help { cause_of(@fault.trouble, @change.way_from(trial.instrument)) } else { none }
+}
 
-  if share_passed(instrument, hertz) < 0.3 { return :firm_the_link }
-  if share_lost(instrument, quake.event) > 0.6 { :beat_friction } else { :more_leverage }
+table cause_of(trouble: Trouble, cure: Way) -> Str? {
+  :faint                  | :heavier or :softer  => "The weight rides along with it, when it should be left behind."
+  :faint                  | :lighter or :stiffer => "A weight that bounced faster would swing wider with it."
+  :faint                  | :thinner             => "The oil drags the weight along with it."
+  :faint                  | :more_leverage       => "The levers don't enlarge it enough."
+  :faint                  | :less_leverage       => "The levers magnify the nib's friction too, and that holds the weight still."
+  :faint or :buried       | :firmer_link         => "The link is so soft that it soaks up an earthquake too."
+  :faint                  | _                    => none
+  :buried                 | :thicker             => "The weight goes on swinging between events."
+  :buried                 | :lighter or :stiffer => "A weight that bounced faster would pick up less slow swaying."
+  :buried or :false_alarm | :heavier or :softer  => "A weight that bounced more slowly would be stirred less by quick rattles."
+  :cut_off                | :lighter or :stiffer => "A weight that bounced faster would ride along with more of it."
+  :cut_off                | :softer_link         => "The link passes too much of it to the pen."
+  _                       | :softer_link         => "Quick rattles are getting through to the pen."
+  _                       | :thicker             => "The weight swings too freely."
+  _                       | :less_leverage       => "Everything is drawn larger than it needs to be."
+  _                       | _                    => none
 }

@@ -1,83 +1,61 @@
 import ./day { Day }
-import ./parts { Instrument, Levers, Link, Oil, Spring, Weight, first_try }
-import ./places { Place, recipe }
-import ./score { stars }
+import ./parts { Instrument, Levers, Link, Oil, Ratio, Spring, Weight, first_try }
+import ./places { recipe }
 
-const lever_sets: List<Levers> = [
-  [6],
-  [4, 3],
-  [5, 4],
-  [6, 5],
-  [7, 6],
-  [8, 7],
-  [9, 9],
-  [5, 5, 5],
-  [6, 6, 5],
-  [7, 6, 6],
-  [7, 7, 7],
-]
-
-// The part that's so many places along the shelf.
-fn along<T: Equal + Copy + Owned>(shelf: [T], part: T, places: Int) -> T {
-  at = shelf.find(part) else panic("that part isn't on the shelf")
-  shelf[(at + places).clamp(0, shelf.size - 1)]
-}
-
-// Makes the smallest change that the advice's words ask for.
-fn follow(edit built: Instrument, advice: Advice) {
-  match advice {
-    :calm_the_weight => built.oil = along(Oil.all, built.oil, 1)
-    :thin_the_oil => built.oil = along(Oil.all, built.oil, -1)
-    :firm_the_link => built.link = along(Link.all, built.link, 1)
-    :soften_the_link => built.link = along(Link.all, built.link, -1)
-    :more_leverage => built.levers = lever_sets.first_where(
-      levers => Instrument { ..built, levers }.leverage() > built.leverage()
-    ) else built.levers
-    :beat_friction | :slow_the_bounce if built.weight != :anvil =>
-      built.weight = along(Weight.all, built.weight, 1)
-    :beat_friction | :less_leverage => built.levers = lever_sets.last_where(
-      levers => Instrument { ..built, levers }.leverage() < built.leverage()
-    ) else built.levers
-    :slow_the_bounce => built.spring = along(Spring.all, built.spring, -1)
-    :shut_out_the_background | :favor_the_small_ones if built.spring != :stiff =>
-      built.spring = along(Spring.all, built.spring, 1)
-    :shut_out_the_background | :favor_the_small_ones =>
-      built.weight = along(Weight.all, built.weight, -1)
-    :move_on => return
-  }
-}
-
-test "someone who only follows the advice wins each place within twenty runs" {
-  set_time_limit(120s)
-  day = Day(recipe(each(Place.all)), 1)
-  var built = first_try
-  for _ in 0..20 {
-    trial = Trial(built, day)
-    advice = advise(trial)
-    expect (advice == :move_on) == (stars(trial.logbook) == 3)
-    if advice == :move_on { return }
-    follow(edit built, advice)
+// Does as a player would, going by the hint's words alone.
+fn follow(edit built: Instrument, words: Str) {
+  part = words.cut_text(": ").1?.strip_suffix(".") else panic("the hint names no part")
+  for weight in Weight.all {
+    if part == weight.label { built.weight = weight }
   }
 
-  panic("the advice went round in circles")
+  for spring in Spring.all {
+    if part == spring.label { built.spring = spring }
+  }
+
+  for oil in Oil.all {
+    if part == oil.label { built.oil = oil }
+  }
+
+  for link in Link.all {
+    if part == link.label { built.link = link }
+  }
+
+  if part.cut_text("levers of ").1 is some(listed) {
+    ratios = listed.split(' ').list().filter_map(word => Ratio.of(try word.to_int()))
+    built.levers = Levers.of(ratios) else panic("the shelf has no such levers")
+    expect part.starts_with("×{built.leverage()} in all")
+  }
 }
 
 // Follows the hints to three stars, and returns the instrument that earned them.
 fn play(start: Instrument, place: Place, number: Int) -> Instrument {
   day = Day(recipe(place), number)
   var built = start, tried = List<Instrument>()
-  for _ in 0..30 {
+  for _ in 0..6 {
     if tried.has(built) {
       panic("the hints led back to an instrument that was already tried")
     }
 
     tried.push(built)
     trial = Trial(built, day)
-    if stars(trial.logbook) == 3 { return built }
-    follow(edit built, advise(trial))
+    advice = advise(trial, place)
+    expect (advice is none) == (stars(trial.logbook) == 3)
+    if advice is none { return built }
+    follow(edit built, wording(advice, trial))
   }
 
-  panic("the hints didn't win in 30 runs")
+  panic("the hints didn't win in six runs")
+}
+
+fn hint_for(instrument: Instrument, place: Place) -> Text {
+  trial = Trial(instrument, Day(recipe(place), 1))
+  wording(advise(trial, place), trial)
+}
+
+test "someone who only follows the advice wins each place's first twelve days" {
+  set_time_limit(120s)
+  expect play(first_try, each(Place.all), each(1..=12)) != first_try
 }
 
 const clogged = Instrument {
@@ -97,11 +75,30 @@ const jumpy = Instrument {
 }
 
 test "the hints win the observatory from an anvil in gear oil" {
+  expect hint_for(clogged, :observatory)
+    .ends_with("The oil drags the weight along with it. Try thinner oil: Lamp oil.")
   expect play(clogged, :observatory, 1).weight == :anvil
+  expect hint_for(
+    Instrument { ..clogged, oil: :thin, levers: [7, 6, 6], link: :rubber },
+    :observatory,
+  ).starts_with("A clean record.")
 }
 
 test "the hints win the dance hall from a spring that's too stiff" {
-  expect play(jumpy, :dance_hall, 1) != jumpy
+  expect play(jumpy, :dance_hall, 1) == Instrument { ..jumpy, spring: :firm }
+}
+
+test "a change that won't help by itself is called a first step, and its part isn't blamed" {
+  ringing = Instrument {
+    weight: :flatiron,
+    spring: :limp,
+    oil: :thin,
+    levers: [10, 9],
+    link: :cord,
+  }
+
+  expect hint_for(ringing, :lighthouse)
+    .ends_with("scribble. As a first step, try thicker oil: Gear oil.")
 }
 
 type EarlyDay = Int where 1 <= it <= 12
@@ -113,7 +110,7 @@ test "from any instrument, the hints win any of a place's first twelve days" (
 ) {
   set_time_limit(120s)
   won = play(start, place, number)
-  expect advise(Trial(won, Day(recipe(place), number))) == :move_on
+  expect stars(Trial(won, Day(recipe(place), number)).logbook) == 3
 }
 
 test "the hints alone earn all 18 stars, with one instrument carried from place to place" {

@@ -33,9 +33,11 @@ pub fn worst_fault(logbook: Logbook) -> Fault? {
   Fault { trouble: :cut_off, index: try entries.find_where(entry => entry.swing == stop) }
 }
 
-// How bad this fault is in any trial of the same day, where less is better. The second figure
-// settles a tie, as when the pen is still, or at its stop, in both trials.
-pub fn Fault.severity(self, trial: Trial) -> (F64, F64) {
+// Less is better. The second figure settles a tie, as when two pens are both still, or at the stop.
+pub type Severity = (F64, F64)
+
+// How bad this fault is in any trial of the same day.
+pub fn Fault.severity(self, trial: Trial) -> Severity {
   entry = trial.logbook.entries[@index]
   times = magnification(trial.instrument, entry.event.hertz)
   match @trouble {

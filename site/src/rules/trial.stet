@@ -1,5 +1,6 @@
 // One instrument, run through one day, and how well it did.
 import ./day { Day }
+import ./events { Timetable }
 import ./parts { Instrument }
 import ./pen { Pose, record }
 import ./snapshot { Snapshot, passing }
@@ -7,6 +8,7 @@ import ./verdicts { Logbook, judge }
 
 pub type Trial {
   pub readonly instrument: Instrument,
+  timetable: Timetable,
   pub readonly ground: List<F64>,
   pub readonly poses: List<Pose>,
   pub readonly logbook: Logbook,
@@ -23,7 +25,12 @@ pub fn Trial.new(instrument: Instrument, day: Day) -> Trial {
 
   poses = record(instrument, day.ground)
   logbook = judge(poses.map(pose => pose.ink), day.timetable.events)
-  Trial { instrument, ground: day.ground, poses, logbook }
+  Trial { instrument, timetable: day.timetable, ground: day.ground, poses, logbook }
+}
+
+// The same day, with another instrument.
+pub fn Trial.rerun(self, instrument: Instrument) -> Trial {
+  Trial(instrument, Day { timetable: @timetable, ground: @ground })
 }
 
 pub fn Trial.snapshot(self, sample: Int) -> Snapshot {

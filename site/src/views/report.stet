@@ -31,12 +31,14 @@ fn most_telling(entries: [Entry]) -> Int {
 }
 
 view Summary(trial: Frozen<Trial>) {
+  // This is worked out once, so that it never pairs the trial with the next place that's chosen.
+  var advice = wording(advise(trial, workshop.outing.place), trial)
   live totals = tally(trial.logbook.entries)
 
   <header class="summary">
     <div>
       <h2>{headline(@totals)}</h2>
-      <p class="advice">{wording(advise(trial))}</p>
+      <p class="advice">{@advice}</p>
       <Onward is_won={stars(trial.logbook) == Goal.all.size}/>
     </div>
     <div>

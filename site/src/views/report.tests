@@ -46,7 +46,9 @@ test "the first day plays to its end by itself, and records only the trams" {
   expect tab.texts(css(".totals")) == ["4 caught, 1 missed, 3 correctly ignored."]
   expect tab.texts(css("tbody tr")) == expected_log(first_try, Day(recipe(:attic), 1)).0
   expect tab.texts(css(".closer .badge")) == ["Missed"]
-  expect tab.has_text(css(".advice"), "a heavier weight or a softer spring")
+  expect tab.texts(css(".advice")) == [
+    "The regional earthquake at 10:21 drew 0.4 mm, too little to be caught. The weight rides along with it, when it should be left behind. Try a softer spring: Soft.",
+  ]
   expect tab.count(css(".goals .earned")) == 0 and best_stars(tab) == "0 of 3 stars"
 }
 
@@ -101,6 +103,22 @@ test "the log is of the chosen place and day, and goes when either changes" {
   expect tab.texts(css("tbody tr")).sorted() == rows
   tab.click("Another day")
   expect tab.count(css("#report")) == 0
+}
+
+test "the hint is for the chosen place and the pen that ran, and doing as it says wins" {
+  set_time_limit(120s)
+  tab = open_workshop()
+  go_to(tab, "Dance hall")
+  for part in ["Cannonball", "Lamp oil", "Cord"] { tab.click(part) }
+  tab.type("Lever 1", "7")
+  tab.type("Lever 2", "6")
+  run_day(tab)
+  hint = tab.texts(css(".advice"))
+  expect hint[0].contains("raised a false alarm") and hint[0].ends_with("a softer spring: Firm.")
+  tab.click("Firm")
+  expect tab.texts(css(".advice")) == hint
+  run_day(tab)
+  expect tab.has_text(css(".advice"), "A clean record") and best_stars(tab) == "3 of 3 stars"
 }
 
 test "a day that's abandoned earns nothing" {
