@@ -97,7 +97,8 @@ fn explain(entry: Entry, threshold: Size) -> Text {
   reach = if entry.swing == stop { "was cut off by the stop at" } else { "reached" }
   words = "The ink {reach} {millimeters(entry.swing)}. Standing clear of the background took {to_reach(threshold)}."
   if entry.event.kind.is_quake { return words }
-  "{words} With {millimeters(entry.lead_in)} of ink in the {minutes_before} minutes before, counting as loud took {to_reach(loud_threshold(entry.lead_in))}. Either makes a false alarm."
+  outcome = if entry.is_false_alarm() { "Either makes a false alarm." } else { "It did neither." }
+  "{words} With {millimeters(entry.lead_in)} of ink in the {minutes_before} minutes before, counting as loud took {to_reach(loud_threshold(entry.lead_in))}. {outcome}"
 }
 
 fn to_reach(threshold: Size) -> Text {

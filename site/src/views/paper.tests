@@ -164,7 +164,7 @@ test "the close-up of a tram or footsteps has the ink before it, and the line fo
     "With {before.to_fixed(1)} mm of ink in the 25 minutes before",
   )
   expect tab.has_text(css(".closer"), "loud took {(3.0 * before).to_fixed(1)} mm, which is beyond")
-  expect tab.count(css(".key-threshold")) == 0
+  expect tab.has_text(css(".closer"), "It did neither.") and tab.count(css(".key-threshold")) == 0
   expect alarm_close_up_red(tab, footsteps, footsteps.start - 5, before - 0.5) == 0xa9
   expect alarm_close_up_red(tab, footsteps, footsteps.start - 5, before + 1.0) != 0xa9
   expect alarm_close_up_red(tab, footsteps, footsteps.start + 5, before - 0.5) != 0xa9
