@@ -16,6 +16,12 @@ pub table Kind | label: Str            | is_quake: Bool | hertz: F64 | seconds: 
   tram         | "Tram"                | false          | 7.0        | 6
 }
 
+// Every verdict turns on this.
+claim every kind: Kind { kind.is_quake == (kind is :distant | :regional | :local) }
+
+// A player is never told that something is an earthquake, and then scored as if it weren't.
+claim every kind: Kind { kind.is_quake == kind.label.ends_with(" earthquake") }
+
 // It lasts from `start` up to `end`, and moves the ground by `microns` at the most.
 pub data Event { kind: Kind, start: Sample, end: Sample, hertz: F64, microns: F64 }
   where start < end

@@ -28,9 +28,20 @@ pub table Verdict | label: Str {
 pub data Entry { event: Event, swing: Swing, lead_in: Swing, verdict: Verdict }
 
 // A tram or a footstep that was caught could be taken for an earthquake.
-pub fn Entry.is_false_alarm(self) -> Bool { @verdict == :caught and not @event.kind.is_quake }
+pub fn Entry.is_false_alarm(self) -> Bool {
+  claim result == (@verdict == :caught and @event.kind is :tram | :footsteps)
+
+  @verdict == :caught and not @event.kind.is_quake
+}
 
 pub fn Entry.outcome(self) -> Text {
+  claim result == match @verdict {
+    :caught if @event.kind is :tram | :footsteps => "Caught: false alarm"
+    :caught => "Caught"
+    :missed => "Missed"
+    :ignored => "Correctly ignored"
+  }
+
   if @is_false_alarm() { "{@verdict.label}: false alarm" } else { @verdict.label }
 }
 
