@@ -48,10 +48,18 @@ pub fn Entry.outcome(self) -> Text {
 pub data Logbook { background: Swing, entries: List<Entry> }
 
 // The least swing that stands clear of the background.
-pub fn Logbook.threshold(self) -> Int { clear_factor * @background }
+pub fn Logbook.threshold(self) -> Int {
+  claim result == 3 * @background
+
+  clear_factor * @background
+}
 
 // The least swing that makes a tram or footsteps a false alarm, whatever the background is.
-pub fn loud_threshold(lead_in: Swing) -> Int { max(least_loud, clear_factor * lead_in) }
+pub fn loud_threshold(lead_in: Swing) -> Int {
+  claim result == max(100, 3 * lead_in)
+
+  max(least_loud, clear_factor * lead_in)
+}
 
 // The least swing at which this event would have been caught.
 pub fn Logbook.threshold_for(self, entry: Entry) -> Int {
@@ -72,12 +80,34 @@ spec fn is_loud(trace: [Ink], event: Event) -> Bool {
   }
 }
 
+// No ink from `start` up to `end` is wider, and some is as wide. An empty stretch has a width of 0.
+spec fn is_widest(trace: [Ink], start: Int, end: Int, width: Int) -> Bool {
+  if start == end { return width == 0 }
+  (every sample in start..end { trace[sample].abs() <= width })
+    and any sample in start..end { trace[sample].abs() == width }
+}
+
 pub fn judge(trace: [Ink], events: [Event]) -> Logbook {
   require events.all(event => event.end <= trace.size)
 
   // Every event is listed exactly once, in its order.
   claim result.entries.size == events.size
   claim every i in 0..events.size { identical(result.entries[i].event, events[i]) }
+
+  // Its figures are its own widest ink, and the widest in the 25 minutes before it.
+  claim every entry in result.entries {
+    is_widest(trace, entry.event.start, entry.event.end, entry.swing)
+  }
+
+  claim every entry in result.entries {
+    is_widest(trace, max(entry.event.start - 250, 0), entry.event.start, entry.lead_in)
+  }
+
+  // Nobody loses a star for a stop that the pen didn't touch, nor keeps it when the pen did.
+  claim every entry in result.entries {
+    (entry.swing < 250)
+      == every sample in entry.event.start..entry.event.end { -250 < trace[sample] < 250 }
+  }
 
   // It's caught just when its ink reaches three times the background, or it's a loud tram or
   // footsteps.

@@ -68,3 +68,13 @@ test "odd days: no events, no lull, and events that are repeated or out of order
   (early, late) = (event(:local, 0, 1), event(:tram, 2, 3))
   expect verdicts([90, 0, 0], [late, early, late]) == [:ignored, :caught, :ignored]
 }
+
+test "an event's figures take in their first and last samples, and none beyond" {
+  var trace: List<Ink> = List.filled(304, 0)
+  trace[49] = 240
+  trace[each(50, 299)] = -70
+  trace[each(300, 302)] = -60
+  trace[303] = 250
+  entry = judge(trace, [event(:tram, 300, 303)]).entries[0]
+  expect (entry.swing, entry.lead_in) == (60, 70)
+}
