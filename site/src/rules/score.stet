@@ -1,6 +1,7 @@
 // The totals and stars for a day's logbook.
-import ./pen { stop }
-import ./verdicts { Entry, Logbook }
+import ./events { Event }
+import ./pen { Ink, stop }
+import ./verdicts { Entry, Logbook, judge }
 
 pub data Tally { quakes_caught: Int = 0, false_alarms: Int = 0, missed: Int = 0, ignored: Int = 0 }
 
@@ -34,7 +35,33 @@ pub table Goal  | label: Str {
 
 pub type Stars = Int where 0 <= it <= 3
 
+// What the goals ask for. The claims below hold the code to these.
+spec fn has_a_quake(logbook: Logbook) -> Bool {
+  any entry in logbook.entries { entry.event.kind.is_quake and entry.verdict == :caught }
+}
+
+spec fn has_no_miss(logbook: Logbook) -> Bool {
+  every entry in logbook.entries { entry.verdict != :missed }
+}
+
+spec fn has_no_false_alarm(logbook: Logbook) -> Bool {
+  every entry in logbook.entries {
+    if entry.event.kind is :tram | :footsteps { entry.verdict != :caught }
+  }
+}
+
+spec fn is_off_the_stops(logbook: Logbook) -> Bool {
+  every entry in logbook.entries { entry.swing < 250 }
+}
+
 pub fn is_met(goal: Goal, logbook: Logbook) -> Bool {
+  claim result
+    == (has_a_quake(logbook) and match goal {
+      :every_quake => has_no_miss(logbook)
+      :nothing_else => has_no_false_alarm(logbook)
+      :off_the_stops => is_off_the_stops(logbook)
+    })
+
   entries = logbook.entries
   has_quake = entries.any(entry => entry.verdict == :caught and entry.event.kind.is_quake)
   has_quake and match goal {
@@ -45,6 +72,18 @@ pub fn is_met(goal: Goal, logbook: Logbook) -> Bool {
 }
 
 pub fn stars(logbook: Logbook) -> Stars {
+  // Each kind of fault costs one star, however often it comes.
+  spec faults = Int(not has_no_miss(logbook))
+    + Int(not has_no_false_alarm(logbook))
+    + Int(not is_off_the_stops(logbook))
+  claim result == if has_a_quake(logbook) { 3 - faults } else { 0 }
+
+  // The stars that are kept are the ones that the report ticks.
+  claim result
+    == Int(is_met(:every_quake, logbook))
+      + Int(is_met(:nothing_else, logbook))
+      + Int(is_met(:off_the_stops, logbook))
+
   // A pen that's too dead to draw anything earns nothing for ignoring the trams.
   claim result == 0
     or any entry in logbook.entries { entry.event.kind.is_quake and entry.verdict == :caught }
@@ -58,4 +97,13 @@ pub fn stars(logbook: Logbook) -> Stars {
       and every entry in logbook.entries { entry.swing < 250 })
 
   Goal.all.count(goal => is_met(goal, logbook))
+}
+
+// Only events' swings are scored, but a pen can't keep its star by hitting the stop between them.
+pub proof fn stops_count_all_day(trace: [Ink], events: [Event]) {
+  require events.all(event => event.end <= trace.size)
+  claim if judge(trace, events) returns logbook {
+    is_met(:off_the_stops, logbook)
+      == (has_a_quake(logbook) and every sample in 0..trace.size { -250 < trace[sample] < 250 })
+  }
 }

@@ -1,4 +1,4 @@
-import ./events { Event, Kind }
+import ./events { Kind }
 import ./pen { Swing }
 import ./verdicts { Verdict }
 
@@ -17,6 +17,20 @@ test "each kind of slip costs its own star" {
   expect goals_met([quake, entry(:distant, :missed)]) == [:nothing_else, :off_the_stops]
   expect goals_met([quake, entry(:tram, :caught)]) == [:every_quake, :off_the_stops]
   expect goals_met([entry(:local, :caught, swing: 250)]) == [:every_quake, :nothing_else]
+}
+
+test "a fault that's repeated costs no more, and all three kinds leave no star" {
+  var entries: List<Entry> = [entry(:local, :caught, swing: 249)], earned = List<Int>()
+  for slip in [
+    entry(:distant, :missed),
+    entry(:tram, :caught),
+    entry(:local, :caught, swing: 250),
+  ] {
+    entries.extend([slip, slip])
+    earned.push(stars(Logbook { background: 10, entries }))
+  }
+
+  expect earned == [2, 1, 0]
 }
 
 test "there are no stars without an earthquake" {
