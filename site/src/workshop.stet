@@ -3,6 +3,7 @@ import json { Json }
 import storage
 import ./rules/parts { Instrument, Link, Oil, Ratio, Spring, Weight, first_try }
 import ./rules/places { Place }
+import ./rules/progress { Progress }
 import ./rules/score { Stars }
 
 pub const last_day = 9999
@@ -13,11 +14,8 @@ pub type DayNumber = Int where 1 <= it <= last_day, "Choose a day from 1 to 9999
 pub data Outing { place: Place = :attic, day: DayNumber = 1 }
 Outing is Json
 
-data Progress { best: Map<Place, Stars> = Map() }
-Progress is Json
-
 live saved_instrument = storage.slot("instrument", first_try)
-live saved_progress = storage.slot("progress", Progress {})
+live saved_progress = storage.slot("progress", Progress())
 
 // Each tab has its own outing, so that one can't end another's day.
 live saved_outing = storage.slot("outing", Outing {}, area: :session)
@@ -44,8 +42,8 @@ pub fn choose_another_day() {
   choose_day((@outing.day + Random.below(last_day - 1)) % last_day + 1)
 }
 
-pub fn best_stars(place: Place) -> Stars { @saved_progress.value.best.get(place) else 0 }
+pub fn best_stars(place: Place) -> Stars { @saved_progress.value.best_stars(place) }
 
 pub fn award(place: Place, stars: Stars) {
-  @saved_progress.change(it => it.best[place] = max(stars, it.best.get(place) else 0))
+  @saved_progress.change(it => it.award(place, stars))
 }

@@ -35,6 +35,11 @@ fn expected_log(instrument: Instrument, day: Day) -> (List<Text>, Int) {
 
 fn best_stars(tab: BrowserTab) -> Text { tab.name_of(css("[aria-selected=true] .stars")) }
 
+// How many stars are lit on each place's tab.
+fn all_best_stars(tab: BrowserTab) -> List<Int> {
+  List.filled_by(6, i => tab.count(css("[role=tab]:nth-of-type({i + 1}) .earned")))
+}
+
 test "the first day plays to its end by itself, and records only the trams" {
   set_time_limit(120s)
   tab = open_workshop()
@@ -119,6 +124,34 @@ test "the hint is for the chosen place and the pen that ran, and doing as it say
   expect tab.texts(css(".advice")) == hint
   run_day(tab)
   expect tab.has_text(css(".advice"), "A clean record") and best_stars(tab) == "3 of 3 stars"
+}
+
+test "stars that were saved earlier are read, and a better day raises only its own place's" {
+  set_time_limit(120s)
+  tab = open_workshop()
+  tab.store(:local, "progress", `{"best":[["attic",1],["dance_hall",1],["fault",3]]}`)
+  tab.reload()
+  expect all_best_stars(tab) == [1, 0, 1, 0, 0, 3]
+
+  go_to(tab, "Dance hall")
+  for part in ["Cannonball", "Lamp oil", "Cord"] { tab.click(part) }
+  tab.type("Lever 1", "7")
+  tab.type("Lever 2", "6")
+  run_day(tab)
+  expect tab.count(css(".goals .earned")) == 2
+  tab.reload()
+  expect all_best_stars(tab) == [1, 0, 2, 0, 0, 3]
+}
+
+test "a day that's left for another place earns nothing in either" {
+  set_time_limit(120s)
+  tab = open_workshop()
+  build_good_pen(tab)
+  tab.click("Run the day")
+  wait(23s)
+  go_to(tab, "Tram street")
+  wait(2s)
+  expect tab.count(css("#report")) == 0 and all_best_stars(tab) == [0, 0, 0, 0, 0, 0]
 }
 
 test "a day that's abandoned earns nothing" {
