@@ -44,6 +44,4 @@ pub fn choose_another_day() {
 
 pub fn best_stars(place: Place) -> Stars { @saved_progress.value.best_stars(place) }
 
-pub fn award(place: Place, stars: Stars) {
-  @saved_progress.change(it => it.award(place, stars))
-}
+pub fn award(place: Place, stars: Stars) { @saved_progress.change(it => it.award(place, stars)) }

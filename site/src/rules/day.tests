@@ -1,12 +1,9 @@
-const busy = Recipe {
-  unrest: Unrest { hum: 4.0, swell: 6.0 },
-  batches: [
-    Batch { kind: :distant, microns: 100.0 },
-    Batch { kind: :local, microns: 150.0 },
-    Batch { kind: :tram, count: 4, microns: 200.0 },
-    Batch { kind: :footsteps, count: 3, microns: 120.0 },
-  ],
-}
+const busy = Recipe(Unrest { hum: 4.0, swell: 6.0 }, [
+  Batch { kind: :distant, microns: 100.0 },
+  Batch { kind: :local, microns: 150.0 },
+  Batch { kind: :tram, count: 4, microns: 200.0 },
+  Batch { kind: :footsteps, count: 3, microns: 120.0 },
+])
 
 test "a seed always gives the same day, and another seed gives another" {
   expect Day(busy, 7) == Day(busy, 7)

@@ -1,5 +1,5 @@
 // The six places where a pen is wanted. Each has a different lesson in it.
-import ./day { Batch, Recipe }
+import ./day { Batch, Day, Recipe, has_lulls }
 import ./events { Kind }
 import ./ground { Unrest }
 import ./parts { Instrument, Levers, Link, Oil, Spring, Weight }
@@ -22,7 +22,17 @@ pub table brief(place: Place) -> Str {
   :fault       => "A big one is coming, among some little ones. Get them all on paper without hitting the stops."
 }
 
-pub fn recipe(place: Place) -> Recipe { Recipe { unrest: unrest(place), batches: batches(place) } }
+pub fn recipe(place: Place) -> Recipe {
+  claim never panics
+
+  Recipe(unrest(place), batches(place))
+}
+
+// Whatever its number, a day has quiet round each event, and an earthquake to win stars with.
+pub proof fn every_day_is_playable(place: Place, number: Int) {
+  claim has_lulls(Day(recipe(place), number).timetable.events)
+  claim any event in Day(recipe(place), number).timetable.events { event.kind.is_quake }
+}
 
 table unrest(place: Place) -> Unrest {
   :lighthouse  => Unrest { hum: 4.0, swell: 420.0 }

@@ -1,7 +1,33 @@
-import ./day { Day }
 import ./parts { first_try }
 import ./score { stars, tally }
 import ./trial { Trial }
+
+// How many there are of each kind: distant, regional, local, footsteps and tram.
+fn promised(place: Place) -> List<Int> {
+  match place {
+    :attic => [0, 1, 0, 3, 4]
+    :tramway => [2, 0, 0, 2, 6]
+    :dance_hall => [0, 0, 2, 8, 1]
+    :lighthouse => [0, 0, 3, 4, 2]
+    :observatory => [2, 0, 0, 4, 2]
+    :fault => [0, 1, 3, 3, 3]
+  }
+}
+
+test "a day has the earthquakes of its brief, and only unrest for 25 minutes before each event" (
+  number: Int,
+) {
+  set_time_limit(120s)
+  for place in Place.all {
+    day = Day(recipe(place), number)
+    planned = day.timetable.events
+    expect Kind.all.map(kind => planned.count(event => event.kind == kind)) == promised(place)
+    for event in planned {
+      quiet = List.filled_by(250, i => unrest(place).at(event.start - 250 + i))
+      expect day.ground[event.start - 250..event.start] == quiet
+    }
+  }
+}
 
 test "every place can be won, on any of its first twelve days" {
   set_time_limit(120s)

@@ -5,7 +5,9 @@ import ./score { Stars }
 
 pub type Progress { best: Map<Place, Stars> = Map() }
   // Stars that have been won are never taken away, even by a method that's added later.
-  claim every method { every place: Place { @best_stars(place) >= old @best_stars(place) } }
+  claim every method {
+    every place: Place { @best_stars(place) >= old @best_stars(place) }
+  }
 
 pub Progress is Json
 
