@@ -3,7 +3,7 @@ import ./events { clock_time }
 import ./pen { millimeters, stop }
 import ./response { magnification }
 import ./trial { Trial }
-import ./verdicts { Logbook, clear_factor, least_background }
+import ./verdicts { Entry, Logbook, clear_factor, least_background }
 
 // A missed earthquake is `buried` if it would have been caught on clean paper, and `faint` if not.
 pub type Trouble = faint | buried | false_alarm | cut_off
@@ -11,10 +11,31 @@ pub type Trouble = faint | buried | false_alarm | cut_off
 // `index` is the event's place in the logbook.
 pub data Fault { trouble: Trouble, index: Int }
 
+// The event really has this trouble, and no other event has a worse one.
+spec fn is_worst(fault: Fault, entries: [Entry]) -> Bool {
+  blamed = entries[fault.index]
+  match fault.trouble {
+    :faint | :buried => blamed.verdict == :missed
+      and (fault.trouble == :faint) == (blamed.swing < 30)
+      and every other in entries {
+        if other.verdict == :missed { blamed.swing <= other.swing }
+      }
+    :false_alarm => blamed.is_false_alarm() and every other in entries {
+      other.verdict != :missed and if other.is_false_alarm() { other.swing <= blamed.swing }
+    }
+    :cut_off => blamed.swing == 250
+      and every other in entries { other.verdict != :missed and not other.is_false_alarm() }
+  }
+}
+
 // That's the faintest miss, or else the loudest false alarm, or else a swing at the stop.
 pub fn worst_fault(logbook: Logbook) -> Fault? {
   claim (result is none) == every entry in logbook.entries {
     entry.verdict != :missed and not entry.is_false_alarm() and entry.swing < 250
+  }
+
+  claim if result is some(fault) {
+    0 <= fault.index < logbook.entries.size and is_worst(fault, logbook.entries)
   }
 
   entries = logbook.entries

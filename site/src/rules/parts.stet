@@ -54,6 +54,9 @@ pub const first_try = Instrument {
 }
 
 pub fn Instrument.leverage(self) -> Int {
+  claim never panics
+  claim result == @levers[0] * (@levers.get(1) else 1) * (@levers.get(2) else 1)
+
   var product = 1
   for ratio in @levers { product *= ratio }
   product

@@ -1,6 +1,6 @@
 // One instrument, run through one day, and how well it did.
 import ./day { Day }
-import ./events { Timetable }
+import ./events { Timetable, samples_per_day }
 import ./parts { Instrument }
 import ./pen { Pose, record }
 import ./snapshot { Snapshot, passing }
@@ -13,12 +13,19 @@ pub type Trial {
   pub readonly poses: List<Pose>,
   pub readonly logbook: Logbook,
 }
+  claim @ground.size == samples_per_day and @poses.size == samples_per_day
+  claim @logbook.entries.size == @timetable.events.size
 
 pub fn Trial.new(instrument: Instrument, day: Day) -> Trial {
+  claim never panics
   claim result.logbook.entries.size == day.timetable.events.size
   claim every i in 0..day.timetable.events.size {
     identical(result.logbook.entries[i].event, day.timetable.events[i])
   }
+
+  // The paper has this instrument's ink, under the ground that really shook it.
+  claim result.instrument == instrument and identical(result.ground, day.ground)
+  claim identical(result.poses, record(instrument, day.ground))
 
   // The ink that's judged is the ink that's on the paper.
   claim identical(result.logbook, judge(result.poses.map(pose => pose.ink), day.timetable.events))
@@ -30,6 +37,9 @@ pub fn Trial.new(instrument: Instrument, day: Day) -> Trial {
 
 // The same day, with another instrument.
 pub fn Trial.rerun(self, instrument: Instrument) -> Trial {
+  claim result.instrument == instrument
+  claim identical(result.ground, @ground) and identical(result.timetable, @timetable)
+
   Trial(instrument, Day { timetable: @timetable, ground: @ground })
 }
 
