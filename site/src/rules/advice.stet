@@ -1,6 +1,6 @@
 // What to try next, going by the worst thing on the paper. Each hint fits one more part of the
 // place's winner, so hints can't go in circles. Which part is found by trying each on the same day.
-import ./changes { Change, Way, is_step_toward, steps_toward }
+import ./changes { Change, Way, is_step_toward, parts_apart, steps_toward }
 import ./faults { Fault, Severity, Trouble, worst_fault }
 import ./places { Place, winner }
 import ./score { stars }
@@ -8,16 +8,26 @@ import ./trial { Trial }
 
 // `does_help` says whether the change eases the fault by itself. `stars` and `severity` are what
 // the day would come to after it.
-pub data Hint { fault: Fault, change: Change, does_help: Bool, stars: Int, severity: Severity }
+data Hint { fault: Fault, change: Change, does_help: Bool, stars: Int, severity: Severity }
 
-// There's no hint for a clean record.
-pub fn advise(trial: Trial, place: Place) -> Hint? {
-  claim (result is none) == (worst_fault(trial.logbook) is none)
-  claim if result is some(hint) { is_step_toward(hint.change, trial.instrument, winner(place)) }
+// Advice is `stumped` when the place's winner itself has a fault. That happens on no day at
+// present, but only tests say so, and a player's report mustn't depend on it.
+type Advice = clean | hint(Hint) | stumped(Fault)
 
-  fault = try worst_fault(trial.logbook)
+fn advise(trial: Trial, place: Place) -> Advice {
+  claim never panics
+  spec worst = worst_fault(trial.logbook)
+  claim match result {
+    :clean => worst is none
+    :hint(hint) =>
+      worst == hint.fault and is_step_toward(hint.change, trial.instrument, winner(place))
+    :stumped(unsolved) => worst == unsolved and parts_apart(trial.instrument, winner(place)) == 0
+  }
+
+  fault = worst_fault(trial.logbook) else return :clean
   hints = steps_toward(trial.instrument, winner(place)).map(change => try_out(trial, fault, change))
-  hints.min_by(hint => hint.rank(trial)) else panic("the place's winner lost this day")
+  best = hints.min_by(hint => hint.rank(trial)) else return :stumped(fault)
+  :hint(best)
 }
 
 fn try_out(trial: Trial, fault: Fault, change: Change) -> Hint {
@@ -32,13 +42,27 @@ fn Hint.rank(self, trial: Trial) -> (Bool, Bool, Bool, Int, Severity) {
   (@stars < 3, @cause(trial) is none, not @does_help, -@stars, @severity)
 }
 
-pub fn wording(advice: Hint?, trial: Trial) -> Text {
-  hint = advice
-    else return "A clean record. See whether it holds up on another day, or in another place."
-  var sentences: List<Text> = [hint.fault.describe(trial.logbook)]
-  if hint.cause(trial) is some(cause) { sentences.push(cause) }
-  opening = if hint.does_help { "Try" } else { "As a first step, try" }
-  sentences.push("{opening} {hint.change.describe(trial.instrument)}.")
+// The words at the top of the report.
+pub fn advice_for(trial: Trial, place: Place) -> Text {
+  claim never panics
+
+  wording(advise(trial, place), trial)
+}
+
+fn wording(advice: Advice, trial: Trial) -> Text {
+  match advice {
+    :clean => "A clean record. See whether it holds up on another day, or in another place."
+    :hint(hint) => hint.describe(trial)
+    :stumped(fault) =>
+      "{fault.describe(trial.logbook)} These parts suit this place, so try another day."
+  }
+}
+
+fn Hint.describe(self, trial: Trial) -> Text {
+  var sentences: List<Text> = [@fault.describe(trial.logbook)]
+  if @cause(trial) is some(cause) { sentences.push(cause) }
+  opening = if @does_help { "Try" } else { "As a first step, try" }
+  sentences.push("{opening} {@change.describe(trial.instrument)}.")
   sentences.join(" ")
 }
 

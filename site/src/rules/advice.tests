@@ -40,8 +40,8 @@ fn play(start: Instrument, place: Place, number: Int) -> Instrument {
     tried.push(built)
     trial = Trial(built, day)
     advice = advise(trial, place)
-    expect (advice is none) == (stars(trial.logbook) == 3)
-    if advice is none { return built }
+    expect (advice is :clean) == (stars(trial.logbook) == 3)
+    if advice is :clean { return built }
     follow(edit built, wording(advice, trial))
   }
 
@@ -49,8 +49,7 @@ fn play(start: Instrument, place: Place, number: Int) -> Instrument {
 }
 
 fn hint_for(instrument: Instrument, place: Place) -> Text {
-  trial = Trial(instrument, Day(recipe(place), 1))
-  wording(advise(trial, place), trial)
+  advice_for(Trial(instrument, Day(recipe(place), 1)), place)
 }
 
 test "someone who only follows the advice wins each place's first twelve days" {
@@ -99,6 +98,13 @@ test "a change that won't help by itself is called a first step, and its part is
 
   expect hint_for(ringing, :lighthouse)
     .ends_with("scribble. As a first step, try thicker oil: Gear oil.")
+}
+
+// No winner loses its own days, so the observatory's day stands in for one that the attic's would.
+test "if a place's winner ever lost, the report would still name the fault" {
+  trial = Trial(winner(:attic), Day(recipe(:observatory), 1))
+  expect advice_for(trial, :attic)
+    == "The distant earthquake at 08:43 drew 0.3 mm, too little to be caught. These parts suit this place, so try another day."
 }
 
 type EarlyDay = Int where 1 <= it <= 12

@@ -1,5 +1,5 @@
 // What the paper shows, once the day is over.
-import ../rules/advice { advise, wording }
+import ../rules/advice { advice_for }
 import ../rules/pen { stop }
 import ../rules/places { Place }
 import ../rules/score { Goal, Tally, is_met, stars, tally }
@@ -32,7 +32,7 @@ fn most_telling(entries: [Entry]) -> Int {
 
 view Summary(trial: Frozen<Trial>) {
   // This is worked out once, so that it never pairs the trial with the next place that's chosen.
-  var advice = wording(advise(trial, workshop.outing.place), trial)
+  var advice = advice_for(trial, workshop.outing.place)
   live totals = tally(trial.logbook.entries)
 
   <header class="summary">
