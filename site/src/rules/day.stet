@@ -57,7 +57,7 @@ pub fn Day.new(recipe: Recipe, seed: Int) -> Day {
   Day { timetable, ground }
 }
 
-fn plan(batches: [Batch], seed: Int) -> Timetable {
+pub fn plan(batches: [Batch], seed: Int) -> Timetable {
   proved require fits_in_a_day(batches)
   claim never panics
   claim has_lulls(result.events)

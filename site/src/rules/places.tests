@@ -1,3 +1,4 @@
+import /slow/fingerprint { certificate }
 import ./parts { first_try }
 import ./score { stars, tally }
 import ./trial { Trial }
@@ -40,6 +41,31 @@ type LaterDay = Int where 13 <= it <= 9999
 test "and on any later day" (place: Place, number: LaterDay) {
   set_time_limit(120s)
   expect stars(Trial(winner(place), Day(recipe(place), number)).logbook) == 3
+}
+
+// Of all the days, these have the faintest earthquake, the nearest thing to a false alarm, and the
+// widest swing.
+table closest_calls(place: Place) -> List<Int> {
+  :attic       => [4705, 62, 2519]
+  :tramway     => [696, 57, 293]
+  :dance_hall  => [3007, 86, 209]
+  :lighthouse  => [4647, 1356, 903]
+  :observatory => [6048, 958, 4461]
+  :fault       => [302, 62, 9048]
+}
+
+test "and on the days that its winner comes closest to losing" {
+  set_time_limit(120s)
+  place = each(Place.all)
+  expect stars(Trial(winner(place), Day(recipe(place), each(closest_calls(place)))).logbook) == 3
+}
+
+const every_day: [u8] = embed "../../../slow/every_day.txt"
+
+test "the winners have been tried on every day since the physics, the judging or a place changed" {
+  set_time_limit(120s)
+  is_up_to_date = every_day.contains(certificate(each(Place.all)))
+  expect is_up_to_date  // If not: stet run slow/every_day.stet --release > slow/every_day.txt
 }
 
 test "no place's winner wins everywhere" {
