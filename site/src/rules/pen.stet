@@ -34,9 +34,11 @@ pub type Motion {
   weight_speed: F64 = 0.0,
   pen: F64 = 0.0,
   pen_speed: F64 = 0.0,
+  has_friction: Bool,
 }
 
-pub fn Motion.new() -> Motion { Motion {} }
+// The chart's curve leaves friction out, so the tests that compare the two can do that too.
+pub fn Motion.new(has_friction: Bool = true) -> Motion { Motion { has_friction } }
 
 // One sample of the instrument at work. `drive` is where the levers are pulling the pen to, in
 // millimeters, which may be far beyond the stop.
@@ -84,7 +86,7 @@ fn Motion.move_weight(edit self, instrument: Instrument, jolt: F64) {
   speed_per_newton = step_seconds / instrument.weight.kilograms
   push = -instrument.spring.stiffness * @weight * speed_per_newton - jolt
   drag = instrument.oil.drag * speed_per_newton
-  slowing = friction(instrument) * speed_per_newton
+  slowing = if @has_friction { friction(instrument) * speed_per_newton } else { 0.0 }
   @weight_speed = next_speed(@weight_speed, push, drag, slowing: slowing)
   @weight += @weight_speed * step_seconds
 }

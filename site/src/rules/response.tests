@@ -1,6 +1,7 @@
 import math { tau }
-import ./parts { Link, Oil, Spring, Weight }
+import ./parts { Levers, Link, Oil, Spring, Weight }
 import ./pen { Motion, record }
+import ./places { Place, winner }
 
 test "the formula agrees with the moving parts, to 8% and a hair of ink" {
   set_time_limit(120s)
@@ -23,10 +24,10 @@ test "the formula agrees with the moving parts, to 8% and a hair of ink" {
 
 // The widest ink of a steady shaking that the formula says is drawn at 20 mm, which is inside the
 // stops. It's eased in, and watched for ten seconds once the weight's own bounce has died away.
-fn settled_swing(instrument: Instrument, hertz: F64, phase: F64) -> Int {
+fn settled_swing(instrument: Instrument, hertz: F64, phase: F64, has_friction: Bool = true) -> Int {
   microns = 20_000.0 / magnification(instrument, hertz)
   settling = 30.0 + 10.0 * instrument.weight.kilograms / instrument.oil.drag
-  var motion = Motion(), widest = 0
+  var motion = Motion(has_friction: has_friction), widest = 0
   for sample in 0..(100.0 * (settling + 10.0)).to_int_clamped() {
     seconds = F64(sample) / 100.0
     ease = (tau / 4.0 * min(seconds / 20.0, 1.0)).sin().powi(2)
@@ -75,6 +76,41 @@ test "and at ten shakes a second, where every crest can fall between two samples
   for degrees in 0..36 by 2 {
     expect 183 <= settled_swing(instrument, 10.0, tau * F64(degrees) / 360.0) <= 217
   }
+}
+
+fn is_on_the_curve(instrument: Instrument, hertz: F64, phase: F64 = 0.0) -> Bool {
+  183 <= settled_swing(instrument, hertz, phase, has_friction: false) <= 217
+}
+
+const several_levers: List<Levers> = [[8, 7], [6, 6, 5], [10, 10, 10]]
+
+test "without friction, so do any parts behind two levers, three, or the longest three" {
+  set_time_limit(120s)
+  instrument = Instrument {
+    weight: each(Weight.all),
+    spring: each(Spring.all),
+    oil: each(Oil.all),
+    levers: each(several_levers),
+    link: each(Link.all),
+  }
+
+  for hertz in [0.12, instrument.natural_hertz(), 12.0] {
+    expect is_on_the_curve(instrument, hertz)
+  }
+}
+
+test "without friction, so does each place's winner, at each speed that the chart names" {
+  instrument = winner(each(Place.all))
+  for band in bands([]) { expect is_on_the_curve(instrument, band.hertz) }
+}
+
+test "without friction, so does any instrument at any speed" (
+  instrument: Instrument,
+  speed: Centihertz,
+  phase: Degrees,
+) {
+  set_time_limit(120s)
+  expect is_on_the_curve(instrument, F64(speed) / 100.0, phase: tau * F64(phase) / 360.0)
 }
 
 test "5 mm of ink for 50 microns of ground is a hundred times" {
