@@ -1,9 +1,10 @@
+import json
 import test_tabs { BrowserTab, css, role, wait }
 import ../helpers { build_good_pen, go_to, good_pen, open_workshop, run_day }
 import ../rules/day { Day }
 import ../rules/parts { Instrument, first_try }
 import ../rules/pen { record }
-import ../rules/places { recipe }
+import ../rules/places { recipe, winner }
 
 with test_tabs
 
@@ -124,6 +125,33 @@ test "the hint is for the chosen place and the pen that ran, and doing as it say
   expect tab.texts(css(".advice")) == hint
   run_day(tab)
   expect tab.has_text(css(".advice"), "A clean record") and best_stars(tab) == "3 of 3 stars"
+}
+
+fn run_first_day(instrument: Instrument, place: Place) -> BrowserTab {
+  tab = open_workshop()
+  tab.store(:local, "instrument", json.encode(instrument))
+  tab.reload()
+  go_to(tab, place.label)
+  run_day(tab)
+  tab
+}
+
+test "every place can be won on the page, and lights only its own stars" {
+  set_time_limit(120s)
+  place = each(Place.all)
+  tab = run_first_day(winner(place), place)
+  expect tab.texts(css("tbody tr")) == expected_log(winner(place), Day(recipe(place), 1)).0
+  expect tab.has_text(css(".advice"), "A clean record")
+  expect all_best_stars(tab) == Place.all.map(other => if other == place { 3 } else { 0 })
+}
+
+test "a pen that catches every earthquake, but draws the trams and hits its stop, earns one star" {
+  set_time_limit(120s)
+  tab = run_first_day(Instrument { ..winner(:fault), levers: [8, 8, 3], link: :wire }, :fault)
+  expect tab.texts(css(".goals li"))
+    == ["★ Catch every earthquake", "☆ Raise no false alarm", "☆ Keep the pen off its stops"]
+  expect tab.texts(css("tbody tr")).any(row => row.ends_with(" 25.0 mm Caught"))
+  expect best_stars(tab) == "1 of 3 stars"
 }
 
 test "stars that were saved earlier are read, and a better day raises only its own place's" {
