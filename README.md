@@ -11,7 +11,10 @@ There are six places, with three stars to win in each. A day's number is its see
     stet run --watch                  # serves the page, and needs Node 22.15 or later
     stet prove --thorough
     stet test --thorough --scripts    # the page tests need Chromium
-    stet run slow/every_day.stet --release    # after changing the physics, the judging or a place
+
+After changing the physics, the judging or a place, run this too, and commit what it writes. It takes a few minutes, and a test fails until you have.
+
+    stet run slow/every_day.stet --release > slow/every_day.txt
 
 ## The rules
 
@@ -19,32 +22,42 @@ There are six places, with three stars to win in each. A day's number is its see
 - **Every event is listed exactly once,** as caught, missed or correctly ignored.
 - **A pen that hits its stop records nothing beyond it.** The stops are 25 mm to each side.
 - **A loud tram or footsteps is never correctly ignored.** It's a false alarm when it stands clearly above the background, and also when its ink reaches both 10 mm and three times the widest ink in the 25 minutes just before it. So a tram that comes while the pen is still swinging widely can pass as ignored.
-- **Following the hints wins, and never leads back to an instrument already tried.** A hint names the worst fault on the paper, and asks for one change to one part. The levers count as one part, and the hint gives their leverage. Each place has a known winner, and the hint fits whichever of its parts does most good on that day, so it takes at most five hints. The same instrument, place and day always give the same hint.
+- **Following the hints wins, and never leads back to an instrument already tried.** A hint names the worst fault on the paper, and asks for one change to one part. The levers count as one part, and the hint gives their leverage. Each place has a known winner, and the hint fits whichever of its parts does most good on that day, so it takes at most five hints. The same instrument, place and day always give the same hint. If a winner ever lost a day, the report would name the fault and suggest another day.
+- **Each goal is worth a star, once an earthquake has been caught.** The goals are no miss, no false alarm and no swing at the stop. A place's best stars never fall.
 
 The brief left these open, so they were decided here:
 
 - A tram or a footstep that stands out is listed as *caught*, and marked as a false alarm, since the brief has only three verdicts.
 - An earthquake that's cut off by the stop can still be caught, but that costs a star.
-- Events never overlap, and a day is squeezed into 144 seconds of shaking.
+- Events are at least 25 minutes apart, and a day is squeezed into 144 seconds of shaking.
 - The sizes and speeds were chosen for play. The picture exaggerates how far the table and the weight move.
 
 ## What's proved
 
-- For any ink, an event is caught exactly when its ink reaches three times the background, or it's a tram or footsteps that reaches both 10 mm and three times the ink just before it. That background is as defined above. Apart from such a tram or footsteps, nothing is caught by a mark under 3 mm, or by one that any scribble between events rivals.
-- The line that the close-up is given for an event is reached exactly when that event is caught.
-- The logbook has each of the day's events once, in order, and is judged from the ink that was recorded. An earthquake is never "correctly ignored", and nothing else is ever "missed". Which kinds count as earthquakes is only tested.
-- A pen that reaches past 25 mm marks exactly 25 mm, and one that doesn't marks where it is. The type of ink can hold nothing beyond the stops.
-- No two events overlap.
-- There's a hint exactly when the logbook has a miss, a false alarm or a swing at the stop. It changes just one part, and leaves one fewer that differs from the place's winner. That there's such a part left, because the winner itself never loses, is checked on every call and only tested.
-- The totals count each line of the logbook once, under its own verdict. There are no stars without a caught earthquake. With one, there are three exactly when the logbook has no miss, no false alarm and no swing at the stop.
+These are about the functions in rules/, for any ink, instrument, place and day. They don't say that the ink is true to the physics, or that the page shows what those functions return.
+
+- **Verdicts.** An event is caught exactly when its ink reaches three times the background, or it's a tram or footsteps that reaches both 10 mm and three times the ink just before it. That background is as defined above. Apart from such a tram or footsteps, nothing is caught by a mark under 3 mm, or by one that any scribble between events rivals.
+- **Figures.** An event's listed ink is its widest, and its figure for the 25 minutes before is the widest there. The line that the close-up is given for it is reached exactly when it's caught. Writing these as millimeters is only tested.
+- **The logbook** has each of the day's events once, in order, and is judged from the ink that this instrument recorded on this day. The earthquakes are the distant, regional and local ones, and just those are named so. An earthquake is never "correctly ignored", nothing else is ever "missed", and a "false alarm" is exactly a tram or footsteps that's caught.
+- **The stops.** A pen that reaches past 25 mm marks exactly 25 mm, and one that doesn't marks where it is. The type of ink can hold nothing beyond the stops.
+- **Days.** Each place's events fit in a day, and planning, recording and judging a day never panic. It has just the number of each kind that its place asks for, and at least one earthquake. Every event has 25 minutes on each side, within the day, with no other event in them. That the ground only trembles then is tested.
+- **Stars.** The totals count each line of the logbook once, under its own verdict. With no earthquake caught, no goal is met and there are no stars. Otherwise each goal is met exactly when the logbook is free of its fault, and there's one star for each. The star for the stops is then earned exactly when no ink is at a stop all day, even between events.
+- **Best stars.** An award leaves its place with the better of the old and new stars, and the other places as they were. No method of that record can lower a place's stars. That the page awards the right stars to the right place, and saves them, is only tested. They can still be lost if the browser's storage is cleared or damaged, or two tabs save within a few milliseconds.
+- **Hints.** Working out the advice and its words never panics. A record counts as clean exactly when it has no miss, no false alarm and no swing at the stop. Otherwise the advice blames the faintest miss, or else the loudest false alarm, or else a swing at the stop. Unless the instrument has all of the winner's parts, there's a hint, which changes just one part, and leaves one fewer that differs from the winner. That the winner wins is only tested.
 
 ## What's only tested
 
-- The physics. For all 256 choices of parts, once the weight has settled, and apart from friction and the stops, steady shaking is drawn within 8% and 0.1 mm of the chart's curve.
-- That a seed repeats its day, and that the day has all of its place's events.
-- That each place's winner earns three stars. The tests try the first twelve days and some later ones, and slow/every_day.stet tries all 9,999.
-- Which fault and which part a hint picks, and its words. The tests follow those words to three stars, from instruments drawn at random.
-- All that the page shows and does. Its tests read back the figures, the list, and pixels of the drum, the sheet, the close-up and the chart.
+- **The ink against the chart.** Once the weight has settled, and apart from friction and the stops, steady shaking is drawn within 8% and 0.1 mm of the chart's curve. All 256 choices of parts are tried with one short lever, and with friction switched off at ×56, ×180 and ×1000. So are the six winners, and instruments and speeds drawn at random.
+- **The ink with friction and the stops,** against a slow model with steps 20 times shorter. Each kind of event is drawn as wide, to 8% and 0.1 mm, at those three leverages and others drawn at random. One corner is allowed 10%: a plumb bob in olive oil, at ×810 or more, sticks and slips in a small local earthquake. Each winner keeps within 0.3 mm of the model all through its first day.
+- **That each place's winner earns three stars.** slow/every_day.stet tries all 9,999 days, and leaves a fingerprint only if all are won. A test checks that fingerprint, which covers every day's timetable and the winner's ink, verdicts and stars on the first twelve. A change that altered none of those wouldn't force a new run. The tests also play those twelve days, the three on which the winner came closest to losing, and some at random.
+- That a seed repeats its day, the ground's motion, and that each place has the earthquakes of its brief.
+- Which part a hint picks, and its words. The tests follow those words to three stars, from instruments drawn at random.
+- All that the page shows and does. Its tests play every place, and read back the figures, the list, the goals, the saved stars, and pixels of the drum, the sheet, the close-up and the chart.
+
+## What's checked as the page runs
+
+- A saved instrument, outing or record of stars is checked against its type as it's read, and one that doesn't fit gives way to the first one. A typed day has to be from 1 to 9999.
+- The drawing, the views and the bench have indexes and sums that aren't proved safe. Each is checked when it's reached.
 
 ## The code
 
