@@ -51,14 +51,6 @@ fn drawn_pen(instrument: Instrument, ground: [F64]) -> List<F64> {
 
 fn widest(marks: [F64]) -> F64 { marks.map(mark => mark.abs()).max() else 0.0 }
 
-// It's 8%, as for the chart's curve, except in one corner. There friction nearly holds the weight,
-// so it sticks and slips within one of the pen's steps. Shorter steps would close that gap.
-fn share_allowed(instrument: Instrument, kind: Kind) -> F64 {
-  is_sticky =
-    instrument.weight == :plumb_bob and instrument.oil == :medium and instrument.leverage() >= 810
-  if is_sticky and kind == :local { 0.10 } else { 0.08 }
-}
-
 // These go from the faintest in any place to the strongest.
 const shakes = [
   Batch { kind: :distant, microns: 26.0 },
@@ -73,8 +65,7 @@ fn expect_shakes_as_modeled(instrument: Instrument) {
     event = batch.event_at(0)
     ground = List.filled_by(event.end, sample => shake(event, sample))
     modeled = widest(modeled_pen(instrument, ground))
-    allowed = share_allowed(instrument, batch.kind) * modeled + 0.1
-    expect widest(drawn_pen(instrument, ground)).is_near(modeled, allowed)
+    expect widest(drawn_pen(instrument, ground)).is_near(modeled, 0.08 * modeled + 0.1)
   }
 }
 
@@ -94,6 +85,17 @@ test "any parts behind two or three levers draw each kind of event as wide as th
 test "and so they do behind any levers" (instrument: Instrument) {
   set_time_limit(120s)
   expect_shakes_as_modeled(instrument)
+}
+
+test "and so does a plumb bob in olive oil, which friction nearly holds still" {
+  set_time_limit(120s)
+  expect_shakes_as_modeled(Instrument {
+    weight: :plumb_bob,
+    spring: each(Spring.all),
+    oil: :medium,
+    levers: [10, each(9, 10), each(9, 10)],
+    link: each(Link.all),
+  })
 }
 
 test "each place's winner keeps within 0.3 mm of the model, all day long" {
