@@ -23,7 +23,9 @@ pub const link_damping = 0.7
 const ink_per_meter = 1000.0 * F64(ink_per_mm)
 const stop_meters = F64(stop) / ink_per_meter
 const nib_friction_newtons = 0.000_008
-const steps_per_sample = 5
+
+// With fewer steps, a light weight that sticks and slips is drawn up to a tenth too large or small.
+const steps_per_sample = 8
 const step_seconds = 1.0 / F64(samples_per_second * steps_per_sample)
 
 // The moving parts, in meters and seconds. The weight is measured from its rest on the stand.
