@@ -62,3 +62,10 @@ test "a weight that's held keeps the pen there" {
   for _ in 0..100 { _ = motion.hold(steady, 0.0, 12.0) }
   expect motion.hold(steady, 0.0, 12.0).ink == 120
 }
+
+test "a pen that's held a hair short of its stop doesn't mark the stop" {
+  side = each(-1, 1)
+  var motion = Motion()
+  for _ in 0..100 { _ = motion.hold(steady, 0.0, F64(side) * 24.97) }
+  expect motion.hold(steady, 0.0, F64(side) * 24.97).ink == side * 249
+}

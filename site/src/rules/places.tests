@@ -1,6 +1,6 @@
 import /slow/fingerprint { certificate }
 import ./parts { first_try }
-import ./score { stars, tally }
+import ./score { is_met, stars, tally }
 import ./trial { Trial }
 
 // How many there are of each kind: distant, regional, local, footsteps and tram.
@@ -76,4 +76,11 @@ test "no place's winner wins everywhere" {
 test "the instrument that's on the bench at first records only the trams" {
   entries = Trial(first_try, Day(recipe(:attic), 1)).logbook.entries
   expect entries.all(entry => (entry.verdict == :caught) == (entry.event.kind == :tram))
+}
+
+test "a pen that strikes its stop between two samples doesn't keep the star for that" {
+  lively = build(:cannonball, :firm, :thin, [9, 4, 7], :wire)
+  logbook = Trial(lively, Day(recipe(:tramway), 1)).logbook
+  expect is_met(:every_quake, logbook)
+  expect not is_met(:off_the_stops, logbook)
 }
