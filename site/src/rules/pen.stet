@@ -46,12 +46,25 @@ pub fn Motion.new(has_friction: Bool = true) -> Motion { Motion { has_friction }
 // millimeters, which may be far beyond the stop.
 pub data Pose { drive: F64 = 0.0, ink: Ink = 0 }
 
+type Stop = upper | lower
+
+// A sample's ink is at a stop just when the pen struck one during it, however briefly.
+spec fn is_true_to_the_stops(ink: Ink) -> Bool {
+  match ink {
+    250 => Motion.move_pen returned some(:upper)
+    -250 => Motion.move_pen returned some(:lower)
+    else => Motion.move_pen never returned some(_)
+  }
+}
+
 // Moves on by one sample, during which the ground goes to `microns`.
 pub fn Motion.advance(edit self, instrument: Instrument, microns: F64) -> Pose {
+  claim is_true_to_the_stops(result.ink)
+
   jolt = @move_ground(microns / 1_000_000.0)
   for step in 0..steps_per_sample {
     @move_weight(instrument, if step == 0 { jolt } else { 0.0 })
-    @move_pen(instrument.link, @drive(instrument))
+    _ = @move_pen(instrument.link, @drive(instrument))
   }
 
   @pose(instrument)
@@ -59,10 +72,12 @@ pub fn Motion.advance(edit self, instrument: Instrument, microns: F64) -> Pose {
 
 // Moves on by one sample, while a hand holds the weight where it gives this `drive`.
 pub fn Motion.hold(edit self, instrument: Instrument, microns: F64, drive: F64) -> Pose {
+  claim is_true_to_the_stops(result.ink)
+
   _ = @move_ground(microns / 1_000_000.0)
   @weight = -drive / 1000.0 / F64(instrument.leverage())
   @weight_speed = 0.0
-  for _ in 0..steps_per_sample { @move_pen(instrument.link, @drive(instrument)) }
+  for _ in 0..steps_per_sample { _ = @move_pen(instrument.link, @drive(instrument)) }
   @pose(instrument)
 }
 
@@ -105,15 +120,16 @@ fn next_speed(speed: F64, push: F64, drag: F64, slowing: F64 = 0.0) -> F64 {
 // is why they need a heavy weight.
 pub fn friction(instrument: Instrument) -> F64 { nib_friction_newtons * F64(instrument.leverage()) }
 
-fn Motion.move_pen(edit self, link: Link, drive: F64) {
+// Returns the stop that the pen struck, if it did.
+fn Motion.move_pen(edit self, link: Link, drive: F64) -> Stop? {
   rate = tau * link.hertz
   push = rate * rate * (drive - @pen) * step_seconds
   @pen_speed = next_speed(@pen_speed, push, 2.0 * link_damping * rate * step_seconds)
   @pen += @pen_speed * step_seconds
-  if @pen.abs() >= stop_meters {
-    @pen = stop_meters.copysign(@pen)
-    @pen_speed = 0.0
-  }
+  if @pen.abs() < stop_meters { return none }
+  @pen = stop_meters.copysign(@pen)
+  @pen_speed = 0.0
+  if @pen > 0.0 { :upper } else { :lower }
 }
 
 // The ink left by a pen that reaches for this point.
