@@ -39,7 +39,7 @@ These are about the functions in rules/, for any ink, instrument, place and day.
 - **Verdicts.** An event is caught exactly when its ink reaches three times the background, or it's a tram or footsteps that reaches both 10 mm and three times the ink just before it. That background is as defined above. Apart from such a tram or footsteps, nothing is caught by a mark under 3 mm, or by one that any scribble between events rivals.
 - **Figures.** An event's listed ink is its widest, and its figure for the 25 minutes before is the widest there. The line that the close-up is given for it is reached exactly when it's caught. Writing these as millimeters is only tested.
 - **The logbook** has each of the day's events once, in order, and is judged from the ink that this instrument recorded on this day. The earthquakes are the distant, regional and local ones, and just those are named so. An earthquake is never "correctly ignored", nothing else is ever "missed", and a "false alarm" is exactly a tram or footsteps that's caught.
-- **The stops.** A pen that reaches past 25 mm marks exactly 25 mm, and one that doesn't marks where it is. The type of ink can hold nothing beyond the stops.
+- **The stops.** The ink is at 25 mm exactly when the pen has struck a stop, however briefly. Otherwise it marks where the pen is, up to 24.9 mm. When the pen strikes, and where it is, are physics, and only tested. The type of ink can hold nothing beyond the stops.
 - **Days.** Each place's events fit in a day, and planning, recording and judging a day never panic. It has just the number of each kind that its place asks for, and at least one earthquake. Every event has 25 minutes on each side, within the day, with no other event in them. That the ground only trembles then is tested.
 - **Stars.** The totals count each line of the logbook once, under its own verdict. With no earthquake caught, no goal is met and there are no stars. Otherwise each goal is met exactly when the logbook is free of its fault, and there's one star for each. The star for the stops is then earned exactly when no ink is at a stop all day, even between events.
 - **Best stars.** An award leaves its place with the better of the old and new stars, and the other places as they were. No method of that record can lower a place's stars. That the page awards the right stars to the right place, and saves them, is only tested. They can still be lost if the browser's storage is cleared or damaged, or two tabs save within a few milliseconds.

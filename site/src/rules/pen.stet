@@ -62,12 +62,13 @@ pub fn Motion.advance(edit self, instrument: Instrument, microns: F64) -> Pose {
   claim is_true_to_the_stops(result.ink)
 
   jolt = @move_ground(microns / 1_000_000.0)
+  var struck: Stop? = none
   for step in 0..steps_per_sample {
     @move_weight(instrument, if step == 0 { jolt } else { 0.0 })
-    _ = @move_pen(instrument.link, @drive(instrument))
+    struck = @move_pen(instrument.link, @drive(instrument)) else struck
   }
 
-  @pose(instrument)
+  @pose(instrument, struck)
 }
 
 // Moves on by one sample, while a hand holds the weight where it gives this `drive`.
@@ -77,16 +78,20 @@ pub fn Motion.hold(edit self, instrument: Instrument, microns: F64, drive: F64) 
   _ = @move_ground(microns / 1_000_000.0)
   @weight = -drive / 1000.0 / F64(instrument.leverage())
   @weight_speed = 0.0
-  for _ in 0..steps_per_sample { _ = @move_pen(instrument.link, @drive(instrument)) }
-  @pose(instrument)
+  var struck: Stop? = none
+  for _ in 0..steps_per_sample {
+    struck = @move_pen(instrument.link, @drive(instrument)) else struck
+  }
+
+  @pose(instrument, struck)
 }
 
 // The weight is left behind when the ground rises, so the pen's arm turns that the right way up.
 fn Motion.drive(self, instrument: Instrument) -> F64 { -@weight * F64(instrument.leverage()) }
 
-fn Motion.pose(self, instrument: Instrument) -> Pose {
+fn Motion.pose(self, instrument: Instrument, struck: Stop?) -> Pose {
   reach = (@pen * ink_per_meter).round().to_int_clamped()
-  Pose { drive: @drive(instrument) * 1000.0, ink: mark(reach) }
+  Pose { drive: @drive(instrument) * 1000.0, ink: mark(reach, struck) }
 }
 
 // Returns the speed that the stand gains.
@@ -132,13 +137,17 @@ fn Motion.move_pen(edit self, link: Link, drive: F64) -> Stop? {
   if @pen > 0.0 { :upper } else { :lower }
 }
 
-// The ink left by a pen that reaches for this point.
-fn mark(reach: Int) -> Ink {
-  claim if -250 <= reach <= 250 { result == reach }
-  claim if reach > 250 { result == 250 }
-  claim if reach < -250 { result == -250 }
+// The ink left by a pen that ends a sample at `reach`, and may have struck a stop on its way there.
+fn mark(reach: Int, struck: Stop?) -> Ink {
+  claim if struck is none and -250 < reach < 250 { result == reach }
+  claim if struck is none and reach >= 250 { result == 249 }
+  claim if struck is none and reach <= -250 { result == -249 }
 
-  reach.clamp(-stop, stop)
+  match struck {
+    some(:upper) => stop
+    some(:lower) => -stop
+    none => reach.clamp(1 - stop, stop - 1)
+  }
 }
 
 // Runs the instrument from rest over the ground's motion, which is in microns.
