@@ -1,7 +1,9 @@
 import math { tau }
-import ./parts { Levers, Link, Oil, Spring, Weight }
+import ./day { Day }
+import ./parts { Levers, Link, Oil, Spring, Weight, first_try }
 import ./pen { Motion, record }
-import ./places { Place, winner }
+import ./places { Place, recipe, winner }
+import ./trial { Trial }
 
 test "the formula agrees with the moving parts, to 8% and a hair of ink" {
   set_time_limit(120s)
@@ -117,6 +119,27 @@ test "5 mm of ink for 50 microns of ground is a hundred times" {
   event = Event { kind: :local, start: 1, end: 3, hertz: 1.0, microns: 1.0 }
   entry = Entry { event, swing: 50, lead_in: 0, verdict: :caught }
   expect measured_magnification([900.0, 20.0, -50.0, 900.0], entry) == 100.0
+}
+
+// The heights of the chart's dots for one kind of event.
+fn dots(trial: Trial, kind: Kind) -> List<F64> {
+  trial.logbook.entries
+    .filter(entry => entry.event.kind == kind)
+    .map(entry => measured_magnification(trial.ground, entry))
+}
+
+test "the sea's swell in the ground doesn't make an earthquake seem less magnified" {
+  quakes = dots(Trial(winner(:lighthouse), Day(recipe(:lighthouse), 1)), :local)
+  expect quakes.filter(times => not 70.0 < times < 100.0) == [] and quakes.size == 3
+}
+
+test "the sea's swell in the ink doesn't make a tram seem magnified" {
+  trams = dots(Trial(winner(:tramway), Day(recipe(:lighthouse), 1)), :tram)
+  expect trams.map(describe) == ["Missed", "Missed"]
+}
+
+test "nor does a weight that's ringing from a tram make an earthquake seem so" {
+  expect dots(Trial(first_try, Day(recipe(:attic), 9999)), :regional).map(describe) == ["Missed"]
 }
 
 expect [1.9, 2.0, 19.9, 20.0].map(describe) == ["Missed", "Faint ×2", "Faint ×19", "Magnified ×20"]
