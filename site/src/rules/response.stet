@@ -3,7 +3,7 @@ import math { tau }
 import ./events { Event, Kind }
 import ./ground { swell_hertz }
 import ./parts { Instrument }
-import ./pen { friction, ink_per_mm, link_damping }
+import ./pen { ink_per_mm, link_damping }
 import ./verdicts { Entry }
 
 // How many times larger the pen draws a steady shaking at this speed, but for friction and stops.
@@ -25,12 +25,6 @@ pub fn share_felt(instrument: Instrument, hertz: F64) -> F64 {
 // The part of the levers' motion that the link passes to the pen. It soaks up the fast part.
 pub fn share_passed(instrument: Instrument, hertz: F64) -> F64 {
   resonance(hertz / instrument.link.hertz, link_damping)
-}
-
-// The part of an event's hardest push on the weight that goes to overcoming the nib's friction.
-pub fn share_lost(instrument: Instrument, event: Event) -> F64 {
-  acceleration = (tau * event.hertz).powi(2) * event.microns / 1_000_000.0
-  friction(instrument) / (instrument.weight.kilograms * acceleration)
 }
 
 // How far a damped spring gives when it's shaken at `ratio` times its own speed.

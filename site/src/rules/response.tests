@@ -1,7 +1,7 @@
 import math { tau }
 import ./day { Day }
 import ./parts { Levers, Link, Oil, Spring, Weight, first_try }
-import ./pen { Motion, record }
+import ./pen { Motion, friction, record }
 import ./places { Place, recipe, winner }
 import ./trial { Trial }
 
@@ -140,6 +140,60 @@ test "the sea's swell in the ink doesn't make a tram seem magnified" {
 
 test "nor does a weight that's ringing from a tram make an earthquake seem so" {
   expect dots(Trial(first_try, Day(recipe(:attic), 9999)), :regional).map(describe) == ["Missed"]
+}
+
+// The part of an event's hardest push on the weight that goes to overcoming the nib's friction.
+fn share_lost(instrument: Instrument, event: Event) -> F64 {
+  acceleration = (tau * event.hertz).powi(2) * event.microns / 1_000_000.0
+  friction(instrument) / (instrument.weight.kilograms * acceleration)
+}
+
+// The curve leaves out friction and the stops. It's also for a weight that has settled, which one
+// with little oil hasn't time to do in an event near its own bounce.
+fn does_curve_apply(instrument: Instrument, entry: Entry) -> Bool {
+  is_near_bounce = 0.5 < entry.event.hertz / instrument.natural_hertz() < 2.0
+  entry.swing < 250
+    and share_lost(instrument, entry.event) < 0.02
+    and not (is_near_bounce and instrument.damping() < 0.3)
+}
+
+// Returns how many dots were compared.
+fn expect_dots_on_curve(instrument: Instrument, day: Day) -> Int {
+  trial = Trial(instrument, day)
+  entries = trial.logbook.entries.filter(entry => does_curve_apply(instrument, entry))
+  for entry in entries {
+    curve = magnification(instrument, entry.event.hertz)
+    allowed = 0.2 * curve + 100.0 / entry.event.microns
+    expect measured_magnification(trial.ground, entry).is_near(curve, allowed)
+  }
+
+  entries.size
+}
+
+test "where the curve applies, any parts' dots are within a fifth and 0.1 mm of it, in any place" {
+  set_time_limit(120s)
+  day = Day(recipe(each(Place.all)), 1)
+  (weight, spring) = (each(Weight.all), each(Spring.all))
+  var compared = 0
+  for oil in Oil.all {
+    for link in Link.all {
+      compared += expect_dots_on_curve(
+        Instrument { weight, spring, oil, levers: [5, 4], link },
+        day,
+      )
+    }
+  }
+
+  expect compared > 0
+}
+
+test "and so are the dots behind any levers, on any day" (
+  instrument: Instrument,
+  place: Place,
+  number: Int,
+) {
+  set_time_limit(120s)
+  _ = expect_dots_on_curve(instrument, Day(recipe(place), number))
 }
 
 expect [1.9, 2.0, 19.9, 20.0].map(describe) == ["Missed", "Faint ×2", "Faint ×19", "Magnified ×20"]
