@@ -36,7 +36,7 @@ pub fn draw_chart(brush: Brush, trial: Trial, on_bench: Instrument) {
 
   brush.line(tried, colors.ink, width: 2.5)
   for entry in trial.logbook.entries {
-    at = (x_for(plot, entry.event.hertz), y_for(plot, measured_magnification(trial.ground, entry)))
+    at = (x_for(plot, entry.event.hertz), y_for(plot, measured_magnification(trial, entry)))
     brush.disc(at, 6.5, colors.paper)
     brush.disc(at, 5.0, colors.of_entry(entry))
   }

@@ -1,9 +1,10 @@
 // Which speeds of shaking an instrument magnifies, and which it misses.
-import math { tau }
+import math { pi, tau }
 import ./events { Event, Kind }
-import ./ground { swell_hertz }
+import ./ground { shake, swell_hertz }
 import ./parts { Instrument }
-import ./pen { ink_per_mm, link_damping }
+import ./pen { ink_per_mm, link_damping, samples_per_second }
+import ./trial { Trial }
 import ./verdicts { Entry }
 
 // How many times larger the pen draws a steady shaking at this speed, but for friction and stops.
@@ -37,9 +38,32 @@ pub fn ground_swing(ground: [F64], event: Event) -> F64 { farthest(ground[event.
 
 pub fn farthest(ground: [F64]) -> F64 { ground.map(microns => microns.abs()).max() else 0.0 }
 
-// How many times larger the pen really drew an event.
-pub fn measured_magnification(ground: [F64], entry: Entry) -> F64 {
-  F64(entry.swing) / F64(ink_per_mm) * 1000.0 / ground_swing(ground, entry.event)
+// How many times larger the pen really drew an event. Only its own speed is counted, since the
+// ground and the ink have others in them, such as the sea's swell or the weight's bounce.
+pub fn measured_magnification(trial: Trial, entry: Entry) -> F64 {
+  event = entry.event
+  ink = trial.poses[event.start..event.end].map(pose => in_microns(pose.ink))
+  times = strength(ink, event.hertz) / strength(trial.ground[event.start..event.end], event.hertz)
+
+  // Ink that's flattened by the stops, or rings on, is stronger than it is wide.
+  shaking = List.filled_by(ink.size, i => shake(event, event.start + i))
+  min(times, in_microns(entry.swing) / farthest(shaking))
+}
+
+fn in_microns(ink: Int) -> F64 { 1000.0 * F64(ink) / F64(ink_per_mm) }
+
+// How much of one speed there is in some samples: a term of their Fourier transform. They're faded
+// in and out, since a sudden start or end would have some of every speed in it.
+fn strength(samples: [F64], hertz: F64) -> F64 {
+  var cosines = 0.0, sines = 0.0
+  for i, sample in samples {
+    faded = sample * (pi * F64(i) / F64(samples.size)).sin().powi(2)
+    angle = tau * hertz * F64(i) / F64(samples_per_second)
+    cosines += faded * angle.cos()
+    sines += faded * angle.sin()
+  }
+
+  cosines.hypot(sines)
 }
 
 // A speed of shaking, named for what shakes at it.

@@ -115,22 +115,27 @@ test "without friction, so does any instrument at any speed" (
   expect is_on_the_curve(instrument, F64(speed) / 100.0, phase: tau * F64(phase) / 360.0)
 }
 
-test "5 mm of ink for 50 microns of ground is a hundred times" {
-  event = Event { kind: :local, start: 1, end: 3, hertz: 1.0, microns: 1.0 }
-  entry = Entry { event, swing: 50, lead_in: 0, verdict: :caught }
-  expect measured_magnification([900.0, 20.0, -50.0, 900.0], entry) == 100.0
-}
-
 // The heights of the chart's dots for one kind of event.
 fn dots(trial: Trial, kind: Kind) -> List<F64> {
   trial.logbook.entries
     .filter(entry => entry.event.kind == kind)
-    .map(entry => measured_magnification(trial.ground, entry))
+    .map(entry => measured_magnification(trial, entry))
+}
+
+test "a weight that stands still behind levers of 100 times draws an earthquake at 100 times" {
+  still = Instrument { weight: :anvil, spring: :limp, oil: :medium, levers: [10, 10], link: :rod }
+  quakes = dots(Trial(still, Day(recipe(:dance_hall), 1)), :local)
+  expect quakes.size == 2 and quakes.all(times => times.is_near(100.0, 2.0))
+}
+
+test "1.097 mm of ground that's cut off at 25 mm is drawn at 22.8 times" {
+  trial = Trial(Instrument { ..winner(:fault), levers: [8, 8, 3] }, Day(recipe(:fault), 1))
+  expect dots(trial, :regional)[0].is_near(22.8, 0.2)
 }
 
 test "the sea's swell in the ground doesn't make an earthquake seem less magnified" {
   quakes = dots(Trial(winner(:lighthouse), Day(recipe(:lighthouse), 1)), :local)
-  expect quakes.filter(times => not 70.0 < times < 100.0) == [] and quakes.size == 3
+  expect quakes.size == 3 and quakes.all(times => 70.0 < times < 100.0)
 }
 
 test "the sea's swell in the ink doesn't make a tram seem magnified" {
@@ -164,7 +169,7 @@ fn expect_dots_on_curve(instrument: Instrument, day: Day) -> Int {
   for entry in entries {
     curve = magnification(instrument, entry.event.hertz)
     allowed = 0.2 * curve + 100.0 / entry.event.microns
-    expect measured_magnification(trial.ground, entry).is_near(curve, allowed)
+    expect measured_magnification(trial, entry).is_near(curve, allowed)
   }
 
   entries.size
