@@ -1,5 +1,5 @@
 import test_tabs { BrowserTab, css }
-import ../helpers { build_good_pen, open_workshop, run_day }
+import ../helpers { build_good_pen, go_to, open_workshop, run_day }
 import ../rules/day { Day }
 import ../rules/places { recipe }
 
@@ -51,4 +51,16 @@ test "the curve goes right up the narrow peak of a weight with no oil" {
   for part in ["Anvil", "Rubber", "Remove a lever"] { tab.click(part) }
   run_day(tab)
   expect chart_color(tab, 1.273, 1380.0) == ink and chart_color(tab, 1.273, 1600.0) != ink
+}
+
+test "a speed that friction kept off the paper is listed as missed" {
+  set_time_limit(120s)
+  tab = open_workshop()
+  go_to(tab, "Observatory")
+  for part in ["Limp", "Add a lever"] { tab.click(part) }
+  for lever in 1..=3 { tab.type("Lever {lever}", "10") }
+  run_day(tab)
+  quakes = tab.texts(css("tbody tr", showing: "Distant"))
+  expect quakes.size == 2 and quakes.all(row => row.ends_with("Missed"))
+  expect tab.texts(css(".wanted dd")) == ["Missed"]
 }
