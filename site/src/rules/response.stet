@@ -78,6 +78,9 @@ pub fn bands(entries: [Entry]) -> List<Band> {
   })
 }
 
+// How many times larger the pen draws this speed.
+pub fn Band.times(self, trial: Trial) -> F64 { magnification(trial.instrument, @hertz) }
+
 // Below this, even a shake of a whole millimeter leaves too little ink to be caught.
 pub const missed_below = 2.0
 const faint_below = 20.0

@@ -201,4 +201,23 @@ test "and so are the dots behind any levers, on any day" (
   _ = expect_dots_on_curve(instrument, Day(recipe(place), number))
 }
 
+test "a speed that came in the day is listed among its dots, and no larger than its ink allows" (
+  instrument: Instrument,
+  place: Place,
+  number: Int,
+) {
+  set_time_limit(120s)
+  trial = Trial(instrument, Day(recipe(place), number))
+  for band in bands(trial.logbook.entries) {
+    entries = trial.logbook.entries.filter(entry => entry.event.kind.label == band.name)
+    kind = entries.first()?.event.kind else continue
+    times = band.times(trial)
+    expect dots(trial, kind).any(dot => dot <= times + 0.001)
+    expect dots(trial, kind).any(dot => dot >= times - 0.001)
+
+    // Every event moves the ground by over half of its size. A unit of ink is 100 microns.
+    expect entries.any(entry => 100.0 * F64(entry.swing) >= times * 0.5 * entry.event.microns)
+  }
+}
+
 expect [1.9, 2.0, 19.9, 20.0].map(describe) == ["Missed", "Faint ×2", "Faint ×19", "Magnified ×20"]

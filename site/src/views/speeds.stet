@@ -1,6 +1,6 @@
 // Which speeds of shaking the instrument magnified, and which it missed.
 import ../draw/chart { draw_chart }
-import ../rules/response { bands, describe, magnification }
+import ../rules/response { bands, describe }
 import ../rules/trial { Trial }
 import ../workshop
 import ./picture { Picture }
@@ -30,7 +30,7 @@ pub view Speeds(trial: Frozen<Trial>) {
       for band in bands(trial.logbook.entries) {
         <div class.wanted={band.is_wanted}>
           <dt>{band.name}</dt>
-          <dd>{describe(magnification(trial.instrument, band.hertz))}</dd>
+          <dd>{describe(band.times(trial))}</dd>
         </div>
       }
     </dl>
