@@ -75,7 +75,7 @@ fn draw_scale(brush: Brush, plot: Box) {
 fn draw_bands(brush: Brush, plot: Box, speeds: [Band]) {
   size = if plot.width < 420.0 { 8 } else { 11 }
   for band in speeds {
-    color = if band.is_wanted { colors.success } else { colors.pencil }
+    color = if band.is_wanted() { colors.success } else { colors.pencil }
     x = x_for(plot, band.hertz)
     brush.fill(box(x - plot.width / 40.0, plot.y, plot.width / 20.0, plot.height), "{color}1a")
     (first_word, _) = band.name.cut(' ')

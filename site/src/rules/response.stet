@@ -66,20 +66,26 @@ fn strength(samples: [F64], hertz: F64) -> F64 {
   cosines.hypot(sines)
 }
 
-// A speed of shaking, named for what shakes at it.
-pub data Band { key name: Text, hertz: F64, is_wanted: Bool }
+// A speed of shaking, named for what shakes at it. `entries` are this day's events of that kind.
+pub data Band { key name: Text, hertz: F64, entries: List<Entry> = [] }
 
-// From the slowest to the fastest. Those that are wanted are those of this day's earthquakes.
+// From the slowest to the fastest.
 pub fn bands(entries: [Entry]) -> List<Band> {
-  swell = Band { name: "Sea swell", hertz: swell_hertz, is_wanted: false }
+  swell = Band { name: "Sea swell", hertz: swell_hertz }
   [swell] + Kind.all.map(kind => {
-    is_wanted = kind.is_quake and entries.any(entry => entry.event.kind == kind)
-    Band { name: kind.label, hertz: kind.hertz, is_wanted }
+    of_kind = entries.filter(entry => entry.event.kind == kind)
+    Band { name: kind.label, hertz: kind.hertz, entries: of_kind }
   })
 }
 
-// How many times larger the pen draws this speed.
-pub fn Band.times(self, trial: Trial) -> F64 { magnification(trial.instrument, @hertz) }
+pub fn Band.is_wanted(self) -> Bool { @entries.any(entry => entry.event.kind.is_quake) }
+
+// How many times larger the pen drew this speed's events, on average. With none to go by, it's the
+// curve's figure, which friction or the stops might not let the pen reach.
+pub fn Band.times(self, trial: Trial) -> F64 {
+  if @entries.is_empty() { return magnification(trial.instrument, @hertz) }
+  @entries.sum(entry => measured_magnification(trial, entry)) / F64(@entries.size)
+}
 
 // Below this, even a shake of a whole millimeter leaves too little ink to be caught.
 pub const missed_below = 2.0

@@ -28,9 +28,12 @@ pub view Speeds(trial: Frozen<Trial>) {
     </ul>
     <dl class="bands">
       for band in bands(trial.logbook.entries) {
-        <div class.wanted={band.is_wanted}>
+        <div class.wanted={band.is_wanted()}>
           <dt>{band.name}</dt>
-          <dd>{describe(band.times(trial))}</dd>
+          <dd class="times">{describe(band.times(trial))}</dd>
+          <dd class="source">
+            if band.entries.is_empty() { "by the curve" } else { "as drawn" }
+          </dd>
         </div>
       }
     </dl>

@@ -17,7 +17,8 @@ fn chart_color(tab: BrowserTab, hertz: F64, times: F64) -> (Int, Int, Int) {
 }
 
 // These figures were worked out separately, from the transfer function of 8 kg on 160 N/m with a
-// drag of 35 N s/m, levers of ×40 and a link of 1.6 Hz.
+// drag of 35 N s/m, levers of ×40 and a link of 1.6 Hz. Those that are as drawn agree with the
+// paper, where the earthquake has 9.3 mm for 0.217, and a tram about 0.3 mm for 0.15.
 test "the chart and its figures are of the pen that ran, even after its parts are changed" {
   set_time_limit(120s)
   tab = open_workshop()
@@ -27,8 +28,10 @@ test "the chart and its figures are of the pen that ran, even after its parts ar
   tab.click("Stiff")
   expect tab.count(css(".key-bench")) == 1
 
-  expect tab.texts(css(".bands dd"))
-    == ["Faint ×3", "Faint ×14", "Magnified ×44", "Magnified ×26", "Faint ×6", "Faint ×2"]
+  expect tab.texts(css(".bands .times"))
+    == ["Faint ×3", "Faint ×14", "Magnified ×42", "Magnified ×26", "Faint ×6", "Missed"]
+  expect tab.texts(css(".bands .source"))
+    == ["by the curve", "by the curve", "as drawn", "by the curve", "as drawn", "as drawn"]
   expect tab.texts(css(".wanted dt")) == ["Regional earthquake"]
   expect chart_color(tab, 0.4, 14.4) == ink and chart_color(tab, 1.8, 27.0) == ink
   expect chart_color(tab, 1.8, 40.0) != ink
@@ -62,5 +65,5 @@ test "a speed that friction kept off the paper is listed as missed" {
   run_day(tab)
   quakes = tab.texts(css("tbody tr", showing: "Distant"))
   expect quakes.size == 2 and quakes.all(row => row.ends_with("Missed"))
-  expect tab.texts(css(".wanted dd")) == ["Missed"]
+  expect tab.texts(css(".wanted .times")) == ["Missed"]
 }
