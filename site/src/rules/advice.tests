@@ -100,6 +100,19 @@ test "a change that won't help by itself is called a first step, and its part is
     .ends_with("scribble. As a first step, try thicker oil: Gear oil.")
 }
 
+test "an anvil that would triple the scribble isn't said to be stirred less" {
+  light = Instrument {
+    weight: :flatiron,
+    spring: :limp,
+    oil: :medium,
+    levers: [10, 9, 6],
+    link: :cord,
+  }
+
+  hint = hint_for(light, :tramway)
+  expect hint.ends_with("when it should be left behind. Try a heavier weight: Anvil.")
+}
+
 // No winner loses its own days, so the observatory's day stands in for one that the attic's would.
 test "if a place's winner ever lost, the report would still name the fault" {
   trial = Trial(winner(:attic), Day(recipe(:observatory), 1))
