@@ -113,6 +113,58 @@ test "an anvil that would triple the scribble isn't said to be stirred less" {
   expect hint.ends_with("when it should be left behind. Try a heavier weight: Anvil.")
 }
 
+// Each reason that a hint can give promises either more ink or less.
+const more_ink: [Str] = [
+  "should be left behind",
+  "swing wider",
+  "oil drags",
+  "don't enlarge",
+  "holds the weight still",
+  "soaks up an earthquake",
+]
+
+const less_ink: [Str] = [
+  "goes on swinging", "pick up less", "stirred less", "ride along with more", "passes too much",
+  "getting through", "too freely", "larger than it needs",
+]
+
+fn expect_a_true_reason(start: Instrument, place: Place, number: Int) {
+  trial = Trial(start, Day(recipe(place), number))
+  :hint(hint) = advise(trial, place) else return
+  reason = hint.cause(trial) else return
+  (before, after) = (trial.logbook, trial.rerun(hint.change.applied_to(start)).logbook)
+  growth = after.entries[hint.fault.index].swing - before.entries[hint.fault.index].swing
+  if more_ink.any(words => reason.contains(words)) {
+    expect growth >= 0
+  } else {
+    expect less_ink.any(words => reason.contains(words))
+    is_about_scribble = before.entries[hint.fault.index].verdict == :missed
+    expect if is_about_scribble { after.background <= before.background } else { growth <= 0 }
+  }
+}
+
+test "the next run bears out a hint's reason, for any parts among the trams or in the swell" {
+  set_time_limit(120s)
+  start = Instrument {
+    weight: each(Weight.all),
+    spring: each(Spring.all),
+    oil: each(Oil.all),
+    levers: [10, 9, 6],
+    link: each(Link.all),
+  }
+
+  expect_a_true_reason(start, each(Place.tramway, Place.lighthouse), 1)
+}
+
+test "and it bears one out for any instrument, place and day" (
+  start: Instrument,
+  place: Place,
+  number: Int,
+) {
+  set_time_limit(120s)
+  expect_a_true_reason(start, place, number)
+}
+
 // No winner loses its own days, so the observatory's day stands in for one that the attic's would.
 test "if a place's winner ever lost, the report would still name the fault" {
   trial = Trial(winner(:attic), Day(recipe(:observatory), 1))
