@@ -6,9 +6,16 @@ import ./places { Place, winner }
 import ./score { stars }
 import ./trial { Trial }
 
-// `does_help` says whether the change eases the fault by itself. `stars` and `severity` are what
-// the day would come to after it.
-data Hint { fault: Fault, change: Change, does_help: Bool, stars: Int, severity: Severity }
+// `does_help` says whether the change eases the fault by itself, and `is_quieter` whether it keeps
+// down the ink that was in the way. `stars` and `severity` are what the day would come to after it.
+data Hint {
+  fault: Fault,
+  change: Change,
+  does_help: Bool,
+  is_quieter: Bool,
+  stars: Int,
+  severity: Severity,
+}
 
 // Advice is `stumped` when the place's winner itself has a fault. That happens on no day at
 // present, but only tests say so, and a player's report mustn't depend on it.
@@ -34,7 +41,8 @@ fn try_out(trial: Trial, fault: Fault, change: Change) -> Hint {
   next = trial.rerun(change.applied_to(trial.instrument))
   (severity, earned) = (fault.severity(next), stars(next.logbook))
   does_help = earned == 3 or severity < fault.severity(trial)
-  Hint { fault, change, does_help, stars: earned, severity }
+  is_quieter = fault.is_quieter(trial.logbook, next.logbook)
+  Hint { fault, change, does_help, is_quieter, stars: earned, severity }
 }
 
 // The least is best: one that wins, or else helps for a reason that can be given, or else helps.
@@ -66,26 +74,27 @@ fn Hint.describe(self, trial: Trial) -> Text {
   sentences.join(" ")
 }
 
-// A part is only blamed if changing it helps.
+// A part is only blamed if changing it helps, and for a reason that the next run will bear out.
 fn Hint.cause(self, trial: Trial) -> Str? {
-  if @does_help { cause_of(@fault.trouble, @change.way_from(trial.instrument)) } else { none }
+  if not @does_help { return none }
+  cause_of(@fault.trouble, @change.way_from(trial.instrument), @is_quieter)
 }
 
-table cause_of(trouble: Trouble, cure: Way) -> Str? {
-  :faint                  | :heavier or :softer  => "The weight rides along with it, when it should be left behind."
-  :faint                  | :lighter or :stiffer => "A weight that bounced faster would swing wider with it."
-  :faint                  | :thinner             => "The oil drags the weight along with it."
-  :faint                  | :more_leverage       => "The levers don't enlarge it enough."
-  :faint                  | :less_leverage       => "The levers magnify the nib's friction too, and that holds the weight still."
-  :faint or :buried       | :firmer_link         => "The link is so soft that it soaks up an earthquake too."
-  :faint                  | _                    => none
-  :buried                 | :thicker             => "The weight goes on swinging between events."
-  :buried                 | :lighter or :stiffer => "A weight that bounced faster would pick up less slow swaying."
-  :buried or :false_alarm | :heavier or :softer  => "A weight that bounced more slowly would be stirred less by quick rattles."
-  :cut_off                | :lighter or :stiffer => "A weight that bounced faster would ride along with more of it."
-  :cut_off                | :softer_link         => "The link passes too much of it to the pen."
-  _                       | :softer_link         => "Quick rattles are getting through to the pen."
-  _                       | :thicker             => "The weight swings too freely."
-  _                       | :less_leverage       => "Everything is drawn larger than it needs to be."
-  _                       | _                    => none
+table cause_of(trouble: Trouble, cure: Way, is_quieter: Bool) -> Str? {
+  :faint or :buried       | :heavier or :softer  | false => "The weight rides along with it, when it should be left behind."
+  :faint or :buried       | :lighter or :stiffer | false => "A weight that bounced faster would swing wider with it."
+  :faint                  | :thinner             | _     => "The oil drags the weight along with it."
+  :faint                  | :more_leverage       | _     => "The levers don't enlarge it enough."
+  :faint                  | :less_leverage       | _     => "The levers magnify the nib's friction too, and that holds the weight still."
+  :faint or :buried       | :firmer_link         | _     => "The link is so soft that it soaks up an earthquake too."
+  _                       | _                    | false => none
+  :buried                 | :thicker             | true  => "The weight goes on swinging between events."
+  :buried                 | :lighter or :stiffer | true  => "A weight that bounced faster would pick up less slow swaying."
+  :buried or :false_alarm | :heavier or :softer  | true  => "A weight that bounced more slowly would be stirred less by quick rattles."
+  :cut_off                | :lighter or :stiffer | true  => "A weight that bounced faster would ride along with more of it."
+  :cut_off                | :softer_link         | true  => "The link passes too much of it to the pen."
+  _                       | :softer_link         | true  => "Quick rattles are getting through to the pen."
+  _                       | :thicker             | true  => "The weight swings too freely."
+  _                       | :less_leverage       | true  => "Everything is drawn larger than it needs to be."
+  _                       | _                    | true  => none
 }

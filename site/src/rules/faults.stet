@@ -71,6 +71,15 @@ pub fn Fault.severity(self, trial: Trial) -> Severity {
   }
 }
 
+// Whether the ink that made this fault is no wider after a change. A faint mark has no such ink.
+pub fn Fault.is_quieter(self, before: Logbook, after: Logbook) -> Bool {
+  match @trouble {
+    :faint => false
+    :buried => after.background <= before.background
+    :false_alarm | :cut_off => after.entries[@index].swing <= before.entries[@index].swing
+  }
+}
+
 pub fn Fault.describe(self, logbook: Logbook) -> Text {
   entry = logbook.entries[@index]
   event = "The {entry.event.kind.label.lower_ascii()} at {clock_time(entry.event.start)}"
