@@ -41,3 +41,13 @@ pub fn build_good_pen(tab: BrowserTab) {
   for part in ["Cannonball", "Soft", "Olive oil", "Cord"] { tab.click(part) }
   tab.type("Lever 1", "10")
 }
+
+// Presses Tab until the target has the focus, going round the page if need be.
+pub fn tab_to(tab: BrowserTab, target: Str) {
+  for _ in 0..40 {
+    if tab.is_focused(target) { return }
+    tab.press("tab")
+  }
+
+  panic("the keyboard can't reach it")
+}

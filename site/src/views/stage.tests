@@ -1,6 +1,6 @@
 import math { tau }
 import test_tabs { BrowserTab, css, wait }
-import ../helpers { build_good_pen, good_pen, is_ink, open_workshop, scene_color }
+import ../helpers { build_good_pen, good_pen, is_ink, open_workshop, scene_color, tab_to }
 import ../rules/day { Day }
 import ../rules/pen { record }
 import ../rules/places { recipe }
@@ -24,6 +24,31 @@ test "pulling the weight far down holds the pen at its stop, and no farther" {
   tab.pointer_up()
   wait(1s)
   expect is_nib_at(tab, 0.0) and not is_nib_at(tab, 25.0)
+}
+
+test "an arrow key pulls the weight as far as a stop, until it's let go" {
+  (arrow, side) = each(("down", 1.0), ("up", -1.0))
+  tab = open_workshop()
+  tab.click("Gear oil")
+  tab_to(tab, css(".handle"))
+  tab.key_down(arrow)
+  wait(1s)
+  expect is_nib_at(tab, side * 10.0) and not is_nib_at(tab, 0.0)
+  for _ in 0..5 { tab.key_repeat(arrow) }
+  wait(1s)
+  expect is_nib_at(tab, side * 25.0) and not is_nib_at(tab, side * 28.0)
+  tab.key_up(arrow)
+  wait(1s)
+  expect is_nib_at(tab, 0.0) and not is_nib_at(tab, side * 25.0)
+}
+
+test "leaving the weight with a key still down lets go of it" {
+  tab = open_workshop()
+  tab_to(tab, css(".handle"))
+  tab.key_down("down")
+  expect tab.texts(css(".handle")) == ["Let go"]
+  tab.press("tab")
+  expect tab.texts(css(".handle")) == ["Pull me"]
 }
 
 test "a touch that's interrupted lets go of the weight" {
