@@ -1,5 +1,5 @@
 import test_tabs { BrowserTab, css, wait }
-import ./helpers { open_workshop, run_day, scene_color }
+import ./helpers { open_workshop, run_day, scene_color, tab_to }
 
 with test_tabs
 
@@ -36,6 +36,45 @@ test "the help gives the rules' numbers" {
   expect tab.has_text(css("dialog"), "both 10.0 mm and 3 times the widest ink in the 25 minutes")
   tab.click("Got it")
   expect tab.count(css("dialog")) == 0
+}
+
+fn use_keys(tab: BrowserTab, target: Str, keys: [Str]) {
+  tab_to(tab, target)
+  for key in keys { tab.press(key) }
+}
+
+test "the keyboard alone can try the bench, build a pen, run a day, read the paper and go on" {
+  set_time_limit(180s)
+  tab = open_workshop()
+  use_keys(tab, "How it works", ["enter"])
+  use_keys(tab, "Got it", ["enter"])
+  tab_to(tab, css(".handle"))
+  tab.key_down("down")
+  expect tab.texts(css(".handle")) == ["Let go"]
+  tab.key_up("down")
+  use_keys(tab, css(".controls button", text: "Tram"), ["enter"])
+  expect tab.texts(css(".captions span")) == ["Tram"]
+
+  use_keys(tab, "Plumb bob", ["right", "right"])
+  use_keys(tab, "Stiff", ["left", "left"])
+  use_keys(tab, "No oil", ["right", "right"])
+  use_keys(tab, "Lever 1", ["end"])
+  use_keys(tab, "Add a lever", ["enter"])
+  use_keys(tab, "Remove a lever", ["enter"])
+  use_keys(tab, "Steel rod", ["left", "left"])
+  use_keys(tab, "Run the day", ["enter"])
+  use_keys(tab, "Pause", ["enter"])
+  expect tab.attribute("Pause", "aria-pressed") == "true"
+  use_keys(tab, "Skip to the end", ["enter"])
+  expect tab.count(css(".goals .earned")) == 3 and tab.count(css(".key-ground")) == 2
+
+  use_keys(tab, "Overlay the true ground motion", ["space"])
+  use_keys(tab, "Next event", ["enter"])
+  expect tab.count(css(".key-ground")) == 0 and tab.texts(css(".closer h3")) == ["Tram at 13:28"]
+  use_keys(tab, "Next: Tram street", ["enter"])
+  use_keys(tab, css("[aria-selected=true]"), ["right"])
+  use_keys(tab, "Another day", ["enter"])
+  expect tab.has_text(css(".brief"), "polka") and tab.value("Day") != "1"
 }
 
 test "clicking about at random breaks nothing" {
