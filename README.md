@@ -2,7 +2,7 @@
 
 Assemble a seismograph from a weight, a spring, an oil damper, levers and a link, and see whether it records a far earthquake or only the trams outside. It's a web page that draws on a 2D canvas, written in Stet. Stet's pages are experimental, and this one has been tried only in Chromium.
 
-1. Pick parts from the shelf. Pull the weight, or try a shake, to see what they do.
+1. Pick parts from the shelf. Pull the weight (drag it, or Tab to it and hold ↑ or ↓), or try a shake, to see what they do.
 2. Press **Run the day**. The table plays a seeded day while the drum turns.
 3. Read the paper. It has the true ground motion over your ink, a chart of the speeds that were magnified or missed, a verdict on each event, and a hint.
 

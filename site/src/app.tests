@@ -1,4 +1,4 @@
-import test_tabs { BrowserTab, css, wait }
+import test_tabs { BrowserTab, css, role, wait }
 import ./helpers { open_workshop, run_day, scene_color, tab_to }
 
 with test_tabs
@@ -73,7 +73,7 @@ test "the keyboard alone can try the bench, build a pen, run a day, read the pap
   expect tab.count(css(".key-ground")) == 0 and tab.texts(css(".closer h3")) == ["Tram at 13:28"]
   use_keys(tab, "Next: Tram street", ["enter"])
   use_keys(tab, css("[aria-selected=true]"), ["right"])
-  use_keys(tab, "Another day", ["enter"])
+  use_keys(tab, role(:button, "Another day"), ["enter"])
   expect tab.has_text(css(".brief"), "polka") and tab.value("Day") != "1"
 }
 

@@ -22,7 +22,7 @@ const nib_pixels_per_mm = 1.8
 const tail_per_nib = (pen_pivot_x - link_x) / (nib_x - pen_pivot_x)
 
 // The levers are drawn going no farther than this, in millimeters at the pen.
-const farthest_drive = 38.0
+pub const farthest_drive = 38.0
 
 // How far above its rest the nib is when it leaves this ink.
 pub fn nib_rise(ink: Int) -> F64 { F64(ink) / F64(ink_per_mm) * nib_pixels_per_mm }

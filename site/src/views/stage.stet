@@ -1,12 +1,19 @@
 // The picture of the workshop, in which the weight can be pulled.
 import ../draw/brush { Brush }
-import ../draw/linkage { drive_for_pull, rest_y, weight_x }
+import ../draw/linkage { drive_for_pull, farthest_drive, rest_y, weight_x }
 import ../draw/scene { Scene, draw_scene, scene_height, scene_width }
 import ../game
 import ../workshop
 import ./picture { Picture }
 
 const handle_width = 130.0
+
+// How far each press or repeat of a key pulls the weight, in millimeters at the pen.
+table drive_for_key(name: Str) -> F64? {
+  "ArrowDown" => 10.0
+  "ArrowUp"   => -10.0
+  else        => none
+}
 
 pub view Stage() {
   var is_steady = Window.matches_media("(prefers-reduced-motion: reduce)")
@@ -62,8 +69,24 @@ view Handle() {
     game.hold_weight(drive_for_pull(workshop.instrument, distance))
   }
 
+  fn pull_by_key(event: KeyEvent) {
+    drive = drive_for_key(event.key) else return
+    event.prevent_default()
+    game.hold_weight(((game.hand else 0.0) + drive).clamp(-farthest_drive, farthest_drive))
+  }
+
   <div
     class="handle"
+    role="slider"
+    tabindex="0"
+    aria-label="Pull the weight"
+    aria-orientation="vertical"
+    aria-valuemin={-farthest_drive}
+    aria-valuemax={farthest_drive}
+    aria-valuenow={-(game.hand else 0.0).round()}
+    on.keydown={pull_by_key(event)}
+    on.keyup={if drive_for_key(event.key) is not none { game.let_go() }}
+    on.blur={game.let_go()}
     style.left="{100.0 * weight_x / scene_width}%"
     style.top="{100.0 * rest_y / scene_height}%"
     style.width="{100.0 * handle_width / scene_width}%"
@@ -73,7 +96,11 @@ view Handle() {
     on.pointercancel={game.let_go()}
   >
     <span>
-      if game.hand is none { "Pull me" } else { "Let go" }
+      if game.hand is none {
+        "Pull me" <small class="keys">" with the arrow keys"</small>
+      } else {
+        "Let go"
+      }
     </span>
   </div>
 }
