@@ -171,6 +171,18 @@ test "stars that were saved earlier are read, and a better day raises only its o
   expect all_best_stars(tab) == [1, 0, 2, 0, 0, 3]
 }
 
+test "stars outlast a save by a tab that hadn't heard of them, and damage to another place's" {
+  set_time_limit(120s)
+  tab = run_first_day(winner(:attic), :attic)
+  tab.store(
+    :local,
+    "progress",
+    each(`{"best":[["fault",2]]}`, `{"best":[["attic",3],["fault",4]]}`),
+  )
+  tab.reload()
+  expect best_stars(tab) == "3 of 3 stars"
+}
+
 test "a day that's left for another place earns nothing in either" {
   set_time_limit(120s)
   tab = open_workshop()
