@@ -42,7 +42,7 @@ These are about the functions in rules/, for any ink, instrument, place and day.
 - **The stops.** The ink is at 25 mm exactly when the pen has struck a stop, however briefly. Otherwise it marks where the pen is, up to 24.9 mm. When the pen strikes, and where it is, are physics, and only tested. The type of ink can hold nothing beyond the stops.
 - **Days.** Each place's events fit in a day, and planning, recording and judging a day never panic. It has just the number of each kind that its place asks for, and at least one earthquake. Every event has 25 minutes on each side, within the day, with no other event in them. That the ground only trembles then is tested.
 - **Stars.** The totals count each line of the logbook once, under its own verdict. With no earthquake caught, no goal is met and there are no stars. Otherwise each goal is met exactly when the logbook is free of its fault, and there's one star for each. The star for the stops is then earned exactly when no ink is at a stop all day, even between events.
-- **Best stars.** An award leaves its place with the better of the old and new stars, and the other places as they were. No method of that record can lower a place's stars. That the page awards the right stars to the right place, and saves them, is only tested. They can still be lost if the browser's storage is cleared or damaged, or two tabs save within a few milliseconds.
+- **Best stars.** An award leaves its place with the better of the old and new stars, and the other places as they were. No method of that record can lower a place's stars. Saved awards, in any order, give each place the best that was won there. That the page awards the right stars to the right place, and saves them, is only tested. Each award is saved by itself, so two tabs can't erase each other's, and a damaged one costs no others. Clearing the browser's storage loses them all.
 - **Hints.** Working out the advice and its words never panics. A record counts as clean exactly when it has no miss, no false alarm and no swing at the stop. Otherwise the advice blames the faintest miss, or else the loudest false alarm, or else a swing at the stop. Unless the instrument has all of the winner's parts, there's a hint, which changes just one part, and leaves one fewer that differs from the winner. That the winner wins is only tested.
 
 ## What's only tested
@@ -56,7 +56,7 @@ These are about the functions in rules/, for any ink, instrument, place and day.
 
 ## What's checked as the page runs
 
-- A saved instrument, outing or record of stars is checked against its type as it's read, and one that doesn't fit gives way to the first one. A typed day has to be from 1 to 9999.
+- Whatever was saved is checked against its type as it's read. An instrument or outing that doesn't fit gives way to the first one, and an award is left out. Stars that an earlier version saved are one value, which is read or left out as a whole. A typed day has to be from 1 to 9999.
 - The drawing, the views and the bench have indexes and sums that aren't proved safe. Each is checked when it's reached.
 
 ## The code

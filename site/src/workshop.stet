@@ -3,7 +3,7 @@ import json { Json }
 import storage
 import ./rules/parts { Instrument, Link, Oil, Ratio, Spring, Weight, first_try }
 import ./rules/places { Place }
-import ./rules/progress { Progress }
+import ./rules/progress { Award, Progress }
 import ./rules/score { Stars }
 
 pub const last_day = 9999
@@ -15,7 +15,13 @@ pub data Outing { place: Place = :attic, day: DayNumber = 1 }
 Outing is Json
 
 live saved_instrument = storage.slot("instrument", first_try)
-live saved_progress = storage.slot("progress", Progress())
+
+// Each place has a record for each number of stars, so no save can replace a different award.
+live saved_awards = storage.records<Award>("awards")
+
+// Earlier versions of the page kept the stars here. It's only read.
+live earlier_progress = storage.slot("progress", Progress())
+live progress = @earlier_progress.value.after(@saved_awards.all.values())
 
 // Each tab has its own outing, so that one can't end another's day.
 live saved_outing = storage.slot("outing", Outing {}, area: :session)
@@ -42,6 +48,8 @@ pub fn choose_another_day() {
   choose_day((@outing.day + Random.below(last_day - 1)) % last_day + 1)
 }
 
-pub fn best_stars(place: Place) -> Stars { @saved_progress.value.best_stars(place) }
+pub fn best_stars(place: Place) -> Stars { @progress.best_stars(place) }
 
-pub fn award(place: Place, stars: Stars) { @saved_progress.change(it => it.award(place, stars)) }
+pub fn award(place: Place, stars: Stars) {
+  @saved_awards.set("{place.name}-{stars}", Award { place, stars })
+}

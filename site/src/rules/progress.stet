@@ -27,3 +27,23 @@ pub fn Progress.award(edit self, place: Place, stars: Stars) {
 
   @best[place] = max(stars, @best_stars(place))
 }
+
+// The stars that one day earned.
+pub data Award { place: Place, stars: Stars }
+pub Award is Json
+
+pub fn Progress.after(self, awards: [Award]) -> Progress {
+  // Nothing that's been won is left out, whatever order it comes in.
+  claim every place: Place { result.best_stars(place) >= @best_stars(place) }
+  claim every won in awards { result.best_stars(won.place) >= won.stars }
+
+  // No place has stars that weren't won there.
+  claim every place: Place {
+    result.best_stars(place) == @best_stars(place)
+      or any won in awards { won.place == place and won.stars == result.best_stars(place) }
+  }
+
+  var progress = self
+  for won in awards { progress.award(won.place, won.stars) }
+  progress
+}

@@ -183,6 +183,16 @@ test "stars outlast a save by a tab that hadn't heard of them, and damage to ano
   expect best_stars(tab) == "3 of 3 stars"
 }
 
+test "another tab's awards are added to this one's, and a damaged award costs no others" {
+  set_time_limit(120s)
+  tab = run_first_day(winner(:attic), :attic)
+  tab.store_file("awards/attic-1", `{"place":"attic","stars":1}`.bytes)
+  tab.store_file("awards/tramway-2", `{"place":"tramway","stars":2}`.bytes)
+  tab.store_file("awards/fault-3", `{"place":"fault","stars":4}`.bytes)
+  tab.reload()
+  expect all_best_stars(tab) == [3, 2, 0, 0, 0, 0]
+}
+
 test "a day that's left for another place earns nothing in either" {
   set_time_limit(120s)
   tab = open_workshop()
