@@ -36,7 +36,7 @@ The brief left these open, so they were decided here:
 
 These are about the functions in rules/, for any ink, instrument, place and day. They don't say that the ink is true to the physics, or that the page shows what those functions return.
 
-- **Verdicts.** An event is caught exactly when its ink reaches three times the background, or it's a tram or footsteps that reaches both 10 mm and three times the ink just before it. That background is as defined above. Apart from such a tram or footsteps, nothing is caught by a mark under 3 mm, or by one that any scribble between events rivals.
+- **Verdicts.** An event is caught exactly when its ink reaches three times the background, or it's a tram or footsteps that reaches both 10 mm and three times the ink just before it. That background is as defined above. Apart from such a tram or footsteps, nothing is caught by a mark under 3 mm, or by one that any scribble between events rivals. Whatever is correctly ignored is narrower than every earthquake that was caught that day.
 - **Figures.** An event's listed ink is its widest, and its figure for the 25 minutes before is the widest there. The line that the close-up is given for it is reached exactly when it's caught. Writing these as millimeters is only tested.
 - **The logbook** has each of the day's events once, in order, and is judged from the ink that this instrument recorded on this day. The earthquakes are the distant, regional and local ones, and just those are named so. An earthquake is never "correctly ignored", nothing else is ever "missed", and a "false alarm" is exactly a tram or footsteps that's caught.
 - **The stops.** The ink is at 25 mm exactly when the pen has struck a stop, however briefly. Otherwise it marks where the pen is, up to 24.9 mm. When the pen strikes, and where it is, are physics, and only tested. The type of ink can hold nothing beyond the stops.

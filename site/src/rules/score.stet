@@ -107,3 +107,18 @@ pub proof fn stops_count_all_day(trace: [Ink], events: [Event]) {
       == (has_a_quake(logbook) and every sample in 0..trace.size { -250 < trace[sample] < 250 })
   }
 }
+
+// A tram can pass as ignored while the pen is swinging widely, but never beside a caught earthquake
+// that's no wider. So one that's ignored at the stop means a day with no stars.
+pub proof fn ignored_ink_is_narrower(trace: [Ink], events: [Event]) {
+  require events.all(event => event.end <= trace.size)
+  claim if judge(trace, events) returns logbook {
+    every quake in logbook.entries {
+      every other in logbook.entries {
+        if quake.event.kind.is_quake and quake.verdict == :caught and other.verdict == :ignored {
+          other.swing < quake.swing
+        }
+      }
+    }
+  }
+}
