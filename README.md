@@ -49,7 +49,7 @@ These are about the functions in rules/, for any ink, instrument, place and day.
 
 - **The ink against the chart.** Once the weight has settled, and apart from friction and the stops, steady shaking is drawn within 8% and 0.1 mm of the chart's curve. All 256 choices of parts are tried with one short lever, and with friction switched off at ×56, ×180 and ×1000. So are the six winners, and instruments and speeds drawn at random.
 - **The ink with friction and the stops,** against a slow model with steps about 12 times shorter. Each kind of event is drawn as wide, to 8% and 0.1 mm, at those three leverages and others drawn at random. Each winner keeps within 0.3 mm of the model all through its first day.
-- **That each place's winner earns three stars.** slow/every_day.stet tries all 9,999 days, and leaves a fingerprint only if all are won. A test checks that fingerprint, which covers every day's timetable and the winner's ink, verdicts and stars on the first twelve. A change that altered none of those wouldn't force a new run. The tests also play those twelve days, the three on which the winner came closest to losing, and some at random.
+- **That each place's winner earns three stars.** slow/every_day.stet tries all 9,999 days, and leaves a fingerprint only if all are won. A test checks that fingerprint, which covers every day's timetable and the winner's ink, verdicts and stars on the first twelve. A change that altered none of those wouldn't force a new run. The tests also play those twelve days, those on which the winner came closest to losing, and some at random.
 - That a seed repeats its day, the ground's motion, and that each place has the earthquakes of its brief.
 - Which part a hint picks, and its words. The tests follow those words to three stars, from instruments drawn at random.
 - All that the page shows and does. Its tests play every place, and read back the figures, the list, the goals, the saved stars, and pixels of the drum, the sheet, the close-up and the chart.

@@ -48,7 +48,7 @@ test "and on any later day" (place: Place, number: LaterDay) {
 table closest_calls(place: Place) -> List<Int> {
   :attic       => [4705, 62, 2519]
   :tramway     => [696, 57, 293]
-  :dance_hall  => [3007, 86, 209]
+  :dance_hall  => [3007, 86, 532, 209]
   :lighthouse  => [4647, 1356, 903]
   :observatory => [6048, 958, 4461]
   :fault       => [302, 62, 9048]
