@@ -16,6 +16,13 @@ After changing the physics, the judging or a place, run this too, and commit wha
 
     stet run slow/every_day.stet --release > slow/every_day.txt
 
+## Open questions for the owner
+
+Both follow from the rules as they were given. The shares are of runs with parts drawn at random.
+
+1. **Should a tram that's drawn at the stop ever be "correctly ignored"?** It is when the pen was already swinging widely, in about 3% of runs. Try Tram street, day 12, with Cannonball, Limp, No oil, levers 7, 8 and Cord. Such a day earns no stars. The alternative is to make any tram or footsteps at the stop a false alarm.
+2. **Should an earthquake's own ringing count as background against it?** It does, as does any other event's. So in about 7% of runs, an earthquake is missed though it draws 10 mm and three times the ink just before it, which would make a tram a false alarm. Try the fault, day 10, with Flatiron, Soft, No oil, levers 6, 7 and Cord. The alternative is to give earthquakes that rule too, and then oil would matter less.
+
 ## The rules
 
 - **An earthquake is caught only when its ink stands clearly above the background scribble.** The background is the pen's widest swing between events, and counts as at least 1 mm. "Clearly" means three times that.
@@ -23,6 +30,7 @@ After changing the physics, the judging or a place, run this too, and commit wha
 - **A pen that hits its stop records nothing beyond it.** The stops are 25 mm to each side.
 - **A loud tram or footsteps is never correctly ignored.** It's a false alarm when it stands clearly above the background, and also when its ink reaches both 10 mm and three times the widest ink in the 25 minutes just before it. So a tram that comes while the pen is still swinging widely can pass as ignored.
 - **Following the hints wins, and never leads back to an instrument already tried.** A hint names the worst fault on the paper, and asks for one change to one part. The levers count as one part, and the hint gives their leverage. Each place has a known winner, and the hint fits whichever of its parts does most good on that day, so it takes at most five hints. The same instrument, place and day always give the same hint. If a winner ever lost a day, the report would name the fault and suggest another day.
+- **The chart has a dot for each event,** at how much its own speed was magnified on the paper. The list below it gives the average for each kind that came that day. Its figures for the other kinds, and for the sea's swell, are read off the curve, which leaves out friction and the stops.
 - **Each goal is worth a star, once an earthquake has been caught.** The goals are no miss, no false alarm and no swing at the stop. A place's best stars never fall.
 
 The brief left these open, so they were decided here:
@@ -49,10 +57,11 @@ These are about the functions in rules/, for any ink, instrument, place and day.
 
 - **The ink against the chart.** Once the weight has settled, and apart from friction and the stops, steady shaking is drawn within 8% and 0.1 mm of the chart's curve. All 256 choices of parts are tried with one short lever, and with friction switched off at ×56, ×180 and ×1000. So are the six winners, and instruments and speeds drawn at random.
 - **The ink with friction and the stops,** against a slow model with steps about 12 times shorter. Each kind of event is drawn as wide, to 8% and 0.1 mm, at those three leverages and others drawn at random. Each winner keeps within 0.3 mm of the model all through its first day.
+- **The dots and the list of speeds.** Away from friction, the stops and a lightly damped bounce, each dot is within a fifth and 0.1 mm of the curve. A speed that came in the day is listed among its dots.
 - **That each place's winner earns three stars.** slow/every_day.stet tries all 9,999 days, and leaves a fingerprint only if all are won. A test checks that fingerprint, which covers every day's timetable and the winner's ink, verdicts and stars on the first twelve. A change that altered none of those wouldn't force a new run. The tests also play those twelve days, those on which the winner came closest to losing, and some at random.
 - That a seed repeats its day, the ground's motion, and that each place has the earthquakes of its brief.
-- Which part a hint picks, and its words. The tests follow those words to three stars, from instruments drawn at random.
-- All that the page shows and does. Its tests play every place, and read back the figures, the list, the goals, the saved stars, and pixels of the drum, the sheet, the close-up and the chart.
+- Which part a hint picks, and its words. The tests follow those words to three stars, from instruments drawn at random, and check that the next run doesn't belie a hint's reason.
+- All that the page shows and does. Its tests play every place, and read back the figures, the list, the goals, the saved stars, and pixels of the drum, the sheet, the close-up and the chart. One plays a whole round by the keyboard alone.
 
 ## What's checked as the page runs
 
