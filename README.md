@@ -16,22 +16,20 @@ After changing the physics, the judging or a place, run this too, and commit wha
 
     stet run slow/every_day.stet --release > slow/every_day.txt
 
-## Open questions for the owner
-
-Both follow from the rules as they were given. The shares are of runs with parts drawn at random.
-
-1. **Should a tram that's drawn at the stop ever be "correctly ignored"?** It is when the pen was already swinging widely, in about 3% of runs. Try Tram street, day 12, with Cannonball, Limp, No oil, levers 7, 8 and Cord. Such a day earns no stars. The alternative is to make any tram or footsteps at the stop a false alarm.
-2. **Should an earthquake's own ringing count as background against it?** It does, as does any other event's. So in about 7% of runs, an earthquake is missed though it draws 10 mm and three times the ink just before it, which would make a tram a false alarm. Try the fault, day 10, with Flatiron, Soft, No oil, levers 6, 7 and Cord. The alternative is to give earthquakes that rule too, and then oil would matter less.
-
 ## The rules
 
 - **An earthquake is caught only when its ink stands clearly above the background scribble.** The background is the pen's widest swing between events, and counts as at least 1 mm. "Clearly" means three times that.
 - **Every event is listed exactly once,** as caught, missed or correctly ignored.
 - **A pen that hits its stop records nothing beyond it.** The stops are 25 mm to each side.
-- **A loud tram or footsteps is never correctly ignored.** It's a false alarm when it stands clearly above the background, and also when its ink reaches both 10 mm and three times the widest ink in the 25 minutes just before it. So a tram that comes while the pen is still swinging widely can pass as ignored.
+- **A loud tram or footsteps is a false alarm.** It's one when it stands clearly above the background, and also when its ink reaches both 10 mm and three times the widest ink in the 25 minutes just before it.
 - **Following the hints wins, and never leads back to an instrument already tried.** A hint names the worst fault on the paper, and asks for one change to one part. The levers count as one part, and the hint gives their leverage. Each place has a known winner, and the hint fits whichever of its parts does most good on that day, so it takes at most five hints. The same instrument, place and day always give the same hint. If a winner ever lost a day, the report would name the fault and suggest another day.
 - **The chart has a dot for each event,** at how much its own speed was magnified on the paper. The list below it gives the average for each kind that came that day. Its figures for the other kinds, and for the sea's swell, are read off the curve, which leaves out friction and the stops.
 - **Each goal is worth a star, once an earthquake has been caught.** The goals are no miss, no false alarm and no swing at the stop. A place's best stars never fall.
+
+The owner has decided these two. The shares are of runs with parts drawn at random.
+
+- **A tram or footsteps that passes while the pen is already swinging to the stop is "correctly ignored".** That ink is the weight's ringing, and nobody could pick out the tram. So an ignored event can be listed with 25.0 mm, as one is in about 3% of runs. Such a day earns no stars. At the stop, it's still a false alarm unless both the background and the ink in the 25 minutes before it are over 8.3 mm. Try Tram street, day 12, with Cannonball, Limp, No oil, levers 7 and 8, and Cord.
+- **Ringing between events, even an earthquake's own, is background for the whole day.** That's what the oil is for. It counts against earthquakes that came hours earlier too, and once it's over 8.3 mm, none can be caught. So in about 7% of runs, an earthquake is missed though it draws 10 mm and three times the ink just before it, which would make a tram a false alarm. Try the fault, day 10, with Flatiron, Soft, No oil, levers 6 and 7, and Cord.
 
 The brief left these open, so they were decided here:
 

@@ -1,5 +1,5 @@
 import test_tabs { BrowserTab, TestColor, css, open_blank_tab, wait }
-import ./rules/parts { Instrument }
+import ./rules/parts { Instrument, Levers, Link, Oil, Spring, Weight }
 
 // Opens the page at four frames a second, which is quicker to test.
 pub fn open_workshop() -> BrowserTab {
@@ -26,6 +26,10 @@ pub fn run_day(tab: BrowserTab) {
   tab.click("Run the day")
   tab.click("Skip to the end")
   wait(500ms)
+}
+
+pub fn pen_of(weight: Weight, spring: Spring, oil: Oil, levers: Levers, link: Link) -> Instrument {
+  Instrument { weight, spring, oil, levers, link }
 }
 
 // This wins the attic.
