@@ -1,5 +1,7 @@
+import json
 import test_tabs { BrowserTab, TestColor, css, open_blank_tab, wait }
 import ./rules/parts { Instrument, Levers, Link, Oil, Spring, Weight }
+import ./rules/places { Place }
 
 // Opens the page at four frames a second, which is quicker to test.
 pub fn open_workshop() -> BrowserTab {
@@ -26,6 +28,17 @@ pub fn run_day(tab: BrowserTab) {
   tab.click("Run the day")
   tab.click("Skip to the end")
   wait(500ms)
+}
+
+// Opens the page with this instrument on the table, and plays a day to its report.
+pub fn report_on(instrument: Instrument, place: Place, day: Int) -> BrowserTab {
+  tab = open_workshop()
+  tab.store(:local, "instrument", json.encode(instrument))
+  tab.reload()
+  go_to(tab, place.label)
+  tab.type("Day", "{day}")
+  run_day(tab)
+  tab
 }
 
 pub fn pen_of(weight: Weight, spring: Spring, oil: Oil, levers: Levers, link: Link) -> Instrument {

@@ -1,5 +1,5 @@
 import test_tabs { BrowserTab, TestColor, css }
-import ../helpers { build_good_pen, good_pen, is_ink, open_workshop, run_day }
+import ../helpers { build_good_pen, good_pen, is_ink, open_workshop, pen_of, report_on, run_day }
 import ../rules/day { Day }
 import ../rules/events { Event }
 import ../rules/parts { first_try }
@@ -168,4 +168,34 @@ test "the close-up of a tram or footsteps has the ink before it, and the line fo
   expect alarm_close_up_red(tab, footsteps, footsteps.start - 5, before - 0.5) == 0xa9
   expect alarm_close_up_red(tab, footsteps, footsteps.start - 5, before + 1.0) != 0xa9
   expect alarm_close_up_red(tab, footsteps, footsteps.start + 5, before - 0.5) != 0xa9
+}
+
+// The events of a day that the sheet has outlined. Nothing else is dark just under the lower stop.
+fn outlined(tab: BrowserTab, day: Day) -> List<Text> {
+  day.timetable.events
+    .filter(event => sheet_color(tab, (event.start + event.end) / 2, -25.3).g < 160)
+    .map(event => "{event.kind.label} at {clock_time(event.start)}")
+}
+
+test "the close-up opens on the loudest false alarm, which the hint names, and can go on from it" {
+  set_time_limit(120s)
+  tab = report_on(pen_of(:plumb_bob, :soft, :dry, [8, 6], :rod), :attic, 1)
+  expect tab.has_text(css(".advice"), "The tram at 20:39 drew 7.7 mm")
+  expect tab.texts(css(".closer h3")) == ["Tram at 20:39"]
+  expect tab.has_text(css(".closer"), "The ink reached 7.7 mm.")
+  expect outlined(tab, first_day()) == ["Tram at 20:39"]
+  tab.click("Next event")
+  expect tab.texts(css(".closer h3")) == ["Footsteps at 22:23"]
+  expect outlined(tab, first_day()) == ["Footsteps at 22:23"]
+}
+
+test "the close-up opens on the faintest miss, which the hint names" {
+  set_time_limit(120s)
+  tab = report_on(pen_of(:cannonball, :firm, :medium, [7, 5], :cord), :dance_hall, 1)
+  misses = tab.texts(css("tbody tr", showing: "Missed"))
+  expect misses.size == 2
+  expect misses[0].starts_with("08:47") and misses[0].ends_with(" 2.7 mm Missed")
+  expect tab.has_text(css(".advice"), "The local earthquake at 12:51 drew 2.5 mm")
+  expect tab.texts(css(".closer h3")) == ["Local earthquake at 12:51"]
+  expect outlined(tab, Day(recipe(:dance_hall), 1)) == ["Local earthquake at 12:51"]
 }

@@ -1,6 +1,5 @@
-import json
 import test_tabs { BrowserTab, css, role, wait }
-import ../helpers { build_good_pen, go_to, good_pen, open_workshop, run_day }
+import ../helpers { build_good_pen, go_to, good_pen, open_workshop, report_on, run_day }
 import ../rules/day { Day }
 import ../rules/parts { Instrument, first_try }
 import ../rules/pen { record }
@@ -127,19 +126,10 @@ test "the hint is for the chosen place and the pen that ran, and doing as it say
   expect tab.has_text(css(".advice"), "A clean record") and best_stars(tab) == "3 of 3 stars"
 }
 
-fn run_first_day(instrument: Instrument, place: Place) -> BrowserTab {
-  tab = open_workshop()
-  tab.store(:local, "instrument", json.encode(instrument))
-  tab.reload()
-  go_to(tab, place.label)
-  run_day(tab)
-  tab
-}
-
 test "every place can be won on the page, and lights only its own stars" {
   set_time_limit(120s)
   place = each(Place.all)
-  tab = run_first_day(winner(place), place)
+  tab = report_on(winner(place), place, 1)
   expect tab.texts(css("tbody tr")) == expected_log(winner(place), Day(recipe(place), 1)).0
   expect tab.has_text(css(".advice"), "A clean record")
   expect all_best_stars(tab) == Place.all.map(other => if other == place { 3 } else { 0 })
@@ -147,7 +137,7 @@ test "every place can be won on the page, and lights only its own stars" {
 
 test "a pen that catches every earthquake, but draws the trams and hits its stop, earns one star" {
   set_time_limit(120s)
-  tab = run_first_day(Instrument { ..winner(:fault), levers: [8, 8, 3], link: :wire }, :fault)
+  tab = report_on(Instrument { ..winner(:fault), levers: [8, 8, 3], link: :wire }, :fault, 1)
   expect tab.texts(css(".goals li"))
     == ["★ Catch every earthquake", "☆ Raise no false alarm", "☆ Keep the pen off its stops"]
   expect tab.texts(css("tbody tr")).any(row => row.ends_with(" 25.0 mm Caught"))
@@ -173,7 +163,7 @@ test "stars that were saved earlier are read, and a better day raises only its o
 
 test "stars outlast a save by a tab that hadn't heard of them, and damage to another place's" {
   set_time_limit(120s)
-  tab = run_first_day(winner(:attic), :attic)
+  tab = report_on(winner(:attic), :attic, 1)
   tab.store(
     :local,
     "progress",
@@ -185,7 +175,7 @@ test "stars outlast a save by a tab that hadn't heard of them, and damage to ano
 
 test "another tab's awards are added to this one's, and a damaged award costs no others" {
   set_time_limit(120s)
-  tab = run_first_day(winner(:attic), :attic)
+  tab = report_on(winner(:attic), :attic, 1)
   tab.store_file("awards/attic-1", `{"place":"attic","stars":1}`.bytes)
   tab.store_file("awards/tramway-2", `{"place":"tramway","stars":2}`.bytes)
   tab.store_file("awards/fault-3", `{"place":"fault","stars":4}`.bytes)
