@@ -54,6 +54,31 @@ pub fn worst_fault(logbook: Logbook) -> Fault? {
   Fault { trouble: :cut_off, index: try entries.find_where(entry => entry.swing == stop) }
 }
 
+// The index of the event to look at first.
+pub fn most_telling(logbook: Logbook) -> Int {
+  // It's the one that the advice blames.
+  claim if worst_fault(logbook) is some(fault) { result == fault.index }
+
+  // On a clean record, it's the first earthquake.
+  claim if worst_fault(logbook) is none and logbook.entries.any(entry => entry.event.kind.is_quake) {
+    logbook.entries[result].event.kind.is_quake
+      and every earlier in 0..result { not logbook.entries[earlier].event.kind.is_quake }
+  }
+
+  // Nobody is shown an event that went well, on a day when another didn't.
+  claim if logbook.entries.any(went_wrong) { went_wrong(logbook.entries[result]) }
+
+  entries = logbook.entries
+  entries.find_where(entry => entry.verdict == :missed)
+    else entries.find_where(entry => entry.is_false_alarm() or entry.swing == stop)
+    else entries.find_where(entry => entry.event.kind.is_quake)
+    else 0
+}
+
+spec fn went_wrong(entry: Entry) -> Bool {
+  entry.verdict == :missed or entry.is_false_alarm() or entry.swing == 250
+}
+
 // Less is better. The second figure settles a tie, as when two pens are both still, or at the stop.
 pub type Severity = (F64, F64)
 

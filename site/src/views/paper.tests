@@ -2,9 +2,10 @@ import test_tabs { BrowserTab, TestColor, css }
 import ../helpers { build_good_pen, good_pen, is_ink, open_workshop, pen_of, report_on, run_day }
 import ../rules/day { Day }
 import ../rules/events { Event }
-import ../rules/parts { first_try }
+import ../rules/parts { Instrument, Spring, first_try }
 import ../rules/pen { record }
-import ../rules/places { recipe }
+import ../rules/places { Place, recipe }
+import ../workshop { DayNumber }
 
 with test_tabs
 
@@ -198,4 +199,34 @@ test "the close-up opens on the faintest miss, which the hint names" {
   expect tab.has_text(css(".advice"), "The local earthquake at 12:51 drew 2.5 mm")
   expect tab.texts(css(".closer h3")) == ["Local earthquake at 12:51"]
   expect outlined(tab, Day(recipe(:dance_hall), 1)) == ["Local earthquake at 12:51"]
+}
+
+test "the close-up opens on a swing at the stop, or on a clean record's first earthquake" {
+  set_time_limit(120s)
+  (spring, advice, title) = each(
+    (Spring.soft, "at 11:51 drove the pen into its stop", "Regional earthquake at 11:51"),
+    (Spring.firm, "A clean record", "Local earthquake at 00:49"),
+  )
+  tab = report_on(pen_of(:flatiron, spring, :medium, [8, 8], :cord), :fault, 1)
+  expect tab.has_text(css(".advice"), advice) and tab.texts(css(".closer h3")) == [title]
+  expect outlined(tab, Day(recipe(:fault), 1)) == [title]
+}
+
+test "whatever is built, the close-up and the sheet open on the event that the advice names" (
+  instrument: Instrument,
+  place: Place,
+  day: DayNumber,
+) {
+  set_time_limit(120s)
+  tab = report_on(instrument, place, day)
+  [advice] = tab.texts(css(".advice")) else panic("there's no advice")
+  [title] = tab.texts(css(".closer h3")) else panic("there's no close-up")
+  expect if advice.starts_with("A clean record.") {
+    quake = quake_of(Day(recipe(place), day))
+    title == "{quake.kind.label} at {clock_time(quake.start)}"
+  } else {
+    advice.starts_with("The {title.lower_ascii()} ")
+  }
+
+  expect outlined(tab, Day(recipe(place), day)) == [title]
 }

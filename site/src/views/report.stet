@@ -1,10 +1,9 @@
 // What the paper shows, once the day is over.
 import ../rules/advice { advice_for }
-import ../rules/pen { stop }
+import ../rules/faults { most_telling }
 import ../rules/places { Place }
 import ../rules/score { Goal, Tally, is_met, stars, tally }
 import ../rules/trial { Trial }
-import ../rules/verdicts { Entry }
 import ../workshop
 import ./event_log { EventLog }
 import ./paper { Paper }
@@ -12,7 +11,7 @@ import ./speeds { Speeds }
 
 // The report goes while a day is playing, so it's never given a second trial.
 pub view Report(trial: Frozen<Trial>) {
-  var chosen: Int = most_telling(trial.logbook.entries)
+  var chosen: Int = most_telling(trial.logbook)
 
   <section id="report" class="report light" aria-label="The day's record" tabindex="-1">
     <Summary trial={trial}/>
@@ -20,14 +19,6 @@ pub view Report(trial: Frozen<Trial>) {
     <Speeds trial={trial}/>
     <EventLog trial={trial}/>
   </section>
-}
-
-// The event to look at first is one that went wrong, or else an earthquake.
-fn most_telling(entries: [Entry]) -> Int {
-  entries.find_where(entry => entry.verdict == :missed)
-    else entries.find_where(entry => entry.is_false_alarm() or entry.swing == stop)
-    else entries.find_where(entry => entry.event.kind.is_quake)
-    else 0
 }
 
 view Summary(trial: Frozen<Trial>) {
