@@ -23,6 +23,7 @@ After changing the physics, the judging or a place, run this too, and commit wha
 - **A pen that hits its stop records nothing beyond it.** The stops are 25 mm to each side.
 - **A loud tram or footsteps is a false alarm.** It's one when it stands clearly above the background, and also when its ink reaches both 10 mm and three times the widest ink in the 25 minutes just before it.
 - **Following the hints wins, and never leads back to an instrument already tried.** A hint names the worst fault on the paper, and asks for one change to one part. The levers count as one part, and the hint gives their leverage. Each place has a known winner, and the hint fits whichever of its parts does most good on that day, so it takes at most five hints. The same instrument, place and day always give the same hint. If a winner ever lost a day, the report would name the fault and suggest another day.
+- **The close-up opens on the event that the advice names,** and the sheet outlines it. Of events that tie, that's the earliest. A clean record opens on its first earthquake.
 - **The chart has a dot for each event,** at how much its own speed was magnified on the paper. The list below it gives the average for each kind that came that day. Its figures for the other kinds, and for the sea's swell, are read off the curve, which leaves out friction and the stops.
 - **Each goal is worth a star, once an earthquake has been caught.** The goals are no miss, no false alarm and no swing at the stop. A place's best stars never fall.
 
@@ -50,6 +51,7 @@ These are about the functions in rules/, for any ink, instrument, place and day.
 - **Stars.** The totals count each line of the logbook once, under its own verdict. With no earthquake caught, no goal is met and there are no stars. Otherwise each goal is met exactly when the logbook is free of its fault, and there's one star for each. The star for the stops is then earned exactly when no ink is at a stop all day, even between events.
 - **Best stars.** An award leaves its place with the better of the old and new stars, and the other places as they were. No method of that record can lower a place's stars. Saved awards, in any order, give each place the best that was won there. That the page awards the right stars to the right place, and saves them, is only tested. Each award is saved by itself, so two tabs can't erase each other's, and a damaged one costs no others. Clearing the browser's storage loses them all.
 - **Hints.** Working out the advice and its words never panics. A record counts as clean exactly when it has no miss, no false alarm and no swing at the stop. Otherwise the advice blames the faintest miss, or else the loudest false alarm, or else a swing at the stop. Unless the instrument has all of the winner's parts, there's a hint, which changes just one part, and leaves one fewer that differs from the winner. That the winner wins is only tested.
+- **The close-up's first event** is the one that the advice blames, or on a clean record, the first earthquake. That the advice's words name that event, and that the page opens on it, are only tested.
 
 ## What's only tested
 

@@ -30,9 +30,10 @@ pub fn run_day(tab: BrowserTab) {
   wait(500ms)
 }
 
-// Opens the page with this instrument on the table, and plays a day to its report.
+// Plays a day to its report, on a screen that's dense enough for thin lines to be read back.
 pub fn report_on(instrument: Instrument, place: Place, day: Int) -> BrowserTab {
   tab = open_workshop()
+  tab.resize(1280, 800, pixel_ratio: 2.0)
   tab.store(:local, "instrument", json.encode(instrument))
   tab.reload()
   go_to(tab, place.label)

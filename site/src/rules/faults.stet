@@ -68,11 +68,8 @@ pub fn most_telling(logbook: Logbook) -> Int {
   // Nobody is shown an event that went well, on a day when another didn't.
   claim if logbook.entries.any(went_wrong) { went_wrong(logbook.entries[result]) }
 
-  entries = logbook.entries
-  entries.find_where(entry => entry.verdict == :missed)
-    else entries.find_where(entry => entry.is_false_alarm() or entry.swing == stop)
-    else entries.find_where(entry => entry.event.kind.is_quake)
-    else 0
+  if worst_fault(logbook) is some(fault) { return fault.index }
+  logbook.entries.find_where(entry => entry.event.kind.is_quake) else 0
 }
 
 spec fn went_wrong(entry: Entry) -> Bool {

@@ -171,10 +171,11 @@ test "the close-up of a tram or footsteps has the ink before it, and the line fo
   expect alarm_close_up_red(tab, footsteps, footsteps.start + 5, before - 0.5) != 0xa9
 }
 
-// The events of a day that the sheet has outlined. Nothing else is dark just under the lower stop.
+// The events of a day that the sheet has outlined. The outline fills the pixel just under the lower
+// stop, where ink at the stop covers less than half.
 fn outlined(tab: BrowserTab, day: Day) -> List<Text> {
   day.timetable.events
-    .filter(event => sheet_color(tab, (event.start + event.end) / 2, -25.3).g < 160)
+    .filter(event => sheet_color(tab, (event.start + event.end) / 2, -25.5).g < 130)
     .map(event => "{event.kind.label} at {clock_time(event.start)}")
 }
 
