@@ -231,3 +231,43 @@ test "whatever is built, the close-up and the sheet open on the event that the a
 
   expect outlined(tab, Day(recipe(place), day)) == [title]
 }
+
+fn close_up_words(tab: BrowserTab) -> Text { tab.texts(css(".closer .explanation")).join("") }
+
+fn step_to(tab: BrowserTab, title: Str) {
+  for _ in 0..12 {
+    if tab.texts(css(".closer h3")) == [title] { return }
+    tab.click("Next event")
+  }
+
+  panic("there's no such event")
+}
+
+test "a miss that's blamed on later scribble says when that came, as every other event does" {
+  set_time_limit(120s)
+  tab = report_on(pen_of(:flatiron, :soft, :dry, [6, 7], :cord), :fault, 10)
+  expect tab.texts(css(".closer h3")) == ["Local earthquake at 11:45"]
+  expect close_up_words(tab)
+    == "The ink reached 6.9 mm. Standing clear of the background took 75.0 mm, which is beyond the stops. The day's background was widest at 19:21, at 25.0 mm."
+  for _ in 0..10 {
+    tab.click("Next event")
+    expect close_up_words(tab).ends_with(". The day's background was widest at 19:21, at 25.0 mm.")
+  }
+}
+
+test "of many swings to the stop between events, the close-up gives the first" {
+  set_time_limit(120s)
+  tab = report_on(pen_of(:cannonball, :limp, :dry, [7, 8], :cord), :tramway, 12)
+  step_to(tab, "Tram at 04:19")
+  expect tab.texts(css(".closer .badge")) == ["Correctly ignored"]
+  expect close_up_words(tab).starts_with("The ink was cut off by the stop at 25.0 mm.")
+  expect close_up_words(tab)
+    .ends_with("neither. The day's background was widest at 03:44, at 25.0 mm.")
+}
+
+test "the sea's swell is a background with a time too" {
+  set_time_limit(120s)
+  tab = report_on(pen_of(:anvil, :firm, :medium, [8, 7], :cord), :lighthouse, 1)
+  expect tab.texts(css(".closer h3")) == ["Local earthquake at 01:21"]
+  expect close_up_words(tab).ends_with(". The day's background was widest at 00:40, at 2.3 mm.")
+}
