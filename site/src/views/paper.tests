@@ -213,25 +213,6 @@ test "the close-up opens on a swing at the stop, or on a clean record's first ea
   expect outlined(tab, Day(recipe(:fault), 1)) == [title]
 }
 
-test "whatever is built, the close-up and the sheet open on the event that the advice names" (
-  instrument: Instrument,
-  place: Place,
-  day: DayNumber,
-) {
-  set_time_limit(120s)
-  tab = report_on(instrument, place, day)
-  [advice] = tab.texts(css(".advice")) else panic("there's no advice")
-  [title] = tab.texts(css(".closer h3")) else panic("there's no close-up")
-  expect if advice.starts_with("A clean record.") {
-    quake = quake_of(Day(recipe(place), day))
-    title == "{quake.kind.label} at {clock_time(quake.start)}"
-  } else {
-    advice.starts_with("The {title.lower_ascii()} ")
-  }
-
-  expect outlined(tab, Day(recipe(place), day)) == [title]
-}
-
 fn close_up_words(tab: BrowserTab) -> Text { tab.texts(css(".closer .explanation")).join("") }
 
 fn step_to(tab: BrowserTab, title: Str) {
@@ -270,4 +251,47 @@ test "the sea's swell is a background with a time too" {
   tab = report_on(pen_of(:anvil, :firm, :medium, [8, 7], :cord), :lighthouse, 1)
   expect tab.texts(css(".closer h3")) == ["Local earthquake at 01:21"]
   expect close_up_words(tab).ends_with(". The day's background was widest at 00:40, at 2.3 mm.")
+}
+
+// The sample and width of the first of the widest ink between events, from the bare ink alone.
+fn widest_scribble(instrument: Instrument, day: Day) -> (Int, Int) {
+  var swings = record(instrument, day.ground).map(pose => Int(pose.ink).abs())
+  for event in day.timetable.events { swings[event.start..event.end].fill(0) }
+  widest = swings.max() else 0
+  (swings.find(widest) else 0, widest)
+}
+
+fn expect_the_advices_event(tab: BrowserTab, day: Day) {
+  [advice] = tab.texts(css(".advice")) else panic("there's no advice")
+  [title] = tab.texts(css(".closer h3")) else panic("there's no close-up")
+  expect if advice.starts_with("A clean record.") {
+    title == "{quake_of(day).kind.label} at {clock_time(quake_of(day).start)}"
+  } else {
+    advice.starts_with("The {title.lower_ascii()} ")
+  }
+
+  expect outlined(tab, day) == [title]
+}
+
+fn expect_the_background(tab: BrowserTab, instrument: Instrument, day: Day) {
+  (sample, width) = widest_scribble(instrument, day)
+  time = "{(sample / 600).zero_pad(2)}:{(sample % 600 / 10).zero_pad(2)}"
+  ending = close_up_words(tab).cut_text(" The day's background was widest at ").1
+  if width > 10 {
+    expect ending == "{time}, at {(F64(width) / 10.0).to_fixed(1)} mm."
+  } else {
+    expect ending is none
+  }
+}
+
+test "whatever is built, the paper opens on the advice's event, and shows where the background was" (
+  instrument: Instrument,
+  place: Place,
+  number: DayNumber,
+) {
+  set_time_limit(120s)
+  tab = report_on(instrument, place, number)
+  day = Day(recipe(place), number)
+  expect_the_advices_event(tab, day)
+  expect_the_background(tab, instrument, day)
 }
