@@ -24,6 +24,7 @@ After changing the physics, the judging or a place, run this too, and commit wha
 - **A loud tram or footsteps is a false alarm.** It's one when it stands clearly above the background, and also when its ink reaches both 10 mm and three times the widest ink in the 25 minutes just before it.
 - **Following the hints wins, and never leads back to an instrument already tried.** A hint names the worst fault on the paper, and asks for one change to one part. The levers count as one part, and the hint gives their leverage. Each place has a known winner, and the hint fits whichever of its parts does most good on that day, so it takes at most five hints. The same instrument, place and day always give the same hint. If a winner ever lost a day, the report would name the fault and suggest another day.
 - **The close-up opens on the event that the advice names,** and the sheet outlines it. Of events that tie, that's the earliest. A clean record opens on its first earthquake.
+- **A background of over 1.0 mm has a time,** which ends the words of every close-up. It's that of the day's first ink, outside all events, that's as wide as the background. Times are rounded down to the minute, so it can be the minute in which an event ends or starts.
 - **The chart has a dot for each event,** at how much its own speed was magnified on the paper. The list below it gives the average for each kind that came that day. Its figures for the other kinds, and for the sea's swell, are read off the curve, which leaves out friction and the stops.
 - **Each goal is worth a star, once an earthquake has been caught.** The goals are no miss, no false alarm and no swing at the stop. A place's best stars never fall.
 
@@ -45,6 +46,7 @@ These are about the functions in rules/, for any ink, instrument, place and day.
 
 - **Verdicts.** An event is caught exactly when its ink reaches three times the background, or it's a tram or footsteps that reaches both 10 mm and three times the ink just before it. That background is as defined above. Apart from such a tram or footsteps, nothing is caught by a mark under 3 mm, or by one that any scribble between events rivals. Whatever is correctly ignored is narrower than every earthquake that was caught that day.
 - **Figures.** An event's listed ink is its widest, and its figure for the 25 minutes before is the widest there. The line that the close-up is given for it is reached exactly when it's caught. Writing these as millimeters is only tested.
+- **The background's time.** There is one exactly when the background is over 1 mm. No event is under way at that sample, its ink is as wide as the background, and all earlier ink between events is narrower. Writing it as a time of day is only tested.
 - **The logbook** has each of the day's events once, in order, and is judged from the ink that this instrument recorded on this day. The earthquakes are the distant, regional and local ones, and just those are named so. An earthquake is never "correctly ignored", nothing else is ever "missed", and a "false alarm" is exactly a tram or footsteps that's caught.
 - **The stops.** The ink is at 25 mm exactly when the pen has struck a stop, however briefly. Otherwise it marks where the pen is, up to 24.9 mm. When the pen strikes, and where it is, are physics, and only tested. The type of ink can hold nothing beyond the stops.
 - **Days.** Each place's events fit in a day, and planning, recording and judging a day never panic. It has just the number of each kind that its place asks for, and at least one earthquake. Every event has 25 minutes on each side, within the day, with no other event in them. That the ground only trembles then is tested.

@@ -60,7 +60,8 @@ pub fn most_telling(logbook: Logbook) -> Int {
   claim if worst_fault(logbook) is some(fault) { result == fault.index }
 
   // On a clean record, it's the first earthquake.
-  claim if worst_fault(logbook) is none and logbook.entries.any(entry => entry.event.kind.is_quake) {
+  claim if worst_fault(logbook) is none
+      and logbook.entries.any(entry => entry.event.kind.is_quake) {
     logbook.entries[result].event.kind.is_quake
       and every earlier in 0..result { not logbook.entries[earlier].event.kind.is_quake }
   }

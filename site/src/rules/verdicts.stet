@@ -45,7 +45,8 @@ pub fn Entry.outcome(self) -> Text {
   if @is_false_alarm() { "{@verdict.label}: false alarm" } else { @verdict.label }
 }
 
-pub data Logbook { background: Swing, entries: List<Entry> }
+// `background_at` is the sample at which the background was widest, unless it's only the least.
+pub data Logbook { background: Swing, background_at: Int? = none, entries: List<Entry> }
 
 // The least swing that stands clear of the background.
 pub fn Logbook.threshold(self) -> Int {
@@ -127,6 +128,19 @@ pub fn judge(trace: [Ink], events: [Event]) -> Logbook {
   // The background is the widest ink between events, or 1 mm if that's more.
   claim is_background(trace, events, result.background)
 
+  // It has a time just when it's over 1 mm. No event is under way then, and the ink is that wide.
+  claim (result.background_at is none) == (result.background == 10)
+  claim if result.background_at is some(at) {
+    0 <= at < trace.size and is_lull(events, at) and trace[at].abs() == result.background
+  }
+
+  // Nobody is sent to that time when ink as wide came between events earlier.
+  claim if result.background_at is some(at) {
+    every sample in 0..at {
+      if is_lull(events, sample) { trace[sample].abs() < trace[at].abs() }
+    }
+  }
+
   // An earthquake is never said to be correctly ignored, nor a tram or a footstep to be missed.
   claim every entry in result.entries {
     entry.verdict != if entry.event.kind.is_quake { Verdict.ignored } else { Verdict.missed }
@@ -150,8 +164,9 @@ pub fn judge(trace: [Ink], events: [Event]) -> Logbook {
     }
   }
 
-  background = background_of(trace, events)
-  Logbook { background, entries: events.map(event => read_entry(trace, event, background)) }
+  (background, background_at) = background_of(trace, events)
+  entries = events.map(event => read_entry(trace, event, background))
+  Logbook { background, background_at, entries }
 }
 
 fn read_entry(trace: [Ink], event: Event, background: Swing) -> Entry {
@@ -188,13 +203,24 @@ spec fn is_background(trace: [Ink], events: [Event], width: Int) -> Bool {
       or any sample in 0..trace.size { is_lull(events, sample) and trace[sample].abs() == width })
 }
 
-fn background_of(trace: [Ink], events: [Event]) -> Swing {
-  claim is_background(trace, events, result)
+// The background's width, and the first sample that has it.
+fn background_of(trace: [Ink], events: [Event]) -> (Swing, Int?) {
+  claim is_background(trace, events, result.0)
 
   var widest: Swing = least_background
+  var widest_at: Int? = none
   for sample, ink in trace {
-    if not events.any(event => event.covers(sample)) { widest = max(widest, ink.abs()) }
+    invariant if widest_at is some(at) {
+      every earlier in 0..at {
+        if is_lull(events, earlier) { trace[earlier].abs() < widest }
+      }
+    }
+
+    if ink.abs() > widest and not events.any(event => event.covers(sample)) {
+      widest = ink.abs()
+      widest_at = sample
+    }
   }
 
-  widest
+  (widest, widest_at)
 }

@@ -78,3 +78,12 @@ test "an event's figures take in their first and last samples, and none beyond" 
   entry = judge(trace, [event(:tram, 300, 303)]).entries[0]
   expect (entry.swing, entry.lead_in) == (60, 70)
 }
+
+fn background_time(trace: [Ink]) -> Int? { judge(trace, [event(:local, 1, 3)]).background_at }
+
+test background_time {
+  [10, 250, 250, -10] => none
+  [10, 250, 250, -11] => 3
+  [-40, 0, 0, 40]     => 0
+  [39, 40, 40, 0, 40] => 4
+}

@@ -6,7 +6,7 @@ import ../draw/strip { ground_zoom }
 import ../rules/events { clock_time }
 import ../rules/pen { millimeters, stop }
 import ../rules/trial { Trial }
-import ../rules/verdicts { Entry, loud_threshold, minutes_before }
+import ../rules/verdicts { Entry, Logbook, loud_threshold, minutes_before }
 import ./event_log { Outcome }
 import ./picture { Picture }
 
@@ -66,7 +66,10 @@ view CloseUp(trial: Frozen<Trial>, edit chosen: Int, shows_ground: Bool) {
         </button>
       </div>
     </div>
-    <p class="explanation" aria-live="polite">{explain(@entry, trial.logbook.threshold())}</p>
+    <p class="explanation" aria-live="polite">
+      {explain(@entry, trial.logbook.threshold())}
+      if locate_background(trial.logbook) is some(words) { " {words}" }
+    </p>
     <Picture
       class="close-up"
       role="img"
@@ -99,6 +102,11 @@ fn explain(entry: Entry, threshold: Size) -> Text {
   if entry.event.kind.is_quake { return words }
   outcome = if entry.is_false_alarm() { "Either makes a false alarm." } else { "It did neither." }
   "{words} With {millimeters(entry.lead_in)} of ink in the {minutes_before} minutes before, counting as loud took {to_reach(loud_threshold(entry.lead_in))}. {outcome}"
+}
+
+fn locate_background(logbook: Logbook) -> Text? {
+  time = clock_time(try logbook.background_at)
+  "The day's background was widest at {time}, at {millimeters(logbook.background)}."
 }
 
 fn to_reach(threshold: Size) -> Text {
