@@ -24,7 +24,7 @@ After changing the physics, the judging or a place, run this too, and commit wha
 - **A loud tram or footsteps is a false alarm.** It's one when it stands clearly above the background, and also when its ink reaches both 10 mm and three times the widest ink in the 25 minutes just before it.
 - **Following the hints wins, and never leads back to an instrument already tried.** A hint names the worst fault on the paper, and asks for one change to one part. The levers count as one part, and the hint gives their leverage. Each place has a known winner, and the hint fits whichever of its parts does most good on that day, so it takes at most five hints. The same instrument, place and day always give the same hint. If a winner ever lost a day, the report would name the fault and suggest another day.
 - **The close-up opens on the event that the advice names,** and the sheet outlines it. Of events that tie, that's the earliest. A clean record opens on its first earthquake.
-- **A background of over 1.0 mm has a time,** which ends the words of every close-up. It's that of the day's first ink, outside all events, that's as wide as the background. Times are rounded down to the minute, so it can be the minute in which an event ends or starts.
+- **A background of over 1.0 mm has a time,** which ends the words of every close-up, and is marked on the sheet by a purple band behind the ink and a pointer under it. It's that of the day's first ink, outside all events, that's as wide as the background. Times are rounded down to the minute, so it can be the minute in which an event ends or starts.
 - **The chart has a dot for each event,** at how much its own speed was magnified on the paper. The list below it gives the average for each kind that came that day. Its figures for the other kinds, and for the sea's swell, are read off the curve, which leaves out friction and the stops.
 - **Each goal is worth a star, once an earthquake has been caught.** The goals are no miss, no false alarm and no swing at the stop. A place's best stars never fall.
 

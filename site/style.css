@@ -44,3 +44,4 @@ html, body, .page { background: var(--wall) }
 .key-stop::before { border-top: 2px solid #b3261e }
 .key-bench::before { border-top: 3px dashed #1878c8 }
 .legend .key-dot::before { width: 10px; height: 10px; border-radius: 50%; background: #73684f }
+.legend .key-widest::before { width: 12px; height: 8px; background: #a625c4; clip-path: polygon(50% 0, 100% 100%, 0 100%) }

@@ -16,6 +16,7 @@ pub const iron_bar: [Str] = ["#23282d", "#69737c", "#363d44", "#171a1d"]
 // These are for paper.
 pub const ground = "#ec7620"
 pub const background = "#d5d0c8"
+pub const widest_background = "#a625c4"
 pub const lead_in = "#a9cbe8"
 pub const success = "#1d7442"
 pub const blueprint = "#1878c8"

@@ -10,8 +10,13 @@ import ./strip { Strip, ground_zoom }
 const left_margin = 42.0
 const label_height = 20.0
 
+// The background's pointer hangs under its line, so the last line needs this much room below it.
+const bottom_margin = 8.0
+
+fn pitch_for(height: F64) -> F64 { (height - bottom_margin) / F64(turns_per_day) }
+
 fn strip_for(turn: Int, width: F64, height: F64) -> Strip {
-  pitch = height / F64(turns_per_day)
+  pitch = pitch_for(height)
   Strip {
     area: box(
       left_margin,
@@ -26,7 +31,7 @@ fn strip_for(turn: Int, width: F64, height: F64) -> Strip {
 
 // The index of the event at a point of the sheet.
 pub fn entry_at(entries: [Entry], point: Point, width: F64, height: F64) -> Int? {
-  turn = (point.1 / height * F64(turns_per_day)).floor().to_int_clamped(0, turns_per_day - 1)
+  turn = (point.1 / pitch_for(height)).floor().to_int_clamped(0, turns_per_day - 1)
   strip = strip_for(turn, width, height)
   entries.find_where(entry => strip.span(entry) is some(span) and span.x <= point.0 <= span.right())
 }
@@ -37,6 +42,10 @@ pub fn draw_sheet(brush: Brush, trial: Trial, chosen: Int, shows_ground: Bool) {
   for turn in 0..turns_per_day {
     strip = strip_for(turn, brush.width, brush.height)
     draw_hours(brush, strip)
+    if trial.logbook.background_at is some(sample) and strip.start <= sample < strip.end {
+      mark_background(brush, strip, sample)
+    }
+
     for index, entry in trial.logbook.entries {
       span = strip.span(entry) else continue
       brush.fill(span, "{colors.of_entry(entry)}18", radius: 4.0)
@@ -60,6 +69,14 @@ fn draw_hours(brush: Brush, strip: Strip) {
     x = strip.x(sample)
     brush.line([(x, strip.area.y), (x, strip.area.bottom())], colors.ruling)
   }
+}
+
+// Ink can fill a line from stop to stop, and labels lie above it. So the band goes behind the ink,
+// and the pointer in the gap between this line and the next one's labels.
+fn mark_background(brush: Brush, strip: Strip, sample: Int) {
+  (x, y) = (strip.x(sample), strip.area.bottom())
+  brush.fill(box(x - 2.0, strip.area.y, 4.0, strip.area.height), "{colors.widest_background}50")
+  brush.shape([(x, y + 1.0), (x + 6.0, y + 8.0), (x - 6.0, y + 8.0)], colors.widest_background)
 }
 
 fn label_event(brush: Brush, span: Box, entry: Entry) {

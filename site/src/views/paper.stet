@@ -41,6 +41,9 @@ pub view Paper(trial: Frozen<Trial>, edit chosen: Int) {
       if @shows_ground {
         <li class="key-ground">"The ground, enlarged ×{ground_zoom(trial.ground)}"</li>
       }
+      if trial.logbook.background_at is some(sample) {
+        <li class="key-widest">"Where the background was widest, at {clock_time(sample)}"</li>
+      }
     </ul>
   </section>
   <CloseUp trial={trial} chosen={edit @chosen} shows_ground={@shows_ground}/>

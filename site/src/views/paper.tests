@@ -1,4 +1,4 @@
-import test_tabs { BrowserTab, TestColor, css }
+import test_tabs { BrowserTab, TestColor, css, wait }
 import ../helpers { build_good_pen, good_pen, is_ink, open_workshop, pen_of, report_on, run_day }
 import ../rules/day { Day }
 import ../rules/events { Event }
@@ -261,6 +261,14 @@ fn widest_scribble(instrument: Instrument, day: Day) -> (Int, Int) {
   (swings.find(widest) else 0, widest)
 }
 
+fn is_mark(color: TestColor) -> Bool { (color.r, color.g, color.b) == (0xa6, 0x25, 0xc4) }
+
+// The lines of the sheet that have the background's pointer under them, as far along as this
+// sample.
+fn lines_marked(tab: BrowserTab, sample: Int) -> List<Int> {
+  [0, 1, 2, 3].filter(line => is_mark(sheet_color(tab, 3600 * line + sample % 3600, -28.0)))
+}
+
 fn expect_the_advices_event(tab: BrowserTab, day: Day) {
   [advice] = tab.texts(css(".advice")) else panic("there's no advice")
   [title] = tab.texts(css(".closer h3")) else panic("there's no close-up")
@@ -279,8 +287,11 @@ fn expect_the_background(tab: BrowserTab, instrument: Instrument, day: Day) {
   ending = close_up_words(tab).cut_text(" The day's background was widest at ").1
   if width > 10 {
     expect ending == "{time}, at {(F64(width) / 10.0).to_fixed(1)} mm."
+    expect tab.texts(css(".key-widest")) == ["Where the background was widest, at {time}"]
+    expect lines_marked(tab, sample) == [sample / 3600]
   } else {
-    expect ending is none
+    expect ending is none and tab.count(css(".key-widest")) == 0
+    expect lines_marked(tab, sample).is_empty()
   }
 }
 
@@ -294,4 +305,52 @@ test "whatever is built, the paper opens on the advice's event, and shows where 
   day = Day(recipe(place), number)
   expect_the_advices_event(tab, day)
   expect_the_background(tab, instrument, day)
+}
+
+test "a background of 1.0 mm has no sentence, mark or legend entry" {
+  set_time_limit(120s)
+  (instrument, place) = each(
+    (pen_of(:plumb_bob, :soft, :dry, [8, 6], :rod), Place.attic),
+    (pen_of(:flatiron, :firm, :medium, [8, 8], :cord), Place.fault),
+  )
+  tab = report_on(instrument, place, 1)
+  expect tab.has_text(css("#report"), "scribble stayed within 1.0 mm")
+  expect_the_background(tab, instrument, Day(recipe(place), 1))
+}
+
+test "the sheet marks 19:21 on its last line, with or without the overlay, and on a phone" {
+  set_time_limit(120s)
+  tab = report_on(pen_of(:flatiron, :soft, :dry, [6, 7], :cord), :fault, 10)
+  tab.resize(each(1280, 360), 800, pixel_ratio: 2.0)
+  wait(500ms)
+  sample = 19 * 600 + 215
+  for _ in 0..2 {
+    expect lines_marked(tab, sample) == [3]
+    expect lines_marked(tab, sample - 100).is_empty() and lines_marked(tab, sample + 100).is_empty()
+    expect tab.texts(css(".key-widest")) == ["Where the background was widest, at 19:21"]
+    tab.click("Overlay the true ground motion")
+  }
+}
+
+// The mark is the only thing on the sheet that's both redder and bluer than it's green.
+fn has_a_tint_of_the_mark(color: TestColor) -> Bool {
+  color.r > color.g + 10 and color.b > color.g + 10
+}
+
+test "the mark leaves the ink in sight, and keeps out of the labels above and below it" {
+  set_time_limit(120s)
+  swaying = pen_of(:anvil, :firm, :medium, [8, 7], :cord)
+  tab = report_on(swaying, :lighthouse, 1)
+  tab.resize(each(1280, 360), 800, pixel_ratio: 2.0)
+  tab.click("Overlay the true ground motion")
+  day = Day(recipe(:lighthouse), 1)
+  sample = widest_scribble(swaying, day).0
+  mm = F64(record(swaying, day.ground)[sample].ink) / 10.0
+  expect sheet_color(tab, sample, mm) == TestColor { r: 0x1c, g: 0x21, b: 0x50, a: 255 }
+
+  // A label takes up the pixels from 6 to 18 of its line's 100.
+  x = sheet_point(tab, sample, 0.0).0
+  heights = [6.0, 12.0, 18.0, 22.0, 96.0, 105.0, 106.0, 112.0, 118.0]
+  expect heights.filter(y => has_a_tint_of_the_mark(tab.color_at(css(".sheet"), x, y)))
+    == [22.0, 96.0, 105.0]
 }
