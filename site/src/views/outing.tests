@@ -59,3 +59,61 @@ test "a bad day gets the range, and leaves the day and its report, until a good 
   expect tab.value("Day") == "9999" and tab.count(css("#report")) == 0
   expect not tab.is_visible(day_help)
 }
+
+// What's typed, and the day that it means, if any.
+const entries: [(Str, Int?)] = [
+  ("9999", 9999),
+  ("10000", none),
+  ("1", 1),
+  ("0", none),
+  (" 007 ", 7),
+  ("-7", none),
+  ("1,000", 1000),
+  ("7.0", none),
+  ("８", 8),
+  ("99999999999999999999", none),
+  ("٩", 9),
+  (" ", none),
+  ("9", 9),
+  ("", none),
+  ("42", 42),
+  ("42nd", none),
+  ("soon", none),
+]
+
+type Finish = enter | tab | click
+
+test "however an entry is finished, either it's the day or the page says what a day is" {
+  set_time_limit(120s)
+  finish = each(Finish.all)
+  tab = open_workshop()
+  var day = 1
+  for (typed, meant) in entries {
+    tab.type("Day", typed)
+    match finish {
+      :enter => tab.press("enter")
+      :tab => tab.press("tab")
+      :click => tab.click(css("h1"))
+    }
+
+    day = meant else day
+    expect tab.stored(:session, "outing") == `{"place":"attic","day":` + "{day}}"
+    expect tab.is_visible(day_help) == (meant is none) and not tab.screen().contains("Day: T")
+    if meant is none { expect tab.value("Day") == "{day}" }
+  }
+
+  tab.click(role(:button, "Another day"))
+  expect not tab.is_visible(day_help) and tab.value("Day") != "42"
+}
+
+// They come as the field is left, which may be in the middle of a click on something else.
+test "the words about a bad day fit the window, and move nothing" {
+  tab = open_workshop()
+  tab.resize(each(360, 1280), 720)
+  table_top = tab.bounding_box(css("#table")).y - tab.bounding_box(css("h1")).y
+  enter_day(tab, "0")
+  words = tab.bounding_box(css("[role=alert]", text: day_help))
+  expect words.x >= 0.0 and not tab.overflows_horizontally(css("html"))
+  expect not words.overlaps(tab.bounding_box("Day"))
+  expect tab.bounding_box(css("#table")).y - tab.bounding_box(css("h1")).y == table_top
+}
