@@ -26,6 +26,7 @@ After changing the physics, the judging or a place, run this too, and commit wha
 - **The close-up opens on the event that the advice names,** and the sheet outlines it. Of events that tie, that's the earliest. A clean record opens on its first earthquake.
 - **A background of over 1.0 mm has a time,** which ends the words of every close-up, and is marked on the sheet by a purple band behind the ink and a pointer under it. It's that of the day's first ink, outside all events, that's as wide as the background. Times are rounded down to the minute, so it can be the minute in which an event ends or starts.
 - **The chart has a dot for each event,** at how much its own speed was magnified on the paper. The list below it gives the average for each kind that came that day. Its figures for the other kinds, and for the sea's swell, are read off the curve, which leaves out friction and the stops.
+- **A bad entry in Day changes nothing.** The field goes back to the day that it had, and the page says "A day is a whole number from 1 to 9999.", as an alert, until a good day is chosen. The same day again counts.
 - **Each goal is worth a star, once an earthquake has been caught.** The goals are no miss, no false alarm and no swing at the stop. A place's best stars never fall.
 
 The owner has decided these two. The shares are of runs with parts drawn at random.

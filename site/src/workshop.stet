@@ -9,7 +9,7 @@ import ./rules/score { Stars }
 pub const last_day = 9999
 
 // A day's number is its seed.
-pub type DayNumber = Int where 1 <= it <= last_day, "Choose a day from 1 to 9999."
+pub type DayNumber = Int where 1 <= it <= last_day
 
 pub data Outing { place: Place = :attic, day: DayNumber = 1 }
 Outing is Json

@@ -1,5 +1,5 @@
 import test_tabs { BrowserTab, css, role, wait }
-import ../helpers { go_to, open_workshop, run_day }
+import ../helpers { go_to, open_workshop, run_day, tab_to }
 
 with test_tabs
 
@@ -116,4 +116,37 @@ test "the words about a bad day fit the window, and move nothing" {
   expect words.x >= 0.0 and not tab.overflows_horizontally(css("html"))
   expect not words.overlaps(tab.bounding_box("Day"))
   expect tab.bounding_box(css("#table")).y - tab.bounding_box(css("h1")).y == table_top
+}
+
+test "a bad day that's left for a button is refused too, however often, and the button works" {
+  set_time_limit(120s)
+  tab = open_workshop()
+  tab.type("Day", "0")
+  go_to(tab, "Dance hall")
+  expect tab.texts(role(:alert)) == [day_help] and tab.has_text(css(".brief"), "polka")
+  tab.type("Day", "0")
+  tab.click("Run the day")
+  expect tab.texts(role(:alert)) == [day_help] and tab.value("Day") == "1"
+  enter_day(tab, "0")
+  expect tab.texts(role(:alert)) == [day_help] and tab.is_visible("Skip to the end")
+
+  // The field has the old day again, which is a good one.
+  tab.press("enter")
+  expect not tab.is_visible(day_help) and tab.is_visible("Skip to the end")
+  tab.type("Day", "0")
+  tab.click(role(:button, "Another day"))
+  expect tab.texts(role(:alert)).is_empty() and tab.value("Day") != "1"
+}
+
+test "no tooltip covers the words about a bad day" {
+  set_time_limit(120s)
+  key = each("enter", "tab")
+  tab = open_workshop()
+  tab_to(tab, "Day")
+  wait(1s)
+  expect tab.is_visible(role(:tooltip))
+  tab.type("Day", "0")
+  tab.press(key)
+  wait(1s)
+  expect tab.is_visible(day_help) and not tab.is_visible(role(:tooltip))
 }
