@@ -1,4 +1,4 @@
-import test_tabs { css, open_blank_tab }
+import test_tabs { css, open_blank_tab, wait }
 import ../helpers { open_workshop }
 
 with test_tabs
@@ -47,4 +47,13 @@ test "a saved instrument that couldn't be built is replaced by the first one" {
   )
   tab.visit("/")
   expect tab.texts(css(".note")) == first_notes
+}
+
+test "the icons are redrawn for a sharper screen" {
+  tab = open_workshop()
+  icon = css(".choice:has(:checked) input[name=weight] + canvas")
+  expect tab.attribute(icon, "width") == "60"
+  tab.resize(1280, 800, pixel_ratio: 2.0)
+  wait(500ms)
+  expect tab.attribute(icon, "width") == "120"
 }
