@@ -1,7 +1,19 @@
 import browser
 import ../draw/brush { Brush, fresh_brush }
 
-// A canvas that asks to be painted again whenever its subject or its size changes.
+// How many of the screen's pixels there are across one of the page's.
+var density = 1.0
+
+// A zoom, or a move to another screen, can change that and leave a canvas the same size. A media
+// query only tells of leaving one density, so each change needs a new query.
+task watch_density {
+  loop {
+    @density = window.device_pixel_ratio
+    _ = await window.match_media("(resolution: {@density}dppx)").next_change()
+  }
+}
+
+// A canvas that asks to be painted again whenever its subject, its size or the density changes.
 pub view Picture<T: Equal + Owned + Copy>(subject: T, on.paint: Brush, ...canvas) {
   var surface: HTMLCanvasElement? = none
   var width = 0
@@ -12,7 +24,7 @@ pub view Picture<T: Equal + Owned + Copy>(subject: T, on.paint: Brush, ...canvas
   }
 
   task repaint {
-    restart on subject, @width
+    restart on subject, @width, @density
 
     canvas = @surface else return
     if fresh_brush(canvas) is some(brush) { on.paint(brush) }
