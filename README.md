@@ -21,7 +21,7 @@ After changing the physics, the judging or a place, run this too, and commit wha
 - **An earthquake is caught only when its ink stands clearly above the background scribble.** The background is the pen's widest swing between events, and counts as at least 1 mm. "Clearly" means three times that.
 - **Every event is listed exactly once,** as caught, missed or correctly ignored.
 - **A pen that hits its stop records nothing beyond it.** The stops are 25 mm to each side.
-- **A loud tram or footsteps is a false alarm.** It's one when it stands clearly above the background, and also when its ink reaches both 10 mm and three times the widest ink in the 25 minutes just before it.
+- **A tram or footsteps is a false alarm** when it stands clearly above the background, and also when its ink reaches both 10 mm and three times the widest ink in the 25 minutes just before it.
 - **Following the hints wins, and never leads back to an instrument already tried.** A hint names the worst fault on the paper, and asks for one change to one part. The levers count as one part, and the hint gives their leverage. Each place has a known winner, and the hint fits whichever of its parts does most good on that day, so it takes at most five hints. The same instrument, place and day always give the same hint. If a winner ever lost a day, the report would name the fault and suggest another day.
 - **The close-up opens on the event that the advice names,** and the sheet outlines it. Of events that tie, that's the earliest. A clean record opens on its first earthquake.
 - **A background of over 1.0 mm has a time,** which ends the words of every close-up, and is marked on the sheet by a purple band behind the ink and a pointer under it. It's that of the day's first ink, outside all events, that's as wide as the background. Times are rounded down to the minute, so it can be the minute in which an event ends or starts.
@@ -64,7 +64,8 @@ These are about the functions in rules/, for any ink, instrument, place and day.
 - **That each place's winner earns three stars.** slow/every_day.stet tries all 9,999 days, and leaves a fingerprint only if all are won. A test checks that fingerprint, which covers every day's timetable and the winner's ink, verdicts and stars on the first twelve. A change that altered none of those wouldn't force a new run. The tests also play those twelve days, those on which the winner came closest to losing, and some at random.
 - That a seed repeats its day, the ground's motion, and that each place has the earthquakes of its brief.
 - Which part a hint picks, and its words. The tests follow those words to three stars, from instruments drawn at random, and check that the next run doesn't belie a hint's reason.
-- All that the page shows and does. Its tests play every place, and read back the figures, the list, the goals, the saved stars, and pixels of the drum, the sheet, the close-up and the chart. One plays a whole round by the keyboard alone.
+- All that the page shows and does. Its tests play every place, and read back the figures, the list, the goals, the saved stars, and pixels of the drum, the sheet, the close-up and the chart. One plays a whole round by the keyboard alone. Another plays instruments, places and days drawn at random, and compares the close-up and the sheet with the advice's words, and the background's time and mark with the bare ink.
+- That every picture is drawn afresh when the screen's pixel density changes. A test changes it in Chromium, and measures each canvas. A real zoom, a second screen and a real screen reader haven't been tried.
 
 ## What's checked as the page runs
 
