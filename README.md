@@ -54,7 +54,7 @@ These are about the functions in rules/, for any ink, instrument, place and day.
 - **Stars.** The totals count each line of the logbook once, under its own verdict. With no earthquake caught, no goal is met and there are no stars. Otherwise each goal is met exactly when the logbook is free of its fault, and there's one star for each. The star for the stops is then earned exactly when no ink is at a stop all day, even between events.
 - **Best stars.** An award leaves its place with the better of the old and new stars, and the other places as they were. No method of that record can lower a place's stars. Saved awards, in any order, give each place the best that was won there. That the page awards the right stars to the right place, and saves them, is only tested. Each award is saved by itself, so two tabs can't erase each other's, and a damaged one costs no others. Clearing the browser's storage loses them all.
 - **Hints.** Working out the advice and its words never panics. A record counts as clean exactly when it has no miss, no false alarm and no swing at the stop. Otherwise the advice blames the faintest miss, or else the loudest false alarm, or else a swing at the stop. Unless the instrument has all of the winner's parts, there's a hint, which changes just one part, and leaves one fewer that differs from the winner. That the winner wins is only tested.
-- **The close-up's first event** is the one that the advice blames, or on a clean record, the first earthquake. That the advice's words name that event, and that the page opens on it, are only tested.
+- **The close-up's first event** is the one that the advice blames, or on a clean record, the first earthquake. Which of two that tie is blamed, that the advice's words name it, and that the page opens on it, are only tested.
 
 ## What's only tested
 

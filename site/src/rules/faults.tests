@@ -27,3 +27,18 @@ test "each worse fault takes the place of the last" {
   entries.push(entry(7, :distant, :missed, 29))
   expect worst(entries) == "The distant earthquake at 07:00 drew 2.9 mm, too little to be caught."
 }
+
+test "of events that tie, the advice and the close-up both take the earlier" {
+  (kind, verdict, swing) = each(
+    (Kind.local, Verdict.missed, 25),
+    (Kind.tram, Verdict.caught, 50),
+    (Kind.local, Verdict.caught, 250),
+  )
+  entries: List<Entry> = [
+    entry(1, :regional, :caught, 100),
+    entry(2, kind, verdict, swing),
+    entry(3, kind, verdict, swing),
+  ]
+  expect worst(entries)?.contains(" at 02:00 ") == true
+  expect most_telling(Logbook { background: 15, entries }) == 1
+}
