@@ -5,8 +5,9 @@ Assemble a seismograph from a weight, a spring, an oil damper, levers and a link
 1. Pick parts from the shelf. Pull the weight (drag it, or Tab to it and hold ↑ or ↓), or try a shake, to see what they do.
 2. Press **Run the day**. The table plays a seeded day while the drum turns.
 3. Read the paper. It has the true ground motion over your ink, a chart of the speeds that were magnified or missed, a verdict on each event, and a hint.
+4. Change a part, and run the day again. The report lays the new run over the last, and the **notebook** below it keeps both.
 
-There are six places, with three stars to win in each. A day's number is its seed. Your instrument and your stars are kept in the browser.
+There are six places, with three stars to win in each. A day's number is its seed. Your instrument, your stars and your notebooks are kept in the browser.
 
     stet run --watch                  # serves the page, and needs Node 22.15 or later
     stet prove --thorough
@@ -40,6 +41,17 @@ The brief left these open, so they were decided here:
 - An earthquake that's cut off by the stop can still be caught, but that costs a star.
 - Events are at least 25 minutes apart, and a day is squeezed into 144 seconds of shaking.
 - The sizes and speeds were chosen for play. The picture exaggerates how far the table and the weight move.
+
+### The notebook, and comparing
+
+- **Each day that's played or skipped to its end gets a line in its place's notebook,** latest first. An abandoned day gets none. The same parts on the same day move their line to the top. Levers of equal leverage count as the same, and the line takes the newer ones.
+- **Best is the line with the most stars:** the latest if several tie, and none without a star. A place keeps 12 lines. When a thirteenth comes, the lowest that isn't then Best goes. So a Best line is never lost, except to a run with at least as many stars.
+- **Tabs share the notebooks,** and don't erase each other's lines. A damaged line costs no others. Stars don't depend on lines, so those won before there was a notebook stay.
+- **Open** shows a line's report and sets Day, and leaves the fitted parts, the stars and the notebook alone. **Fit these parts** fits exactly the line's parts, and leaves any report. Both are off while a day plays.
+- **A run's ink, verdicts and stars are the same** whether it's just been played, opened or compared with. Each run is judged against its own background.
+- **A report can be compared with the notebook's other lines for its place and day,** and starts on the latest of them. Comparing lists every event exactly once, and never changes this run's verdicts, stars or hint, or the close-up's event.
+- **Better and worse.** For an earthquake, caught off the stops beats caught at a stop, which beats missed. For a tram or footsteps, correctly ignored beats a false alarm. Nothing else counts.
+- **Choosing an event in the list** opens its close-up, and brings that into view.
 
 ## What's proved
 
