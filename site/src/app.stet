@@ -23,7 +23,7 @@ view Page() {
         </tabs.Panel>
       </div>
       <aside id="parts" class="sidebar"><Shelf/><RunButton/></aside>
-      if game.finished is some(trial) { <Report trial={trial}/> }
+      if game.finished is some(recording) { <Report recording={recording}/> }
     </main>
     <tooltips.Tooltips/>
   </div>

@@ -1,12 +1,12 @@
 // What's happening on the table now.
 import ./rules/bench { Bench }
-import ./rules/day { Batch, Day }
+import ./rules/day { Batch }
 import ./rules/events { samples_per_day }
 import ./rules/pen { samples_per_second }
 import ./rules/places
+import ./rules/run { Recording, Run }
 import ./rules/score { stars }
 import ./rules/snapshot { Snapshot }
-import ./rules/trial { Trial }
 import ./workshop
 
 // `rate` is how many of the table's seconds pass in each real one.
@@ -22,18 +22,18 @@ pub var bench = Bench()
 pub var hand: F64? = none
 
 // A day is worked out in full before it's played, so its speed can't change what's recorded.
-pub var playing: Frozen<Trial>? = none
+pub var playing: Recording? = none
 pub var speed = Speed.fast
 var sample = 0
 
 // The last day that was played to its end.
-pub var finished: Frozen<Trial>? = none
+pub var finished: Recording? = none
 
 pub live is_running = @playing is not none
 pub live recipe = places.recipe(workshop.outing.place)
 
-pub live now: Snapshot = if @playing is some(trial) {
-  trial.snapshot(@sample)
+pub live now: Snapshot = if @playing is some(recording) {
+  recording.trial.snapshot(@sample)
 } else {
   @bench.snapshot()
 }
@@ -45,7 +45,9 @@ pub fn let_go() { @hand = none }
 pub fn set_speed(chosen: Speed) { @speed = chosen }
 
 pub fn start_day() {
-  @playing = Frozen.of(Trial(workshop.instrument, Day(@recipe, workshop.outing.day)))
+  outing = workshop.outing
+  @playing =
+    Recording(Run { place: outing.place, day: outing.day, instrument: workshop.instrument })
   @finished = none
   @sample = 0
   @hand = none
@@ -54,9 +56,9 @@ pub fn start_day() {
 }
 
 pub fn finish_day() {
-  trial = @playing else return
-  workshop.award(workshop.outing.place, stars(trial.logbook))
-  @finished = trial
+  recording = @playing else return
+  workshop.award(recording.run.place, stars(recording.trial.logbook))
+  @finished = recording
   return_to_bench()
   Window.scroll_to("report")
 }

@@ -1,15 +1,11 @@
 // What the tinkerer has built and won, which is kept in the browser.
 import json { Json }
 import storage
+import ./rules/day { DayNumber, last_day }
 import ./rules/parts { Instrument, Link, Oil, Ratio, Spring, Weight, first_try }
 import ./rules/places { Place }
 import ./rules/progress { Award, Progress }
 import ./rules/score { Stars }
-
-pub const last_day = 9999
-
-// A day's number is its seed.
-pub type DayNumber = Int where 1 <= it <= last_day
 
 pub data Outing { place: Place = :attic, day: DayNumber = 1 }
 Outing is Json

@@ -4,6 +4,11 @@ import ./events { Event, Kind, Timetable, samples_per_day }
 import ./ground { Unrest, shake }
 import ./pen { samples_per_second }
 
+pub const last_day = 9999
+
+// A day's number is its seed.
+pub type DayNumber = Int where 1 <= it <= last_day
+
 // So many events of one kind, each of about this size.
 pub data Batch { kind: Kind, count: Int = 1, microns: F64 }
 

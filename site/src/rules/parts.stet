@@ -72,6 +72,17 @@ pub fn Instrument.damping(self) -> F64 {
   @oil.drag / (2.0 * (@spring.stiffness * @weight.kilograms).sqrt())
 }
 
+// Such as "Plumb bob, Stiff, No oil, levers 5 and 4, Steel rod", in the shelf's order.
+pub fn Instrument.describe(self) -> Text {
+  "{@weight.label}, {@spring.label}, {@oil.label}, {describe_levers(@levers)}, {@link.label}"
+}
+
+fn describe_levers(levers: Levers) -> Text {
+  last = levers[levers.size - 1]
+  if levers.size == 1 { return "lever {last}" }
+  "levers {levers[..levers.size - 1].map(ratio => "{ratio}").join(", ")} and {last}"
+}
+
 pub fn Instrument.add_lever(edit self) {
   if @levers.size < most_levers { @levers.push(least_ratio) }
 }

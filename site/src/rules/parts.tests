@@ -18,3 +18,11 @@ test "there are always from one to three levers" {
   instrument.set_ratio(0, 4)
   expect instrument.levers == [4]
 }
+
+fn with_levers(levers: Levers) -> Text { Instrument { ..first_try, levers }.describe() }
+
+test with_levers {
+  [7]       => "Plumb bob, Stiff, No oil, lever 7, Steel rod"
+  [5, 4]    => "Plumb bob, Stiff, No oil, levers 5 and 4, Steel rod"
+  [4, 4, 3] => "Plumb bob, Stiff, No oil, levers 4, 4 and 3, Steel rod"
+}

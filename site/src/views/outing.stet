@@ -1,9 +1,10 @@
 // Choosing where the instrument stands, and on which day.
 import icons { Icon }
 import widgets/tabs
+import ../rules/day { DayNumber, last_day }
 import ../rules/places { Place, brief }
 import ../rules/score { Goal, Stars }
-import ../workshop { DayNumber }
+import ../workshop
 
 pub view PlaceTabs() {
   <tabs.Tabs
@@ -73,7 +74,7 @@ view DayChooser() {
     <input
       id="day"
       inputmode="numeric"
-      data-tip={tip("From 1 to {workshop.last_day}. The same number always gives the same day.")}
+      data-tip={tip("From 1 to {last_day}. The same number always gives the same day.")}
       value={edit @typed}
       on.input={accept_the_same_day()}
       on.keydown.enter={accept_the_same_day()}
@@ -89,7 +90,7 @@ view DayChooser() {
     </button>
     if @refusals > 0 {
       <small key={@refusals} class="refusal" role="alert">
-        "A day is a whole number from 1 to {workshop.last_day}."
+        "A day is a whole number from 1 to {last_day}."
       </small>
     }
   </div>

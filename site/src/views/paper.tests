@@ -1,11 +1,10 @@
 import test_tabs { BrowserTab, TestColor, css, wait }
 import ../helpers { build_good_pen, good_pen, is_ink, open_workshop, pen_of, report_on, run_day }
-import ../rules/day { Day }
+import ../rules/day { Day, DayNumber }
 import ../rules/events { Event }
 import ../rules/parts { Instrument, Spring, first_try }
 import ../rules/pen { record }
 import ../rules/places { Place, recipe }
-import ../workshop { DayNumber }
 
 with test_tabs
 

@@ -19,6 +19,7 @@
 .summary { display: flex; flex-wrap: wrap; gap: 0.8rem 2rem }
 .summary > :first-child { flex: 1 1 20rem }
 .summary h2 { margin: 0 0 0.5rem; font: 700 1.6rem / 1.15 var(--font-heading) }
+.run-name { margin: 0 0 0.3rem; color: #655a45; font-size: 0.9rem }
 .advice { margin: 0; padding-left: 0.8rem; border-left: 3px solid var(--brass); font-size: 1rem }
 
 .onward { margin-top: 0.8rem }

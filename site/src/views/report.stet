@@ -2,6 +2,7 @@
 import ../rules/advice { advice_for }
 import ../rules/faults { most_telling }
 import ../rules/places { Place }
+import ../rules/run { Recording, Run }
 import ../rules/score { Goal, Tally, is_met, stars, tally }
 import ../rules/trial { Trial }
 import ../workshop
@@ -10,24 +11,25 @@ import ./paper { Paper }
 import ./speeds { Speeds }
 
 // The report goes while a day is playing, so it's never given a second trial.
-pub view Report(trial: Frozen<Trial>) {
-  var chosen: Int = most_telling(trial.logbook)
+pub view Report(recording: Recording) {
+  var chosen: Int = most_telling(recording.trial.logbook)
+  live trial = recording.trial
 
   <section id="report" class="report light" aria-label="The day's record" tabindex="-1">
-    <Summary trial={trial}/>
-    <Paper trial={trial} chosen={edit @chosen}/>
-    <Speeds trial={trial}/>
-    <EventLog trial={trial}/>
+    <Summary run={recording.run} trial={@trial}/>
+    <Paper trial={@trial} chosen={edit @chosen}/>
+    <Speeds trial={@trial}/>
+    <EventLog trial={@trial}/>
   </section>
 }
 
-view Summary(trial: Frozen<Trial>) {
-  // This is worked out once, so that it never pairs the trial with the next place that's chosen.
-  var advice = advice_for(trial, workshop.outing.place)
+view Summary(run: Run, trial: Frozen<Trial>) {
+  live advice = advice_for(trial, run.place)
   live totals = tally(trial.logbook.entries)
 
   <header class="summary">
     <div>
+      <p class="run-name"><b>"Day {run.day}:"</b>" {run.instrument.describe()}"</p>
       <h2>{headline(@totals)}</h2>
       <p class="advice">{@advice}</p>
       <Onward is_won={stars(trial.logbook) == Goal.all.size}/>

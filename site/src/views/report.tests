@@ -228,3 +228,11 @@ test "on a phone, a loss leads back to the parts, and a win on to the next place
   expect tab.has_text(css(".brief"), "number 12") and tab.count(css("#report")) == 0
   expect tab.bounding_box(css(".brief")).y > 0.0
 }
+
+test "a report names its own day and parts, whatever is fitted afterward" {
+  set_time_limit(120s)
+  tab = report_on(good_pen, :attic, 42)
+  tab.click("Anvil")
+  expect tab.texts(css(".run-name"))
+    == ["Day 42: Cannonball, Soft, Olive oil, levers 10 and 4, Cord"]
+}

@@ -19,7 +19,7 @@ pub view Stage() {
   var is_steady = Window.matches_media("(prefers-reduced-motion: reduce)")
 
   // Another tab may change the parts, but a day goes on with those that it started with.
-  live instrument = game.playing?.instrument else workshop.instrument
+  live instrument = game.playing?.run.instrument else workshop.instrument
   live shown = Scene {
     place: workshop.outing.place,
     instrument: @instrument,
@@ -29,8 +29,8 @@ pub view Stage() {
   }
 
   fn paint(brush: Brush) {
-    if game.playing is some(trial) {
-      draw_scene(brush, @shown, trial.poses[..game.now.sample + 1])
+    if game.playing is some(recording) {
+      draw_scene(brush, @shown, recording.trial.poses[..game.now.sample + 1])
     } else {
       draw_scene(brush, @shown, game.bench.poses)
     }
