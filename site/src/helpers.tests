@@ -55,6 +55,13 @@ pub const good_pen = Instrument {
   link: :cord,
 }
 
+// Each of these is nearer to winning the attic, and the last one does.
+pub const build_a = pen_of(:plumb_bob, :stiff, :dry, [5, 4], :rod)
+pub const build_b = pen_of(:plumb_bob, :soft, :dry, [8, 6], :rod)
+pub const build_c = pen_of(:plumb_bob, :soft, :dry, [8, 6], :cord)
+pub const build_d = pen_of(:cannonball, :soft, :dry, [8, 6], :cord)
+pub const build_e = pen_of(:cannonball, :soft, :medium, [8, 6], :cord)
+
 pub fn build_good_pen(tab: BrowserTab) {
   for part in ["Cannonball", "Soft", "Olive oil", "Cord"] { tab.click(part) }
   tab.type("Lever 1", "10")

@@ -1,5 +1,6 @@
 // A run is some parts, in a place, on a day. Those three decide all that's on its paper.
 import json { Json }
+import ./changes { parts_apart, steps_toward }
 import ./day { Day, DayNumber }
 import ./parts { Instrument }
 import ./places { Place, recipe }
@@ -7,6 +8,18 @@ import ./trial { Trial }
 
 pub data Run { place: Place, day: DayNumber, instrument: Instrument }
 pub Run is Json
+
+// Levers of equal leverage count as the same.
+pub fn Run.is_same(self, other: Run) -> Bool {
+  claim result
+    == (@place == other.place
+      and @day == other.day
+      and parts_apart(@instrument, other.instrument) == 0)
+
+  @place == other.place
+    and @day == other.day
+    and steps_toward(@instrument, other.instrument).is_empty()
+}
 
 // A run, with what it recorded.
 pub type Recording { pub readonly run: Run, pub readonly trial: Frozen<Trial> }

@@ -1,0 +1,93 @@
+import ../helpers { build_a, build_b, build_c, build_e }
+import ./parts { Instrument, Levers, first_try }
+
+fn note(edit notebook: Notebook, instrument: Instrument, day: Int) {
+  recording = Recording(Run { place: :attic, day, instrument })
+  notebook.add(notebook.next_line(recording, Moment.epoch()))
+}
+
+test "a line has its run's figures, and only one with a star can be Best" {
+  var notebook = Notebook()
+  note(edit notebook, build_a, 1)
+  expect notebook.best() is none
+  for instrument in [build_b, build_c] { note(edit notebook, instrument, 1) }
+  expect notebook.lines.map(line => (line.caught, line.quakes, line.false_alarms, line.stars))
+    == [(0, 1, 0, 0), (1, 1, 7, 2), (0, 1, 4, 0)]
+  expect notebook.best() == 1
+}
+
+test "a full notebook keeps its Best line at the bottom, until another has as many stars" {
+  var notebook = Notebook()
+  note(edit notebook, build_e, 1)
+  for day in 1..=12 { note(edit notebook, build_a, day) }
+  expect notebook.lines.map(line => line.run.day) == [12, 11, 10, 9, 8, 7, 6, 5, 4, 3, 2, 1]
+  expect notebook.best() == 11 and notebook.lines[11].run.instrument == build_e
+  note(edit notebook, build_e, 2)
+  expect notebook.lines.map(line => line.run.day) == [2, 12, 11, 10, 9, 8, 7, 6, 5, 4, 3, 2]
+  expect notebook.best() == 0
+}
+
+test "a new line is later than the last, even when the clock has been put back" {
+  recording = Recording(Run { place: :attic, day: 1, instrument: build_a })
+  noon = Moment.from_seconds(43_200)
+  var notebook = Notebook()
+  notebook.add(notebook.next_line(recording, noon))
+  expect notebook.next_line(recording, noon + 1h).written == noon + 1h
+  expect notebook.next_line(recording, each(noon, noon - 1h)).written > noon
+}
+
+// Two of these have the same leverage.
+const lever_choices: [Levers] = [[8, 6], [4, 4, 3], [7]]
+
+type FewDays = Int where 1 <= it <= 9
+type LeverChoice = Int where 0 <= it <= 2
+data Step { day: FewDays, levers: LeverChoice, stars: Stars }
+
+fn line_for(step: Step, second: Int) -> Line {
+  instrument = Instrument { ..first_try, levers: lever_choices[step.levers] }
+  Line {
+    run: Run { place: :attic, day: step.day, instrument },
+    written: Moment.from_seconds(second),
+    caught: 1,
+    quakes: 1,
+    false_alarms: 0,
+    stars: step.stars,
+  }
+}
+
+// The model has its oldest step first.
+fn best_in_model(model: [Step]) -> Step? {
+  var best: Step? = none
+  for step in model {
+    if step.stars >= (best?.stars else 1) { best = step }
+  }
+
+  best
+}
+
+fn add_to_model(edit model: List<Step>, step: Step) {
+  model.retain(other => other.day != step.day or (other.levers == 2) != (step.levers == 2))
+  model.push(step)
+  if model.size == 13 {
+    best = best_in_model(model)
+    _ = model.remove(model.find_where(other => best != other) else panic("every line is Best"))
+  }
+}
+
+// Starting with eleven lines makes most lists of steps overfill the notebook.
+fn after_eleven(first_stars: Stars, steps: [Step]) -> List<Step> {
+  List.filled_by(11, i => {
+    Step { day: i / 2 + 1, levers: i % 2 + 1, stars: if i == 0 { first_stars } else { 0 } }
+  }) + steps
+}
+
+test "the notebook agrees with a plain list" (first_stars: Stars, steps: List<Step>) {
+  var notebook = Notebook(), model = List<Step>()
+  for step in after_eleven(first_stars, steps) {
+    notebook.add(line_for(step, 0))
+    add_to_model(edit model, step)
+    expect notebook.lines == model.reversed().map(kept => line_for(kept, 0))
+    expect notebook.best().map(index => notebook.lines[index])
+      == best_in_model(model).map(best => line_for(best, 0))
+  }
+}
