@@ -1,5 +1,6 @@
 // One place's notebook, which has a line for each of its recent runs.
 import json { Json }
+import ./places { Place }
 import ./run { Recording, Run }
 import ./score { Stars, stars, tally }
 
@@ -94,4 +95,50 @@ pub fn Notebook.next_line(self, recording: Recording, now: Moment) -> Line {
     false_alarms: totals.false_alarms,
     stars: stars(recording.trial.logbook),
   }
+}
+
+// Tabs that write at the same moment can leave too many lines, or two for one run. Adding them in
+// turn gives each tab the notebook that it would have had if they'd waited for each other.
+pub fn notebook_of(place: Place, saved: [Line]) -> Notebook {
+  claim every line in result.lines { line.run.place == place and saved.has(line) }
+
+  // However tabs overlap, some line has the most stars that were saved. The exception is for two
+  // lines that disagree about one run, where the later is believed.
+  claim every line in saved {
+    if line.run.place == place and are_consistent(saved) {
+      any kept in result.lines { kept.stars >= line.stars }
+    }
+  }
+
+  var lines = saved.filter(line => line.run.place == place)
+  lines.sort_by(line => (line.written, line.run.day, line.run.instrument.describe()))
+  var notebook = Notebook()
+  for line in lines { notebook.add(line) }
+  notebook
+}
+
+spec fn are_consistent(lines: [Line]) -> Bool {
+  every one in lines {
+    every other in lines {
+      if one.run.is_same(other.run) { one.stars == other.stars }
+    }
+  }
+}
+
+// The keys of a place's saved lines that its notebook no longer has.
+pub fn spent_keys(place: Place, saved: Map<Text, Line>) -> List<Text> {
+  // Nothing is erased that this notebook still shows, or that's in another place's.
+  claim every key in result {
+    saved.get(key) is some(line)
+      and line.run.place == place
+      and not notebook_of(place, saved.values()).lines.has(line)
+  }
+
+  kept = notebook_of(place, saved.values()).lines
+  var keys = List<Text>()
+  for key, line in saved {
+    if line.run.place == place and not kept.has(line) { keys.push(key) }
+  }
+
+  keys
 }

@@ -91,3 +91,40 @@ test "the notebook agrees with a plain list" (first_stars: Stars, steps: List<St
       == best_in_model(model).map(best => line_for(best, 0))
   }
 }
+
+// A tab saves its line, and erases those that it knows to be spent. The result is what it erased.
+fn save(edit known: Map<Text, Line>, key: Str, line: Line) -> List<Text> {
+  known[key] = line
+  spent = spent_keys(:attic, known)
+  known.retain((other, _) => not spent.has(other))
+  spent
+}
+
+test "two tabs that miss each other's saves end with the notebook that one tab would have" (
+  first_stars: Stars,
+  steps: List<Step>,
+  is_heard: List<Bool>,
+) {
+  var disk = Map<Text, Line>(), tabs = [Map<Text, Line>(), Map<Text, Line>()]
+  var model = List<Step>()
+  for i, drawn in after_eleven(first_stars, steps) {
+    // A run earns the same stars each time.
+    earlier = after_eleven(first_stars, steps)
+      .first_where(other => line_for(other, 0).run.is_same(line_for(drawn, 0).run))
+    step = Step { ..drawn, stars: (earlier else drawn).stars }
+    if is_heard.get(i - 11) else true { tabs[i % 2] = copy disk }
+    disk["{i}"] = line_for(step, i)
+    for key in save(edit tabs[i % 2], "{i}", line_for(step, i)) { _ = disk.swap_remove(key) }
+    add_to_model(edit model, step)
+    expect notebook_of(:attic, disk.values()).lines.map(line => (line.run, line.stars))
+      == model.reversed().map(kept => (line_for(kept, 0).run, kept.stars))
+  }
+}
+
+test "lines of the same moment are in one order for every tab, and other places' are left alone" {
+  lines = List.filled_by(14, i => line_for(Step { day: i / 2 + 1, levers: i % 2 + 1, stars: 0 }, 0))
+  expect notebook_of(:attic, lines).lines == notebook_of(:attic, lines.reversed()).lines
+  saved = Map.of(lines, line => ("{line.run.day} {line.run.instrument.leverage()}", line))
+  expect spent_keys(:attic, saved).sorted() == ["1 48", "1 7"]
+  expect spent_keys(:fault, saved).is_empty() and notebook_of(:fault, lines).lines.is_empty()
+}
