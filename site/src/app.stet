@@ -3,6 +3,7 @@ import widgets/tooltips
 import ./game
 import ./views/controls { Controls, RunButton }
 import ./views/help { Help }
+import ./views/notebook { Runs }
 import ./views/outing { Brief, PlaceTabs }
 import ./views/report { Report }
 import ./views/shelf { Shelf }
@@ -23,7 +24,10 @@ view Page() {
         </tabs.Panel>
       </div>
       <aside id="parts" class="sidebar"><Shelf/><RunButton/></aside>
-      if game.finished is some(recording) { <Report recording={recording}/> }
+      <div class="records">
+        if game.finished is some(recording) { <Report recording={recording}/> }
+        <Runs/>
+      </div>
     </main>
     <tooltips.Tooltips/>
   </div>

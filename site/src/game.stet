@@ -58,6 +58,7 @@ pub fn start_day() {
 pub fn finish_day() {
   recording = @playing else return
   workshop.award(recording.run.place, stars(recording.trial.logbook))
+  workshop.write_down(recording)
   @finished = recording
   return_to_bench()
   Window.scroll_to("report")

@@ -30,6 +30,16 @@ pub fn run_day(tab: BrowserTab) {
   wait(500ms)
 }
 
+pub fn run_with(tab: BrowserTab, instrument: Instrument) {
+  tab.store(:local, "instrument", json.encode(instrument))
+  run_day(tab)
+}
+
+pub fn enter_day(tab: BrowserTab, typed: Str) {
+  tab.type("Day", typed)
+  tab.press("enter")
+}
+
 // Plays a day to its report, on a screen that's dense enough for thin lines to be read back.
 pub fn report_on(instrument: Instrument, place: Place, day: Int) -> BrowserTab {
   tab = open_workshop()

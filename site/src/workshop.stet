@@ -1,10 +1,13 @@
 // What the tinkerer has built and won, which is kept in the browser.
 import json { Json }
+import page
 import storage
 import ./rules/day { DayNumber, last_day }
+import ./rules/notebook { Line, Notebook, notebook_of, spent_keys }
 import ./rules/parts { Instrument, Link, Oil, Ratio, Spring, Weight, first_try }
 import ./rules/places { Place }
 import ./rules/progress { Award, Progress }
+import ./rules/run { Recording }
 import ./rules/score { Stars }
 
 pub data Outing { place: Place = :attic, day: DayNumber = 1 }
@@ -19,11 +22,16 @@ live saved_awards = storage.records<Award>("awards")
 live earlier_progress = storage.slot("progress", Progress())
 live progress = @earlier_progress.value.after(@saved_awards.all.values())
 
+// Each line is written once, under a new key, so no tab's save can replace another's line.
+live saved_lines = storage.records<Line>("notebook")
+pub live is_reading_lines = @saved_lines.is_loading
+
 // Each tab has its own outing, so that one can't end another's day.
 live saved_outing = storage.slot("outing", Outing {}, area: :session)
 
 pub live instrument: Instrument = @saved_instrument.value
 pub live outing: Outing = @saved_outing.value
+pub live notebook: Notebook = notebook_of(@outing.place, @saved_lines.all.values())
 
 pub fn hang(weight: Weight) { @saved_instrument.change(it => it.weight = weight) }
 pub fn fit_spring(spring: Spring) { @saved_instrument.change(it => it.spring = spring) }
@@ -48,4 +56,11 @@ pub fn best_stars(place: Place) -> Stars { @progress.best_stars(place) }
 
 pub fn award(place: Place, stars: Stars) {
   @saved_awards.set("{place.name}-{stars}", Award { place, stars })
+}
+
+pub fn write_down(recording: Recording) {
+  place = recording.run.place
+  line = notebook_of(place, @saved_lines.all.values()).next_line(recording, Clock.now())
+  @saved_lines.set(page.uuid(), line)
+  for key in spent_keys(place, @saved_lines.all) { @saved_lines.remove(key) }
 }

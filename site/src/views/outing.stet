@@ -22,7 +22,7 @@ pub view PlaceTabs() {
   </tabs.Tabs>
 }
 
-view StarRow(stars: Stars) {
+pub view StarRow(stars: Stars) {
   <span class="stars" role="img" aria-label="{stars} of {Goal.all.size} stars">
     for star in 0..Goal.all.size { <span class.earned={star < stars}>"★"</span> }
   </span>

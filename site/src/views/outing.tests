@@ -1,5 +1,5 @@
 import test_tabs { BrowserTab, css, role, wait }
-import ../helpers { go_to, open_workshop, run_day, tab_to }
+import ../helpers { enter_day, go_to, open_workshop, run_day, tab_to }
 
 with test_tabs
 
@@ -37,22 +37,17 @@ test "a day that isn't a number from 1 to 9999 isn't taken" {
 
 const day_help = "A day is a whole number from 1 to 9999."
 
-fn enter_day(tab: BrowserTab, typed: Str) {
-  tab.type("Day", typed)
-  tab.press("enter")
-}
-
 test "a bad day gets the range, and leaves the day and its report, until a good one is entered" {
   set_time_limit(120s)
   tab = open_workshop()
   enter_day(tab, "42")
   run_day(tab)
-  log = tab.texts(css("tbody tr"))
+  log = tab.texts(css("#report tbody tr"))
   expect log.size == 8 and not tab.is_visible(day_help)
   for typed in ["10000", "0", "1.5", "soon", ""] {
     enter_day(tab, typed)
     expect tab.texts(role(:alert)) == [day_help] and not tab.screen().contains("isn't valid")
-    expect tab.value("Day") == "42" and tab.texts(css("tbody tr")) == log
+    expect tab.value("Day") == "42" and tab.texts(css("#report tbody tr")) == log
   }
 
   enter_day(tab, "9999")

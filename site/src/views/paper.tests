@@ -193,7 +193,7 @@ test "the close-up opens on the loudest false alarm, which the hint names, and c
 test "the close-up opens on the faintest miss, which the hint names" {
   set_time_limit(120s)
   tab = report_on(pen_of(:cannonball, :firm, :medium, [7, 5], :cord), :dance_hall, 1)
-  misses = tab.texts(css("tbody tr", showing: "Missed"))
+  misses = tab.texts(css("#report tbody tr", showing: "Missed"))
   expect misses.size == 2
   expect misses[0].starts_with("08:47") and misses[0].ends_with(" 2.7 mm Missed")
   expect tab.has_text(css(".advice"), "The local earthquake at 12:51 drew 2.5 mm")

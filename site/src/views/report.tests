@@ -49,7 +49,7 @@ test "the first day plays to its end by itself, and records only the trams" {
   wait(2s)
   expect tab.texts(css("#report h2")) == ["Caught 0 of 1 earthquake, with 4 false alarms"]
   expect tab.texts(css(".totals")) == ["4 caught, 1 missed, 3 correctly ignored."]
-  expect tab.texts(css("tbody tr")) == expected_log(first_try, Day(recipe(:attic), 1)).0
+  expect tab.texts(css("#report tbody tr")) == expected_log(first_try, Day(recipe(:attic), 1)).0
   expect tab.texts(css(".closer .badge")) == ["Missed"]
   expect tab.texts(css(".advice")) == [
     "The regional earthquake at 10:21 drew 0.4 mm, too little to be caught. The weight rides along with it, when it should be left behind. Try a softer spring: Soft.",
@@ -64,7 +64,7 @@ test "loud trams are listed as false alarms, under words that say why" {
   run_day(tab)
   expect tab.texts(css("#report h2")) == ["Caught 0 of 1 earthquake, with 4 false alarms"]
   expect tab.texts(css(".totals")) == ["4 caught, 1 missed, 3 correctly ignored."]
-  expect tab.texts(css("tbody tr")) == expected_log(first_try, Day(recipe(:attic), 2)).0
+  expect tab.texts(css("#report tbody tr")) == expected_log(first_try, Day(recipe(:attic), 2)).0
   expect tab.has_text(css("#report"), "both 10.0 mm and 3 times the widest ink in the 25 minutes")
 }
 
@@ -77,7 +77,7 @@ test "a good pen earns three stars, which outlast a worse run and a reload" {
   expect tab.count(css(".goals .earned")) == 3
 
   tab.click("Steel rod")
-  expect tab.texts(css("tbody tr")) == expected_log(good_pen, Day(recipe(:attic), 1)).0
+  expect tab.texts(css("#report tbody tr")) == expected_log(good_pen, Day(recipe(:attic), 1)).0
   run_day(tab)
   expect tab.texts(css(".goals li"))
     == ["★ Catch every earthquake", "☆ Raise no false alarm", "★ Keep the pen off its stops"]
@@ -97,7 +97,7 @@ test "the log is of the chosen place and day, and goes when either changes" {
   run_day(tab)
   swaying = Instrument { ..first_try, weight: :anvil, spring: :soft }
   (rows, background) = expected_log(swaying, Day(recipe(:lighthouse), 77))
-  expect tab.texts(css("tbody tr")) == rows and rows.size == 9 and background > 20
+  expect tab.texts(css("#report tbody tr")) == rows and rows.size == 9 and background > 20
   expect tab.has_text(
     css("#report"),
     "scribble stayed within {(F64(background) / 10.0).to_fixed(1)} mm",
@@ -105,7 +105,7 @@ test "the log is of the chosen place and day, and goes when either changes" {
   expect tab.has_text(css("#report"), "that, {(F64(background) * 0.3).to_fixed(1)} mm")
 
   tab.click(role(:button, "Verdict"))
-  expect tab.texts(css("tbody tr")).sorted() == rows
+  expect tab.texts(css("#report tbody tr")).sorted() == rows
   tab.click("Another day")
   expect tab.count(css("#report")) == 0
 }
@@ -130,7 +130,7 @@ test "every place can be won on the page, and lights only its own stars" {
   set_time_limit(120s)
   place = each(Place.all)
   tab = report_on(winner(place), place, 1)
-  expect tab.texts(css("tbody tr")) == expected_log(winner(place), Day(recipe(place), 1)).0
+  expect tab.texts(css("#report tbody tr")) == expected_log(winner(place), Day(recipe(place), 1)).0
   expect tab.has_text(css(".advice"), "A clean record")
   expect all_best_stars(tab) == Place.all.map(other => if other == place { 3 } else { 0 })
 }
@@ -140,7 +140,7 @@ test "a pen that catches every earthquake, but draws the trams and hits its stop
   tab = report_on(Instrument { ..winner(:fault), levers: [8, 8, 3], link: :wire }, :fault, 1)
   expect tab.texts(css(".goals li"))
     == ["★ Catch every earthquake", "☆ Raise no false alarm", "☆ Keep the pen off its stops"]
-  expect tab.texts(css("tbody tr")).any(row => row.ends_with(" 25.0 mm Caught"))
+  expect tab.texts(css("#report tbody tr")).any(row => row.ends_with(" 25.0 mm Caught"))
   expect best_stars(tab) == "1 of 3 stars"
 }
 

@@ -63,7 +63,7 @@ test "a speed that friction kept off the paper is listed as missed" {
   for part in ["Limp", "Add a lever"] { tab.click(part) }
   for lever in 1..=3 { tab.type("Lever {lever}", "10") }
   run_day(tab)
-  quakes = tab.texts(css("tbody tr", showing: "Distant"))
+  quakes = tab.texts(css("#report tbody tr", showing: "Distant"))
   expect quakes.size == 2 and quakes.all(row => row.ends_with("Missed"))
   expect tab.texts(css(".wanted .times")) == ["Missed"]
 }

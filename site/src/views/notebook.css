@@ -1,0 +1,13 @@
+.notebook {
+  --background: var(--panel);
+  --card: var(--panel);
+  --row-background: var(--panel);
+  padding: 0.9rem;
+  border-radius: 12px;
+  outline: none;
+  background: var(--panel);
+  scroll-margin-top: 0.75rem;
+}
+.notebook header { display: flex; flex-wrap: wrap; align-items: baseline; justify-content: space-between; gap: 0 1rem; margin-bottom: 0.4rem }
+.notebook h2 { margin: 0; font: 700 1.25rem var(--font-heading) }
+.notebook p { margin: 0 }

@@ -1,0 +1,137 @@
+import json
+import test_tabs { BrowserTab, css, wait }
+import ../helpers {
+  build_a, build_b, build_c, build_d, build_e, enter_day, go_to, open_workshop, run_day, run_with,
+}
+import ../rules/notebook { Line }
+import ../rules/parts { Instrument }
+import ../rules/run { Run }
+
+with test_tabs
+
+const how_to_fill = "Nothing here yet. Run a day to its end, and it gets a line."
+
+// Each line's day, parts, earthquakes, false alarms and lit stars, and whether it's Best.
+fn lines(tab: BrowserTab) -> List<Text> {
+  List.filled_by(tab.count(css("#notebook tbody tr")), i => {
+    row = "#notebook tbody tr:nth-child({i + 1})"
+    cells = tab.texts(css("{row} > :nth-child(-n + 4)")) + ["{tab.count(css("{row} .earned"))}★"]
+    (cells + tab.texts(css("{row} .badge"))).join(" | ")
+  })
+}
+
+fn days(tab: BrowserTab) -> List<Text> { tab.texts(css("#notebook tbody tr > :first-child")) }
+
+const line_a = "Day 1 | Plumb bob, Stiff, No oil, levers 5 and 4, Steel rod | 0 of 1 | 4 | 0★"
+const line_b = "Day 1 | Plumb bob, Soft, No oil, levers 8 and 6, Steel rod | 1 of 1 | 7 | 2★"
+const line_c = "Day 1 | Plumb bob, Soft, No oil, levers 8 and 6, Cord | 0 of 1 | 0 | 0★"
+const line_d = "Day 1 | Cannonball, Soft, No oil, levers 8 and 6, Cord | 0 of 1 | 0 | 0★"
+const line_e = "Day 1 | Cannonball, Soft, Olive oil, levers 8 and 6, Cord | 1 of 1 | 0 | 3★"
+const three_levers = Instrument { ..build_e, levers: [4, 4, 3] }
+
+test "a day gets a line when it's played to its end, and none if it's abandoned" {
+  set_time_limit(120s)
+  tab = open_workshop()
+  tab.click("Run the day")
+  tab.click("Back to the bench")
+  tab.click("Run the day")
+  go_to(tab, "Tram street")
+  expect tab.is_visible(how_to_fill)
+  go_to(tab, "The attic")
+  expect tab.is_visible(how_to_fill) and lines(tab).is_empty()
+  tab.click("Run the day")
+  wait(25s)
+  expect lines(tab) == [line_a] and not tab.is_visible(how_to_fill)
+}
+
+test "the latest line is first, a repeat moves to the top, and each place keeps its own" {
+  set_time_limit(180s)
+  tab = open_workshop()
+  for instrument in [build_a, build_b, build_c] { run_with(tab, instrument) }
+  expect lines(tab) == [line_c, "{line_b} | Best", line_a]
+  for instrument in [build_d, build_e, three_levers] { run_with(tab, instrument) }
+  newer_e = "Day 1 | Cannonball, Soft, Olive oil, levers 4, 4 and 3, Cord | 1 of 1 | 0 | 3★ | Best"
+  expect lines(tab) == [newer_e, line_d, line_c, line_b, line_a]
+
+  run_with(tab, build_b)
+  tab.reload()
+  expect lines(tab) == [line_b, newer_e, line_d, line_c, line_a] and tab.count(css("#report")) == 0
+  go_to(tab, "Tram street")
+  expect lines(tab).is_empty() and tab.is_visible(how_to_fill)
+}
+
+test "a thirteenth line pushes out the lowest that isn't then Best" {
+  set_time_limit(240s)
+  tab = open_workshop()
+  run_with(tab, build_e)
+  for day in 1..=12 {
+    enter_day(tab, "{day}")
+    run_with(tab, build_a)
+  }
+
+  expect days(tab) == List.filled_by(12, i => "Day {12 - i}")
+  expect lines(tab)[11] == "{line_e} | Best" and lines(tab)[..11].all(line => line.ends_with("0★"))
+  enter_day(tab, "2")
+  run_with(tab, build_e)
+  tab.reload()
+  expect days(tab) == ["Day 2"] + List.filled_by(11, i => "Day {12 - i}")
+  expect lines(tab)[0] == "{line_e.replace("Day 1", "Day 2")} | Best"
+  expect lines(tab)[1..].all(line => line.ends_with("0★"))
+}
+
+test "two tabs share one notebook, whether they run in turn or at once" {
+  set_time_limit(180s)
+  (first, second) = (open_workshop(), open_workshop())
+  run_day(first)
+  enter_day(second, "2")
+  run_day(second)
+  for tab in [first, second] {
+    expect days(tab) == ["Day 2", "Day 1"]
+    tab.reload()
+    expect days(tab) == ["Day 2", "Day 1"]
+  }
+
+  enter_day(first, "3")
+  enter_day(second, "4")
+  for tab in [first, second] { tab.click("Run the day") }
+  wait(25s)
+  expect days(first) == days(second)
+    and days(first).sorted() == ["Day 1", "Day 2", "Day 3", "Day 4"]
+}
+
+fn saved_line(day: Int, written: Moment) -> Text {
+  run = Run { place: :attic, day, instrument: build_b }
+  json.encode(Line { run, written, caught: 1, quakes: 1, false_alarms: 7, stars: 2 })
+}
+
+test "a damaged line costs no others, and stars from before the notebook have no line" {
+  set_time_limit(120s)
+  tab = open_workshop()
+  tab.store_file("awards/attic-3", `{"place":"attic","stars":3}`.bytes)
+  tab.store_file("notebook/sound", saved_line(1, Moment.epoch()).bytes)
+  other = saved_line(2, Moment.epoch())
+  damaged = [
+    other[..40],
+    other.replace(`"stars":2`, `"stars":4`),
+    other.replace(`"day":2`, `"day":0`),
+    other.replace(`"caught":1`, `"caught":2`),
+    other.replace("[8,6]", "[]"),
+  ]
+  for i, text in damaged { tab.store_file("notebook/damaged-{i}", text.bytes) }
+  tab.reload()
+  run_day(tab)
+  expect lines(tab) == [line_a, "{line_b} | Best"]
+  expect tab.name_of(css("[aria-selected=true] .stars")) == "3 of 3 stars"
+}
+
+test "new lines go above one that's dated far in the future" {
+  set_time_limit(120s)
+  tab = open_workshop()
+
+  // The second is the last moment of the year 9999.
+  written = Moment.from_ms(each(4_000_000_000_000, 253_402_300_799_999))
+  tab.store_file("notebook/future", saved_line(1, written).bytes)
+  for instrument in [build_c, build_a] { run_with(tab, instrument) }
+  tab.reload()
+  expect lines(tab) == [line_a, line_c, "{line_b} | Best"]
+}
