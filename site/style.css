@@ -20,7 +20,7 @@ html, body, .page { background: var(--wall) }
 .workshop { display: grid; grid-template-columns: minmax(0, 1fr) 22rem; grid-template-rows: auto 1fr; gap: 1.25rem; align-items: start }
 .bench [role=tabpanel] { margin: 0; padding: 0 }
 .records { display: grid; grid-template-columns: minmax(0, 1fr); gap: 1.25rem }
-.sidebar { display: grid; gap: 1rem; padding: 0.9rem; border-radius: 12px; background: var(--panel) }
+.sidebar { display: grid; gap: 1rem; padding: 0.9rem; border-radius: 12px; outline: none; background: var(--panel) }
 
 #table { scroll-margin-top: 12rem }
 

@@ -23,9 +23,13 @@ view Page() {
           <div id="table"><Stage/><Controls/></div>
         </tabs.Panel>
       </div>
-      <aside id="parts" class="sidebar"><Shelf/><RunButton/></aside>
+      <aside id="parts" class="sidebar" aria-label="The shelf" tabindex="-1">
+        <Shelf/><RunButton/>
+      </aside>
       <div class="records">
-        if game.finished is some(recording) { <Report recording={recording}/> }
+        if game.finished is some(recording) {
+          <Report key={game.reports_shown} recording={recording}/>
+        }
         <Runs/>
       </div>
     </main>

@@ -26,8 +26,9 @@ pub var playing: Recording? = none
 pub var speed = Speed.fast
 var sample = 0
 
-// The last day that was played to its end.
+// The run whose report is showing, which was played to its end or opened from the notebook.
 pub var finished: Recording? = none
+pub var reports_shown = 0
 
 pub live is_running = @playing is not none
 pub live recipe = places.recipe(workshop.outing.place)
@@ -59,8 +60,19 @@ pub fn finish_day() {
   recording = @playing else return
   workshop.award(recording.run.place, stars(recording.trial.logbook))
   workshop.write_down(recording)
-  @finished = recording
   return_to_bench()
+  show_report(recording)
+}
+
+pub fn open_report(run: Run) {
+  workshop.choose_day(run.day)
+  show_report(Recording(run))
+  Window.focus("report")
+}
+
+fn show_report(take recording: Recording) {
+  @finished = recording
+  @reports_shown += 1
   Window.scroll_to("report")
 }
 
@@ -72,7 +84,12 @@ pub fn return_to_bench() {
 task clear_the_table {
   restart on workshop.outing
 
-  @finished = none
+  // Opening a report changes the day to its own, and mustn't clear it.
+  outing = workshop.outing
+  if @finished?.run is some(run) and (run.place, run.day) != (outing.place, outing.day) {
+    @finished = none
+  }
+
   return_to_bench()
 }
 

@@ -40,6 +40,11 @@ pub fn enter_day(tab: BrowserTab, typed: Str) {
   tab.press("enter")
 }
 
+pub fn open_line(tab: BrowserTab, day: Int, instrument: Instrument) {
+  tab.click("Open: day {day}, {instrument.describe()}")
+  wait(500ms)
+}
+
 // Plays a day to its report, on a screen that's dense enough for thin lines to be read back.
 pub fn report_on(instrument: Instrument, place: Place, day: Int) -> BrowserTab {
   tab = open_workshop()

@@ -29,6 +29,9 @@ pub live is_reading_lines = @saved_lines.is_loading
 // Each tab has its own outing, so that one can't end another's day.
 live saved_outing = storage.slot("outing", Outing {}, area: :session)
 
+// How often a day has been chosen, counting the same one again.
+pub var days_chosen = 0
+
 pub live instrument: Instrument = @saved_instrument.value
 pub live outing: Outing = @saved_outing.value
 pub live notebook: Notebook = notebook_of(@outing.place, @saved_lines.all.values())
@@ -37,6 +40,7 @@ pub fn hang(weight: Weight) { @saved_instrument.change(it => it.weight = weight)
 pub fn fit_spring(spring: Spring) { @saved_instrument.change(it => it.spring = spring) }
 pub fn pour(oil: Oil) { @saved_instrument.change(it => it.oil = oil) }
 pub fn fit_link(link: Link) { @saved_instrument.change(it => it.link = link) }
+pub fn fit_all(instrument: Instrument) { @saved_instrument.set(instrument) }
 pub fn add_lever() { @saved_instrument.change(it => it.add_lever()) }
 pub fn remove_lever() { @saved_instrument.change(it => it.remove_lever()) }
 
@@ -45,7 +49,11 @@ pub fn set_ratio(lever: Size, ratio: Ratio) {
 }
 
 pub fn go_to(place: Place) { @saved_outing.change(it => it.place = place) }
-pub fn choose_day(day: DayNumber) { @saved_outing.change(it => it.day = day) }
+
+pub fn choose_day(day: DayNumber) {
+  @saved_outing.change(it => it.day = day)
+  @days_chosen += 1
+}
 
 // Picks any day but this one.
 pub fn choose_another_day() {

@@ -1,12 +1,14 @@
 // The notebook of the place that's chosen.
 import fields
 import extra/data_table
+import ../game
 import ../rules/notebook { Notebook, most_lines }
+import ../rules/run { Run }
 import ../workshop
 import ./outing { StarRow }
 
 // `index` is the line's place in the notebook.
-pub data Row { index: Int, day: Text, parts: Text, caught: Text, false_alarms: Text, stars: Int }
+pub data Row { index: Int, day: Int, parts: Text, caught: Text, false_alarms: Text, stars: Int }
 pub Row is fields.Fields
 
 fn rows_of(notebook: Notebook) -> List<Row> {
@@ -14,7 +16,7 @@ fn rows_of(notebook: Notebook) -> List<Row> {
     line = notebook.lines[index]
     Row {
       index,
-      day: "Day {line.run.day}",
+      day: line.run.day,
       parts: line.run.instrument.describe(),
       caught: "{line.caught} of {line.quakes}",
       false_alarms: "{line.false_alarms}",
@@ -41,11 +43,11 @@ pub view Runs() {
 
 view Lines() {
   live columns = [
-    data_table.column("day", "Day", sortable: false),
-    data_table.column("parts", "Parts", sortable: false, cell_class: "wrap"),
+    data_table.column("parts", "Day and parts", sortable: false, cell_class: "wrap"),
     data_table.column("caught", "Earthquakes", sortable: false),
     data_table.column("false_alarms", "False alarms", sortable: false),
-    data_table.column("stars", "Stars", cell_class: "card-top", has_data: false),
+    data_table.column("stars", "Stars", has_data: false),
+    data_table.actions_column("Buttons", width: 200),
   ]
   live table =
     data_table.table(rows_of(workshop.notebook), row => "{row.day} {row.parts}", @columns)
@@ -53,12 +55,46 @@ view Lines() {
   <data_table.Table class="in-pane" table={@table} label="Runs">
     view cell(row, field) {
       match field {
+        "parts" => <span class="parts"><b>"Day {row.day}:"</b>" {row.parts}"</span>
         "stars" => {
           <StarRow stars={row.stars}/>
           if workshop.notebook.best() == row.index { " " <span class="badge primary">"Best"</span> }
+        }
+        "actions" => if workshop.notebook.lines.get(row.index) is some(line) {
+          <Buttons run={line.run}/>
         }
         else => "{@table.cell_text(row, field)}"
       }
     }
   </data_table.Table>
+}
+
+view Buttons(run: Run) {
+  live name = "day {run.day}, {run.instrument.describe()}"
+
+  // On a phone the shelf is far above, and nothing would seem to have happened.
+  fn fit() {
+    workshop.fit_all(run.instrument)
+    Window.scroll_into_view("parts")
+    Window.focus("parts")
+  }
+
+  <div class="buttons">
+    <button
+      class="small"
+      aria-label="Open: {@name}"
+      disabled={game.is_running}
+      on.click={game.open_report(run)}
+    >
+      "Open"
+    </button>
+    <button
+      class="small"
+      aria-label="Fit these parts: {@name}"
+      disabled={game.is_running}
+      on.click={fit()}
+    >
+      "Fit these parts"
+    </button>
+  </div>
 }

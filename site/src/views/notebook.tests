@@ -1,7 +1,8 @@
 import json
-import test_tabs { BrowserTab, css, wait }
+import test_tabs { BrowserTab, css, role, wait }
 import ../helpers {
-  build_a, build_b, build_c, build_d, build_e, enter_day, go_to, open_workshop, run_day, run_with,
+  build_a, build_b, build_c, build_d, build_e, enter_day, go_to, open_line, open_workshop, run_day,
+  run_with,
 }
 import ../rules/notebook { Line }
 import ../rules/parts { Instrument }
@@ -15,18 +16,20 @@ const how_to_fill = "Nothing here yet. Run a day to its end, and it gets a line.
 fn lines(tab: BrowserTab) -> List<Text> {
   List.filled_by(tab.count(css("#notebook tbody tr")), i => {
     row = "#notebook tbody tr:nth-child({i + 1})"
-    cells = tab.texts(css("{row} > :nth-child(-n + 4)")) + ["{tab.count(css("{row} .earned"))}★"]
+    cells = tab.texts(css("{row} > :nth-child(-n + 3)")) + ["{tab.count(css("{row} .earned"))}★"]
     (cells + tab.texts(css("{row} .badge"))).join(" | ")
   })
 }
 
-fn days(tab: BrowserTab) -> List<Text> { tab.texts(css("#notebook tbody tr > :first-child")) }
+fn days(tab: BrowserTab) -> List<Int> {
+  tab.texts(css("#notebook tbody b")).filter_map(words => words[4..words.size - 1].to_int())
+}
 
-const line_a = "Day 1 | Plumb bob, Stiff, No oil, levers 5 and 4, Steel rod | 0 of 1 | 4 | 0★"
-const line_b = "Day 1 | Plumb bob, Soft, No oil, levers 8 and 6, Steel rod | 1 of 1 | 7 | 2★"
-const line_c = "Day 1 | Plumb bob, Soft, No oil, levers 8 and 6, Cord | 0 of 1 | 0 | 0★"
-const line_d = "Day 1 | Cannonball, Soft, No oil, levers 8 and 6, Cord | 0 of 1 | 0 | 0★"
-const line_e = "Day 1 | Cannonball, Soft, Olive oil, levers 8 and 6, Cord | 1 of 1 | 0 | 3★"
+const line_a = "Day 1: Plumb bob, Stiff, No oil, levers 5 and 4, Steel rod | 0 of 1 | 4 | 0★"
+const line_b = "Day 1: Plumb bob, Soft, No oil, levers 8 and 6, Steel rod | 1 of 1 | 7 | 2★"
+const line_c = "Day 1: Plumb bob, Soft, No oil, levers 8 and 6, Cord | 0 of 1 | 0 | 0★"
+const line_d = "Day 1: Cannonball, Soft, No oil, levers 8 and 6, Cord | 0 of 1 | 0 | 0★"
+const line_e = "Day 1: Cannonball, Soft, Olive oil, levers 8 and 6, Cord | 1 of 1 | 0 | 3★"
 const three_levers = Instrument { ..build_e, levers: [4, 4, 3] }
 
 test "a day gets a line when it's played to its end, and none if it's abandoned" {
@@ -50,7 +53,7 @@ test "the latest line is first, a repeat moves to the top, and each place keeps 
   for instrument in [build_a, build_b, build_c] { run_with(tab, instrument) }
   expect lines(tab) == [line_c, "{line_b} | Best", line_a]
   for instrument in [build_d, build_e, three_levers] { run_with(tab, instrument) }
-  newer_e = "Day 1 | Cannonball, Soft, Olive oil, levers 4, 4 and 3, Cord | 1 of 1 | 0 | 3★ | Best"
+  newer_e = "Day 1: Cannonball, Soft, Olive oil, levers 4, 4 and 3, Cord | 1 of 1 | 0 | 3★ | Best"
   expect lines(tab) == [newer_e, line_d, line_c, line_b, line_a]
 
   run_with(tab, build_b)
@@ -69,12 +72,12 @@ test "a thirteenth line pushes out the lowest that isn't then Best" {
     run_with(tab, build_a)
   }
 
-  expect days(tab) == List.filled_by(12, i => "Day {12 - i}")
+  expect days(tab) == List.filled_by(12, i => 12 - i)
   expect lines(tab)[11] == "{line_e} | Best" and lines(tab)[..11].all(line => line.ends_with("0★"))
   enter_day(tab, "2")
   run_with(tab, build_e)
   tab.reload()
-  expect days(tab) == ["Day 2"] + List.filled_by(11, i => "Day {12 - i}")
+  expect days(tab) == [2] + List.filled_by(11, i => 12 - i)
   expect lines(tab)[0] == "{line_e.replace("Day 1", "Day 2")} | Best"
   expect lines(tab)[1..].all(line => line.ends_with("0★"))
 }
@@ -86,17 +89,16 @@ test "two tabs share one notebook, whether they run in turn or at once" {
   enter_day(second, "2")
   run_day(second)
   for tab in [first, second] {
-    expect days(tab) == ["Day 2", "Day 1"]
+    expect days(tab) == [2, 1]
     tab.reload()
-    expect days(tab) == ["Day 2", "Day 1"]
+    expect days(tab) == [2, 1]
   }
 
   enter_day(first, "3")
   enter_day(second, "4")
   for tab in [first, second] { tab.click("Run the day") }
   wait(25s)
-  expect days(first) == days(second)
-    and days(first).sorted() == ["Day 1", "Day 2", "Day 3", "Day 4"]
+  expect days(first) == days(second) and days(first).sorted() == [1, 2, 3, 4]
 }
 
 fn saved_line(day: Int, written: Moment) -> Text {
@@ -134,4 +136,93 @@ test "new lines go above one that's dated far in the future" {
   for instrument in [build_c, build_a] { run_with(tab, instrument) }
   tab.reload()
   expect lines(tab) == [line_a, line_c, "{line_b} | Best"]
+}
+
+fn fit_line(tab: BrowserTab, day: Int, instrument: Instrument) {
+  tab.click("Fit these parts: day {day}, {instrument.describe()}")
+}
+
+fn fitted(tab: BrowserTab) -> List<Text> { tab.texts(css(".choice:has(:checked), .lever span")) }
+
+test "Open shows a line's report on its own day, and Fit these parts fits them and leaves it" {
+  set_time_limit(180s)
+  tab = open_workshop()
+  for instrument in [build_a, build_b, build_c, build_d, three_levers] { run_with(tab, instrument) }
+  enter_day(tab, "2")
+  run_day(tab)
+  before = lines(tab)
+  tab.reload()
+  open_line(tab, 1, build_b)
+  expect tab.value("Day") == "1" and tab.count(css(".goals .earned")) == 2
+  expect tab.texts(css(".run-name"))
+    == ["Day 1: Plumb bob, Soft, No oil, levers 8 and 6, Steel rod"]
+  expect tab.has_text(css(".advice"), "The tram at 20:39")
+  expect fitted(tab) == ["Cannonball", "Soft", "Olive oil", "×4", "×4", "×3", "Cord"]
+  expect tab.name_of(css("[aria-selected=true] .stars")) == "3 of 3 stars"
+  expect lines(tab) == before and before.size == 6
+
+  advice = tab.texts(css(".advice"))
+  fit_line(tab, 1, build_b)
+  expect fitted(tab) == ["Plumb bob", "Soft", "No oil", "×8", "×6", "Steel rod"]
+  expect tab.texts(css(".advice")) == advice and lines(tab) == before
+
+  // Another day's line leaves the day and the report too.
+  fit_line(tab, 2, three_levers)
+  expect tab.value("Day") == "1" and tab.texts(css(".advice")) == advice
+  enter_day(tab, "2")
+  expect tab.count(css("#report")) == 0
+}
+
+test "an opened report is word for word the one that was played, even in place of another" {
+  set_time_limit(120s)
+  tab = open_workshop()
+  go_to(tab, "The fault")
+  run_with(tab, build_b)
+  played = tab.texts(css("#report"))
+  enter_day(tab, "7")
+  run_with(tab, build_e)
+  tab.click("Next event")
+  fit_line(tab, 1, build_b)
+  expect tab.texts(css("#report")) != played
+  open_line(tab, 1, build_b)
+  expect tab.texts(css("#report")) == played
+}
+
+test "Open awards no stars, and counts as choosing a good day" {
+  set_time_limit(120s)
+  tab = open_workshop()
+  tab.store_file("notebook/sound", saved_line(1, Moment.epoch()).bytes)
+  enter_day(tab, "0")
+  expect tab.count(role(:alert)) == 1
+  open_line(tab, 1, build_b)
+  expect tab.count(css(".goals .earned")) == 2 and tab.texts(role(:alert)).is_empty()
+  expect tab.name_of(css("[aria-selected=true] .stars")) == "0 of 3 stars"
+}
+
+test "a line's buttons are off while a day plays" {
+  set_time_limit(120s)
+  tab = open_workshop()
+  run_day(tab)
+  tab.click("Run the day")
+  expect tab.texts(css("#notebook button:disabled")) == ["Open", "Fit these parts"]
+  tab.click("Back to the bench")
+  expect tab.texts(css("#notebook button:enabled")) == ["Open", "Fit these parts"]
+}
+
+fn is_in_window(tab: BrowserTab, selector: Str) -> Bool {
+  -1.0 <= tab.bounding_box(css(selector)).y < 700.0
+}
+
+test "the notebook fits any window, and its buttons bring what they change into view" {
+  set_time_limit(120s)
+  tab = open_workshop()
+  tab.resize(each(360, 700, 941, 1100, 1280), 720)
+  run_with(tab, three_levers)
+  tab.click("Go to the notebook")
+  expect is_in_window(tab, "#notebook") and tab.is_focused(css("#notebook"))
+  expect not tab.overflows_horizontally(css("html, #notebook, #notebook div"))
+  open_line(tab, 1, three_levers)
+  expect is_in_window(tab, "#report") and tab.is_focused(css("#report"))
+  fit_line(tab, 1, three_levers)
+  expect is_in_window(tab, "#parts") and tab.is_focused(css("#parts"))
 }

@@ -43,7 +43,7 @@ view DayChooser() {
   var refusals = 0
 
   task follow_the_day {
-    restart on workshop.outing.day
+    restart on workshop.outing.day, workshop.days_chosen
 
     @typed = workshop.outing.day
     @refusals = 0

@@ -17,9 +17,10 @@
 .report :global(canvas) { display: block; width: 100% }
 
 .summary { display: flex; flex-wrap: wrap; gap: 0.8rem 2rem }
-.summary > :first-child { flex: 1 1 20rem }
+.byline { display: flex; flex: 100%; flex-wrap: wrap; align-items: baseline; justify-content: space-between; gap: 0 1rem; font-size: 0.9rem }
+.run-name { margin: 0; color: #655a45 }
+.findings { flex: 1 1 20rem }
 .summary h2 { margin: 0 0 0.5rem; font: 700 1.6rem / 1.15 var(--font-heading) }
-.run-name { margin: 0 0 0.3rem; color: #655a45; font-size: 0.9rem }
 .advice { margin: 0; padding-left: 0.8rem; border-left: 3px solid var(--brass); font-size: 1rem }
 
 .onward { margin-top: 0.8rem }

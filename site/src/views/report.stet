@@ -10,7 +10,7 @@ import ./event_log { EventLog }
 import ./paper { Paper }
 import ./speeds { Speeds }
 
-// The report goes while a day is playing, so it's never given a second trial.
+// Each report has its own key, so it's never given a second recording.
 pub view Report(recording: Recording) {
   var chosen: Int = most_telling(recording.trial.logbook)
   live trial = recording.trial
@@ -27,9 +27,17 @@ view Summary(run: Run, trial: Frozen<Trial>) {
   live advice = advice_for(trial, run.place)
   live totals = tally(trial.logbook.entries)
 
+  fn go_to_notebook() {
+    Window.scroll_to("notebook")
+    Window.focus("notebook")
+  }
+
   <header class="summary">
-    <div>
+    <div class="byline">
       <p class="run-name"><b>"Day {run.day}:"</b>" {run.instrument.describe()}"</p>
+      <button class="link" on.click={go_to_notebook()}>"Go to the notebook"</button>
+    </div>
+    <div class="findings">
       <h2>{headline(@totals)}</h2>
       <p class="advice">{@advice}</p>
       <Onward is_won={stars(trial.logbook) == Goal.all.size}/>
