@@ -1,5 +1,6 @@
 // One place's notebook, which has a line for each of its recent runs.
 import json { Json }
+import ./changes { parts_apart }
 import ./places { Place }
 import ./run { Recording, Run }
 import ./score { Stars, stars, tally }
@@ -75,6 +76,19 @@ pub fn Notebook.add(edit self, line: Line) {
   }
 
   @lines = lines
+}
+
+// The lines that a run can be compared with, latest first.
+pub fn Notebook.rivals(self, run: Run) -> List<Line> {
+  claim result == @lines.filter(line => {
+    line.run.place == run.place
+      and line.run.day == run.day
+      and parts_apart(line.run.instrument, run.instrument) > 0
+  })
+
+  @lines.filter(
+    line => (line.run.place, line.run.day) == (run.place, run.day) and not line.run.is_same(run)
+  )
 }
 
 // The line for a day that has just ended. It's the latest, even if the clock has been put back.
