@@ -45,6 +45,11 @@ pub fn open_line(tab: BrowserTab, day: Int, instrument: Instrument) {
   wait(500ms)
 }
 
+pub fn compare_with(tab: BrowserTab, instrument: Instrument?) {
+  tab.type("Compare with", instrument?.describe() else "Nothing")
+  wait(500ms)
+}
+
 // Plays a day to its report, on a screen that's dense enough for thin lines to be read back.
 pub fn report_on(instrument: Instrument, place: Place, day: Int) -> BrowserTab {
   tab = open_workshop()

@@ -1,6 +1,7 @@
 // The list of every event in the day, with its verdict.
 import fields
 import extra/data_table
+import ../rules/comparison { Comparison }
 import ../rules/events { clock_time }
 import ../rules/pen { millimeters }
 import ../rules/response { ground_swing }
@@ -8,13 +9,24 @@ import ../rules/score { tally }
 import ../rules/trial { Trial }
 import ../rules/verdicts { Entry, clear_factor, least_loud, minutes_before }
 
-// `index` is the event's place in the logbook.
-pub data Line { index: Int, time: Text, event: Text, ground: F64, ink: Int, verdict: Text }
+// `index` is the event's place in the logbook. `shift` is blank unless there's a
+// comparison.
+pub data Line {
+  index: Int,
+  time: Text,
+  event: Text,
+  ground: F64,
+  ink: Int,
+  verdict: Text,
+  shift: Text,
+}
+
 pub Line is fields.Fields
 
-fn lines_of(trial: Trial) -> List<Line> {
+fn lines_of(trial: Trial, comparison: Comparison?) -> List<Line> {
   List.filled_by(trial.logbook.entries.size, index => {
     entry = trial.logbook.entries[index]
+    pair = comparison?.pairs.get(index)
     Line {
       index,
       time: clock_time(entry.event.start),
@@ -22,22 +34,37 @@ fn lines_of(trial: Trial) -> List<Line> {
       ground: ground_swing(trial.ground, entry.event) / 1000.0,
       ink: entry.swing,
       verdict: entry.outcome(),
+      shift: pair?.shift.label else "",
     }
   })
 }
 
-pub view EventLog(trial: Frozen<Trial>) {
-  live logbook = trial.logbook
-  live totals = tally(@logbook.entries)
-  live columns = [
+fn columns_for(is_comparing: Bool) -> List<data_table.Column> {
+  var columns: List<data_table.Column> = [
     data_table.column("time", "Time"),
     data_table.column("event", "Event", cell_class: "card-top"),
     data_table.column("ground", "Ground"),
     data_table.column("ink", "Ink"),
     data_table.column("verdict", "Verdict"),
   ]
-  live table =
-    data_table.table(lines_of(trial), line => "{line.index}", @columns, default_sort: "time")
+  if is_comparing {
+    columns.push(data_table.column("other", "Other run", has_data: false))
+    columns.push(data_table.column("shift", "This run", cell_class: "card-top"))
+  }
+
+  columns
+}
+
+pub view EventLog(trial: Frozen<Trial>, comparison: Comparison?) {
+  live logbook = trial.logbook
+  live totals = tally(@logbook.entries)
+  live columns = columns_for(comparison is not none)
+  live table = data_table.table(
+    lines_of(trial, comparison),
+    line => "{line.index}",
+    @columns,
+    default_sort: "time",
+  )
 
   <section>
     <h3>"Every event"</h3>
@@ -50,12 +77,25 @@ pub view EventLog(trial: Frozen<Trial>) {
       "A tram or footsteps was a false alarm if it reached the same, or reached both "
       "{millimeters(least_loud)} and {clear_factor} times the widest ink in the {minutes_before} minutes before it."
     </p>
-    <data_table.Table table={@table} label="Every event">
+    <data_table.Table
+      class.in-pane={comparison is not none}
+      table={@table}
+      label="Every event"
+    >
       view cell(line, field) {
+        pair = comparison?.pairs.get(line.index)
         match field {
           "ground" => "{line.ground.to_fixed(3)} mm"
           "ink" => "{millimeters(line.ink)}"
           "verdict" => <Outcome entry={@logbook.entries[line.index]}/>
+          "other" => if pair is some(both) {
+            <span class="other-run">
+              "{millimeters(both.other.swing)} "<Outcome entry={both.other}/>
+            </span>
+          }
+          "shift" => <b class.success={pair?.shift == :better} class.danger={pair?.shift == :worse}>
+            {line.shift}
+          </b>
           else => "{@table.cell_text(line, field)}"
         }
       }

@@ -3,6 +3,7 @@ import icons { Icon }
 import ../draw/close_up { close_up_zoom, draw_close_up }
 import ../draw/sheet { draw_sheet, entry_at }
 import ../draw/strip { ground_zoom }
+import ../rules/comparison { Comparison }
 import ../rules/events { clock_time }
 import ../rules/pen { millimeters, stop }
 import ../rules/trial { Trial }
@@ -11,7 +12,7 @@ import ./event_log { Outcome }
 import ./picture { Picture }
 
 // `chosen` is the index of the event that's being looked at.
-pub view Paper(trial: Frozen<Trial>, edit chosen: Int) {
+pub view Paper(trial: Frozen<Trial>, comparison: Comparison?, edit chosen: Int) {
   var shows_ground = true
 
   fn choose(event: PointerEvent) {
@@ -46,10 +47,15 @@ pub view Paper(trial: Frozen<Trial>, edit chosen: Int) {
       }
     </ul>
   </section>
-  <CloseUp trial={trial} chosen={edit @chosen} shows_ground={@shows_ground}/>
+  <CloseUp
+    trial={trial}
+    comparison={comparison}
+    chosen={edit @chosen}
+    shows_ground={@shows_ground}
+  />
 }
 
-view CloseUp(trial: Frozen<Trial>, edit chosen: Int, shows_ground: Bool) {
+view CloseUp(trial: Frozen<Trial>, comparison: Comparison?, edit chosen: Int, shows_ground: Bool) {
   live count = trial.logbook.entries.size
   live entry = trial.logbook.entries[@chosen]
   live is_quake = @entry.event.kind.is_quake
@@ -70,6 +76,7 @@ view CloseUp(trial: Frozen<Trial>, edit chosen: Int, shows_ground: Bool) {
       </div>
     </div>
     <p class="explanation" aria-live="polite">
+      if comparison is some(compared) { "{recall(compared.pairs[@chosen].other)} " }
       {explain(@entry, trial.logbook.threshold())}
       if locate_background(trial.logbook) is some(words) { " {words}" }
     </p>
@@ -97,6 +104,10 @@ view CloseUp(trial: Frozen<Trial>, edit chosen: Int, shows_ground: Bool) {
       <li class="key-stop">"The pen's stops"</li>
     </ul>
   </section>
+}
+
+fn recall(other: Entry) -> Text {
+  "The other run drew {millimeters(other.swing)}: {other.outcome()}."
 }
 
 fn explain(entry: Entry, threshold: Size) -> Text {

@@ -1,11 +1,13 @@
 // What the paper shows, once the day is over.
 import ../rules/advice { advice_for }
+import ../rules/comparison { Comparison }
 import ../rules/faults { most_telling }
 import ../rules/places { Place }
 import ../rules/run { Recording, Run }
 import ../rules/score { Goal, Tally, is_met, stars, tally }
 import ../rules/trial { Trial }
 import ../workshop
+import ./compare { Compare }
 import ./event_log { EventLog }
 import ./paper { Paper }
 import ./speeds { Speeds }
@@ -15,11 +17,25 @@ pub view Report(recording: Recording) {
   var chosen: Int = most_telling(recording.trial.logbook)
   live trial = recording.trial
 
+  // Another tab can reorder the lines, or push one out, so the choice is kept as a run.
+  var wanted: Run? = workshop.notebook.rivals(recording.run).first()?.run
+  live rivals = workshop.notebook.rivals(recording.run)
+  live rival = @rivals.find_where(line => @wanted is some(run) and line.run.is_same(run))
+  live other_parts = @rival.map(index => @rivals[index].run.instrument)
+  live comparison = @other_parts.map(instrument => Comparison(recording, instrument))
+
   <section id="report" class="report light" aria-label="The day's record" tabindex="-1">
     <Summary run={recording.run} trial={@trial}/>
-    <Paper trial={@trial} chosen={edit @chosen}/>
+    <Compare
+      instrument={recording.run.instrument}
+      rivals={@rivals}
+      rival={@rival}
+      comparison={@comparison}
+      on.choose={@wanted = value?.run}
+    />
+    <Paper trial={@trial} comparison={@comparison} chosen={edit @chosen}/>
     <Speeds trial={@trial}/>
-    <EventLog trial={@trial}/>
+    <EventLog trial={@trial} comparison={@comparison}/>
   </section>
 }
 

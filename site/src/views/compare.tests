@@ -1,0 +1,137 @@
+import test_tabs { BrowserTab, css, role, wait }
+import ../helpers {
+  build_a, build_b, build_c, build_d, build_e, compare_with, enter_day, go_to, open_line,
+  open_workshop, pen_of, run_day, run_with,
+}
+
+with test_tabs
+
+const nothing_yet = "Nothing to compare with yet. Change a part, and run this day again."
+
+fn after_runs(instruments: [Instrument]) -> BrowserTab {
+  tab = open_workshop()
+  for instrument in instruments { run_with(tab, instrument) }
+  tab
+}
+
+fn summary(tab: BrowserTab) -> List<Text> { tab.texts(css(".differences li, .shifts")) }
+fn rows(tab: BrowserTab) -> List<Text> { tab.texts(css("#report tbody tr")) }
+fn close_up_words(tab: BrowserTab) -> Text { tab.texts(css(".closer .explanation")).join("") }
+
+fn row_at(tab: BrowserTab, time: Str) -> Text {
+  rows(tab).filter(row => row.starts_with(time)).join("\n")
+}
+
+fn choices(tab: BrowserTab) -> List<Text> {
+  List.filled_by(
+    tab.count(css("#rival option")),
+    i => tab.name_of(css("#rival option:nth-child({i + 1})")),
+  )
+}
+
+fn chosen(tab: BrowserTab) -> Text { tab.name_of(css("#rival option:checked")) }
+
+test "a report starts on the latest other run, and gives its figures beside its own" {
+  set_time_limit(120s)
+  tab = after_runs([build_a])
+  expect tab.is_visible(nothing_yet) and tab.count(css("#rival")) == 0
+  for instrument in [build_b, build_c] { run_with(tab, instrument) }
+  expect choices(tab) == ["Nothing", build_b.describe(), build_a.describe()]
+  expect chosen(tab) == build_b.describe() and not tab.is_visible(nothing_yet)
+  expect summary(tab) == ["Link: Steel rod → Cord", "Events: 7 better, 1 worse."]
+  expect tab.texts(css(".closer h3")) == ["Regional earthquake at 10:21"]
+  expect close_up_words(tab)
+    .starts_with("The other run drew 4.4 mm: Caught. The ink reached 2.8 mm.")
+  expect rows(tab).size == 8
+  expect row_at(tab, "10:21")
+    == "10:21 Regional earthquake 0.217 mm 2.8 mm Missed 4.4 mm Caught Worse"
+  expect row_at(tab, "20:39")
+    == "20:39 Tram 0.158 mm 0.5 mm Correctly ignored 7.7 mm Caught: false alarm Better"
+}
+
+test "choosing a comparison changes neither this run's findings nor the close-up's event" {
+  set_time_limit(120s)
+  tab = after_runs([build_a, build_b, build_c])
+  for _ in 0..4 { tab.click("Next event") }
+  own = css(".summary, .totals, .closer .heading, .bands, #report tbody tr > :nth-child(-n + 5)")
+  findings = tab.texts(own)
+  expect close_up_words(tab).starts_with("The other run drew 7.7 mm: Caught: false alarm. ")
+  compare_with(tab, build_a)
+  expect close_up_words(tab).starts_with("The other run drew 10.1 mm: ")
+    and tab.texts(own) == findings
+  compare_with(tab, none)
+  expect tab.texts(own) == findings and tab.texts(css(".closer h3")) == ["Tram at 20:39"]
+  expect summary(tab).is_empty() and close_up_words(tab).starts_with("The ink reached 0.5 mm.")
+  expect row_at(tab, "20:39") == "20:39 Tram 0.158 mm 0.5 mm Correctly ignored"
+}
+
+test "each run is judged against its own background, and is never compared with itself" {
+  set_time_limit(180s)
+  tab = after_runs([build_a, build_b, build_c, build_d, build_e])
+  expect summary(tab) == ["Damper: No oil → Olive oil", "Events: 1 better, 0 worse."]
+  expect row_at(tab, "10:21").ends_with(" 11.2 mm Caught 25.0 mm Missed Better")
+  expect row_at(tab, "13:28").ends_with(" 0.4 mm Correctly ignored 25.0 mm Correctly ignored")
+  compare_with(tab, build_a)
+  expect summary(tab) == [
+    "Weight: Plumb bob → Cannonball",
+    "Spring: Stiff → Soft",
+    "Damper: No oil → Olive oil",
+    "Levers: ×20 → ×48",
+    "Link: Steel rod → Cord",
+    "Events: 5 better, 0 worse.",
+  ]
+
+  run_with(tab, Instrument { ..build_e, levers: [4, 4, 3] })
+  expect choices(tab)[1..] == [build_d, build_c, build_b, build_a].map(other => other.describe())
+  expect summary(tab) == ["Damper: No oil → Olive oil", "Events: 1 better, 0 worse."]
+  enter_day(tab, "2")
+  run_day(tab)
+  expect tab.is_visible(nothing_yet)
+}
+
+test "an earthquake off the stops beats one at a stop, from either run's side" {
+  set_time_limit(120s)
+  soft = pen_of(:flatiron, :soft, :medium, [8, 8], :cord)
+  tab = after_runs([build_a])
+  go_to(tab, "The fault")
+  run_with(tab, soft)
+  expect tab.is_visible(nothing_yet)
+  run_with(tab, Instrument { ..soft, spring: :firm })
+  expect summary(tab) == ["Spring: Soft → Firm", "Events: 1 better, 0 worse."]
+  expect row_at(tab, "11:51").ends_with(" 17.8 mm Caught 25.0 mm Caught Better")
+  open_line(tab, 1, soft)
+  expect summary(tab) == ["Spring: Firm → Soft", "Events: 0 better, 1 worse."]
+  expect row_at(tab, "11:51").ends_with(" 25.0 mm Caught 17.8 mm Caught Worse")
+}
+
+test "another tab's runs join the choices, and leave the one that's chosen" {
+  set_time_limit(180s)
+  tab = after_runs([build_a, build_b, build_c])
+  compare_with(tab, build_a)
+  before = (summary(tab), rows(tab))
+  other_tab = after_runs([build_d])
+  expect choices(tab)[1..] == [build_d, build_b, build_a].map(other => other.describe())
+  expect chosen(tab) == build_a.describe() and (summary(tab), rows(tab)) == before
+  run_with(other_tab, Instrument { ..build_a, levers: [4, 5] })
+  expect chosen(tab).contains("levers 4 and 5") and (summary(tab), rows(tab)) == before
+}
+
+test "the list can be sorted by what's better, and keeps every event when that column goes" {
+  set_time_limit(120s)
+  tab = after_runs([build_b, build_c])
+  by_time = rows(tab)
+  tab.click(role(:button, "This run"))
+  expect rows(tab)[7].ends_with("Worse") and rows(tab).sorted() == by_time
+  compare_with(tab, none)
+  expect rows(tab).map(row => row.first_bytes(5)).sorted() == by_time.map(row => row.first_bytes(5))
+}
+
+test "a comparison fits any window, with nothing to scroll sideways" {
+  set_time_limit(120s)
+  tab = after_runs([build_a, Instrument { ..build_a, levers: [10, 10, 10] }])
+  for width in [320, 360, 700, 860, 941, 1100, 1232, 1240, 1280, 1600] {
+    tab.resize(width, 720)
+    wait(250ms)
+    expect not tab.overflows_horizontally(css("html, .compare, .in-pane"))
+  }
+}
