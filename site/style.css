@@ -38,6 +38,7 @@ html, body, .page { background: var(--wall) }
 .legend li { display: flex; align-items: center; gap: 0.4rem; margin: 0 }
 .legend li::before { content: ""; width: 1.3rem }
 .key-ink::before { border-top: 3px solid #1c2150 }
+.key-other::before { height: 7px; border-radius: 4px; background: radial-gradient(circle, #0b7f94 1.4px, transparent 1.8px) 0 0 / 7px 7px, #aee8ee }
 .key-ground::before { border-top: 3px solid #ec7620 }
 .key-background::before { border-top: 10px solid #d5d0c8 }
 .key-lead-in::before { border-top: 10px solid #a9cbe8 }

@@ -78,9 +78,16 @@ pub fn Brush.outline(self, area: Box, color: Str, width: F64 = 1.0) {
   @context.stroke_rect(area.x, area.y, area.width, area.height)
 }
 
-pub fn Brush.dashes(self, points: [Point], color: Str, width: F64 = 1.0) {
+pub fn Brush.dashes(
+  self,
+  points: [Point],
+  color: Str,
+  width: F64 = 1.0,
+  dash: F64 = 4.0,
+  gap: F64 = 5.0,
+) {
   @context.save()
-  @context.set_line_dash([4.0, 5.0])
+  @context.set_line_dash([dash, gap])
   @line(points, color, width: width)
   @context.restore()
 }

@@ -5,7 +5,7 @@ import ../rules/trial { Trial }
 import ../rules/verdicts { Entry, start_of_lead_in }
 import ./brush { Brush, box }
 import ./colors
-import ./strip { Strip, ground_zoom }
+import ./strip { Overlay, Strip, ground_zoom }
 
 // This much of the lull shows on either side of the event.
 const lull = 2 * samples_per_second
@@ -22,7 +22,13 @@ pub fn close_up_zoom(trial: Trial, event: Event) -> Int {
   ground_zoom(trial.ground[start..end])
 }
 
-pub fn draw_close_up(brush: Brush, trial: Trial, entry: Entry, shows_ground: Bool) {
+pub fn draw_close_up(
+  brush: Brush,
+  trial: Trial,
+  other: Frozen<Trial>?,
+  entry: Entry,
+  shows_ground: Bool,
+) {
   (start, end) = extent(entry.event)
   strip = Strip { area: box(0.0, margin, brush.width, brush.height - 2.0 * margin), start, end }
   brush.fill(box(0.0, 0.0, brush.width, brush.height), colors.paper)
@@ -32,16 +38,20 @@ pub fn draw_close_up(brush: Brush, trial: Trial, entry: Entry, shows_ground: Boo
   brush.fill(box(0.0, top, brush.width, 2.0 * (strip.area.middle() - top)), colors.background)
   if not entry.event.kind.is_quake { draw_lead_in(brush, strip, entry) }
   threshold = trial.logbook.threshold_for(entry)
+  draw_limits(brush, strip, threshold)
+  overlay = Overlay { zoom: close_up_zoom(trial, entry.event), width: 1.4 }
+  strip.draw_lines(brush, trial, other, 2.2, if shows_ground { overlay } else { none })
+
+  // The other run's ink can fill the picture, and mustn't hide what this one was judged by.
+  if other is not none { draw_limits(brush, strip, threshold) }
+}
+
+fn draw_limits(brush: Brush, strip: Strip, threshold: Int) {
   for side in [-1, 1] {
     brush.line(level(strip, side * stop), colors.alarm, width: 2.0)
     if threshold <= stop {
       brush.dashes(level(strip, side * threshold), colors.success, width: 1.5)
     }
-  }
-
-  strip.draw_ink(brush, trial.poses, 2.2)
-  if shows_ground {
-    strip.draw_ground(brush, trial.ground, close_up_zoom(trial, entry.event), 1.4)
   }
 }
 

@@ -15,6 +15,8 @@ pub const iron_bar: [Str] = ["#23282d", "#69737c", "#363d44", "#171a1d"]
 
 // These are for paper.
 pub const ground = "#ec7620"
+pub const other_ink = "#0b7f94"
+pub const other_ink_band = "#aee8eed0"
 pub const background = "#d5d0c8"
 pub const widest_background = "#a625c4"
 pub const lead_in = "#a9cbe8"

@@ -5,7 +5,7 @@ import ../rules/verdicts { Entry }
 import ./brush { Box, Brush, Point, box }
 import ./colors
 import ./drum { samples_per_turn, turns_per_day }
-import ./strip { Strip, ground_zoom }
+import ./strip { Overlay, Strip, ground_zoom }
 
 const left_margin = 42.0
 const label_height = 20.0
@@ -36,8 +36,18 @@ pub fn entry_at(entries: [Entry], point: Point, width: F64, height: F64) -> Int?
   entries.find_where(entry => strip.span(entry) is some(span) and span.x <= point.0 <= span.right())
 }
 
-pub fn draw_sheet(brush: Brush, trial: Trial, chosen: Int, shows_ground: Bool) {
-  zoom = ground_zoom(trial.ground)
+pub fn draw_sheet(
+  brush: Brush,
+  trial: Trial,
+  other: Frozen<Trial>?,
+  chosen: Int,
+  shows_ground: Bool,
+) {
+  overlay = Overlay {
+    zoom: ground_zoom(trial.ground),
+    width: (brush.width / 700.0).clamp(0.7, 1.1),
+  }
+
   brush.fill(box(0.0, 0.0, brush.width, brush.height), colors.paper)
   for turn in 0..turns_per_day {
     strip = strip_for(turn, brush.width, brush.height)
@@ -56,10 +66,7 @@ pub fn draw_sheet(brush: Brush, trial: Trial, chosen: Int, shows_ground: Bool) {
       if strip.start <= middle < strip.end { label_event(brush, span, entry) }
     }
 
-    strip.draw_ink(brush, trial.poses, 1.4)
-    if shows_ground {
-      strip.draw_ground(brush, trial.ground, zoom, (brush.width / 700.0).clamp(0.7, 1.1))
-    }
+    strip.draw_lines(brush, trial, other, 1.4, if shows_ground { overlay } else { none })
   }
 }
 

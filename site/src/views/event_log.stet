@@ -77,11 +77,7 @@ pub view EventLog(trial: Frozen<Trial>, comparison: Comparison?) {
       "A tram or footsteps was a false alarm if it reached the same, or reached both "
       "{millimeters(least_loud)} and {clear_factor} times the widest ink in the {minutes_before} minutes before it."
     </p>
-    <data_table.Table
-      class.in-pane={comparison is not none}
-      table={@table}
-      label="Every event"
-    >
+    <data_table.Table class.in-pane={comparison is not none} table={@table} label="Every event">
       view cell(line, field) {
         pair = comparison?.pairs.get(line.index)
         match field {

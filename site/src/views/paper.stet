@@ -33,12 +33,13 @@ pub view Paper(trial: Frozen<Trial>, comparison: Comparison?, edit chosen: Int) 
         class="sheet"
         role="img"
         aria-label="The day's ink, in four lines of six hours"
-        subject={(@chosen, @shows_ground)}
-        on.paint={draw_sheet(value, trial, @chosen, @shows_ground)}
+        subject={(@chosen, copy comparison?.other.run, @shows_ground)}
+        on.paint={draw_sheet(value, trial, comparison?.other.trial, @chosen, @shows_ground)}
       />
     </div>
     <ul class="legend">
       <li class="key-ink">"Your pen's ink"</li>
+      if comparison is not none { <li class="key-other">"The other run's ink"</li> }
       if @shows_ground {
         <li class="key-ground">"The ground, enlarged ×{ground_zoom(trial.ground)}"</li>
       }
@@ -84,11 +85,12 @@ view CloseUp(trial: Frozen<Trial>, comparison: Comparison?, edit chosen: Int, sh
       class="close-up"
       role="img"
       aria-label="A close look at the ink: {@title}"
-      subject={(@chosen, shows_ground)}
-      on.paint={draw_close_up(value, trial, @entry, shows_ground)}
+      subject={(@chosen, copy comparison?.other.run, shows_ground)}
+      on.paint={draw_close_up(value, trial, comparison?.other.trial, @entry, shows_ground)}
     />
     <ul class="legend">
       <li class="key-ink">"Ink"</li>
+      if comparison is not none { <li class="key-other">"The other run's ink"</li> }
       if shows_ground {
         <li class="key-ground">"The ground, enlarged ×{close_up_zoom(trial, @entry.event)}"</li>
       }
