@@ -52,7 +52,7 @@ test "a report starts on the latest other run, and gives its figures beside its 
 test "choosing a comparison changes neither this run's findings nor the close-up's event" {
   set_time_limit(120s)
   tab = after_runs([build_a, build_b, build_c])
-  for _ in 0..4 { tab.click("Next event") }
+  tab.click("Tram at 20:39")
   own = css(".summary, .totals, .closer .heading, .bands, #report tbody tr > :nth-child(-n + 5)")
   findings = tab.texts(own)
   expect close_up_words(tab).starts_with("The other run drew 7.7 mm: Caught: false alarm. ")

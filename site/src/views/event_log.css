@@ -4,3 +4,4 @@
 }
 
 .other-run { display: flex; flex-wrap: wrap; align-items: baseline; gap: 0 0.5rem }
+button.row-link { text-decoration: underline; text-underline-offset: 0.2em }

@@ -55,7 +55,8 @@ fn columns_for(is_comparing: Bool) -> List<data_table.Column> {
   columns
 }
 
-pub view EventLog(trial: Frozen<Trial>, comparison: Comparison?) {
+// `chosen` is the index of the event that's in the close-up.
+pub view EventLog(trial: Frozen<Trial>, comparison: Comparison?, edit chosen: Int) {
   live logbook = trial.logbook
   live totals = tally(@logbook.entries)
   live columns = columns_for(comparison is not none)
@@ -65,6 +66,12 @@ pub view EventLog(trial: Frozen<Trial>, comparison: Comparison?) {
     @columns,
     default_sort: "time",
   )
+
+  fn look_at(index: Int) {
+    @chosen = index
+    Window.scroll_to("closer")
+    Window.focus("closer")
+  }
 
   <section>
     <h3>"Every event"</h3>
@@ -81,6 +88,14 @@ pub view EventLog(trial: Frozen<Trial>, comparison: Comparison?) {
       view cell(line, field) {
         pair = comparison?.pairs.get(line.index)
         match field {
+          "event" => <button
+            class="link row-link"
+            aria-label="{line.event} at {line.time}"
+            aria-current={line.index == @chosen}
+            on.click={look_at(line.index)}
+          >
+            {line.event}
+          </button>
           "ground" => "{line.ground.to_fixed(3)} mm"
           "ink" => "{millimeters(line.ink)}"
           "verdict" => <Outcome entry={@logbook.entries[line.index]}/>

@@ -64,7 +64,7 @@ view CloseUp(trial: Frozen<Trial>, comparison: Comparison?, edit chosen: Int, sh
 
   fn step(by: Int) { @chosen = (@chosen + by).floor_mod(@count) }
 
-  <section class="closer">
+  <section id="closer" class="closer" aria-label="Close-up: {@title}" tabindex="-1">
     <div class="heading">
       <div class="row"><h3>{@title}</h3><Outcome entry={@entry}/></div>
       <div class="row">

@@ -35,7 +35,7 @@ pub view Report(recording: Recording) {
     />
     <Paper trial={@trial} comparison={@comparison} chosen={edit @chosen}/>
     <Speeds trial={@trial}/>
-    <EventLog trial={@trial} comparison={@comparison}/>
+    <EventLog trial={@trial} comparison={@comparison} chosen={edit @chosen}/>
   </section>
 }
 
