@@ -1,5 +1,5 @@
 import test_tabs { BrowserTab, css, role, wait }
-import ./helpers { open_workshop, run_day, scene_color, tab_to }
+import ./helpers { build_b, build_c, open_workshop, run_day, run_with, scene_color, tab_to }
 
 with test_tabs
 
@@ -34,6 +34,8 @@ test "the help gives the rules' numbers" {
   }
 
   expect tab.has_text(css("dialog"), "both 10.0 mm and 3 times the widest ink in the 25 minutes")
+  expect tab.has_text(css("dialog"), "It keeps 12 lines")
+    and tab.has_text(css("dialog"), "compares the two runs")
   tab.click("Got it")
   expect tab.count(css("dialog")) == 0
 }
@@ -77,7 +79,34 @@ test "the keyboard alone can try the bench, build a pen, run a day, read the pap
   expect tab.has_text(css(".brief"), "polka") and tab.value("Day") != "1"
 }
 
+test "the keyboard alone can compare two runs, pick an event, and use the notebook" {
+  set_time_limit(180s)
+  tab = open_workshop()
+  for instrument in [build_b, build_c] { run_with(tab, instrument) }
+  use_keys(tab, "Compare with", ["up"])
+  expect tab.count(css(".shifts")) == 0
+  tab.press("down")
+  expect tab.texts(css(".shifts")) == ["Events: 7 better, 1 worse."]
+  use_keys(tab, "Tram at 05:08", ["enter", "tab", "tab", "enter"])
+  expect tab.texts(css(".closer h3")) == ["Footsteps at 08:41"]
+
+  use_keys(tab, "Open: day 1, {build_b.describe()}", ["enter", "tab"])
+  expect tab.texts(css(".shifts")) == ["Events: 1 better, 7 worse."]
+  expect tab.is_focused("Go to the notebook")
+  tab.press("enter")
+  expect tab.is_focused(css("#notebook"))
+  use_keys(tab, "Fit these parts: day 1, {build_b.describe()}", ["space", "tab"])
+  expect tab.is_checked("Steel rod") and tab.is_focused("Plumb bob")
+}
+
 test "clicking about at random breaks nothing" {
   set_time_limit(180s)
   open_workshop().run_random_steps(40)
+}
+
+test "clicking about at random in a comparison and a notebook breaks nothing" {
+  set_time_limit(180s)
+  tab = open_workshop()
+  for instrument in [build_b, build_c] { run_with(tab, instrument) }
+  tab.run_random_steps(40)
 }

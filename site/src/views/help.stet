@@ -1,6 +1,7 @@
 // How a seismograph works, and how the paper is read.
 import icons { Icon }
 import widgets/dialog
+import ../rules/notebook { most_lines }
 import ../rules/pen { millimeters, stop }
 import ../rules/verdicts { clear_factor, least_background, least_loud, minutes_before }
 
@@ -15,6 +16,7 @@ pub view Help() {
       <h2 tabindex="-1" autofocus>"How a seismograph works"</h2>
       <Parts/>
       <Reading/>
+      <Comparing/>
       <button class="primary" on.click={@is_open = false}>"Got it"</button>
     </dialog.Dialog>
   }
@@ -44,5 +46,18 @@ view Reading() {
     "A tram or a footstep that's caught is a false alarm. So is a loud one, whatever the background: "
     "its ink reaches both {millimeters(least_loud)} and {clear_factor} times the widest ink in the "
     "{minutes_before} minutes before it."
+  </p>
+}
+
+view Comparing() {
+  <h3>"The notebook, and comparing"</h3>
+  <p>
+    "Each day that you run to its end gets a line in that place's notebook, at the foot of the page. "
+    "It keeps {most_lines} lines, and always the best. You can open a line's report, or fit its parts again."
+  </p>
+  <p>
+    "Change a part and run the same day again, and the report compares the two runs. "
+    "The other run's ink is the dotted band behind yours, and the list says which events went better or worse. "
+    "Choose an event there to see it close up."
   </p>
 }
