@@ -127,7 +127,17 @@ pub fn notebook_of(place: Place, saved: [Line]) -> Notebook {
   var lines = saved.filter(line => line.run.place == place)
   lines.sort_by(line => (line.written, line.run.day, line.run.instrument.describe()))
   var notebook = Notebook()
-  for line in lines { notebook.add(line) }
+  for at, line in lines {
+    invariant every kept in notebook.lines { lines.has(kept) }
+    invariant if are_consistent(saved) {
+      every done in lines[..at] {
+        any kept in notebook.lines { kept.stars >= done.stars }
+      }
+    }
+
+    notebook.add(line)
+  }
+
   notebook
 }
 
