@@ -1,8 +1,10 @@
+import json
 import test_tabs { BrowserTab, css, role, wait }
 import ../helpers {
   build_a, build_b, build_c, build_d, build_e, compare_with, enter_day, go_to, open_line,
   open_workshop, pen_of, run_day, run_with,
 }
+import ../rules/run { Run }
 
 with test_tabs
 
@@ -134,4 +136,20 @@ test "a comparison fits any window, with nothing to scroll sideways" {
     wait(250ms)
     expect not tab.overflows_horizontally(css("html, .compare, .in-pane"))
   }
+}
+
+test "a comparison ends when another tab pushes its line out, and the report stays" {
+  set_time_limit(120s)
+  tab = after_runs([build_a, build_b, build_c])
+  compare_with(tab, build_a)
+  for day in 2..=11 {
+    run = Run { place: :attic, day, instrument: build_a }
+    written = Moment.from_seconds(4_000_000_000 + day)
+    line = Line { run, written, caught: 0, quakes: 1, false_alarms: 4, stars: 0 }
+    tab.store_file("notebook/{day}", json.encode(line).bytes)
+  }
+
+  wait(500ms)
+  expect choices(tab) == ["Nothing", build_b.describe()] and chosen(tab) == "Nothing"
+  expect summary(tab).is_empty() and row_at(tab, "10:21").ends_with(" 2.8 mm Missed")
 }
