@@ -70,12 +70,33 @@ pub fn Notebook.add(edit self, line: Line) {
     @lines.has(best) or line.stars >= best.stars or line.run.is_same(best.run)
   }
 
+  // A notebook never shrinks.
+  claim @lines.size >= (old @lines).size
+
+  proof repeats_one_at_most(@lines, line.run)
   var lines: List<Line> = [line] + @lines.filter(other => not other.run.is_same(line.run))
   if lines.size > most_lines {
     _ = lines.remove(if best_of(lines) == most_lines { most_lines - 1 } else { most_lines })
   }
 
   @lines = lines
+}
+
+proof fn repeats_one_at_most(lines: [Line], run: Run) {
+  require every lower in 0..lines.size {
+    every higher in 0..lower { not lines[higher].run.is_same(lines[lower].run) }
+  }
+
+  claim lines.filter(other => not other.run.is_same(run)).size >= lines.size - 1
+
+  if lines.size > 0 {
+    rest = lines[..lines.size - 1]
+    if lines[lines.size - 1].run.is_same(run) {
+      prove every other in rest { not other.run.is_same(run) }
+    } else {
+      repeats_one_at_most(rest, run)
+    }
+  }
 }
 
 // The lines that a run can be compared with, latest first.
@@ -116,6 +137,11 @@ pub fn Notebook.next_line(self, recording: Recording, now: Moment) -> Line {
 pub fn notebook_of(place: Place, saved: [Line]) -> Notebook {
   claim every line in result.lines { line.run.place == place and saved.has(line) }
 
+  // While there's room, no run that any tab saved is left out.
+  claim every line in saved {
+    if line.run.place == place and result.lines.size < 12 { has_a_line(result.lines, line.run) }
+  }
+
   // However tabs overlap, some line has the most stars that were saved. The exception is for two
   // lines that disagree about one run, where the later is believed.
   claim every line in saved {
@@ -129,6 +155,10 @@ pub fn notebook_of(place: Place, saved: [Line]) -> Notebook {
   var notebook = Notebook()
   for at, line in lines {
     invariant every kept in notebook.lines { lines.has(kept) }
+    invariant if notebook.lines.size < 12 {
+      every done in lines[..at] { has_a_line(notebook.lines, done.run) }
+    }
+
     invariant if are_consistent(saved) {
       every done in lines[..at] {
         any kept in notebook.lines { kept.stars >= done.stars }
@@ -139,6 +169,10 @@ pub fn notebook_of(place: Place, saved: [Line]) -> Notebook {
   }
 
   notebook
+}
+
+spec fn has_a_line(lines: [Line], run: Run) -> Bool {
+  any line in lines { line.run.is_same(run) }
 }
 
 spec fn are_consistent(lines: [Line]) -> Bool {
@@ -156,6 +190,13 @@ pub fn spent_keys(place: Place, saved: Map<Text, Line>) -> List<Text> {
     saved.get(key) is some(line)
       and line.run.place == place
       and not notebook_of(place, saved.values()).lines.has(line)
+  }
+
+  // The rest of this place's lines are erased, so they don't pile up.
+  claim every key, line in saved {
+    if line.run.place == place {
+      result.has(key) or notebook_of(place, saved.values()).lines.has(line)
+    }
   }
 
   kept = notebook_of(place, saved.values()).lines
