@@ -53,6 +53,14 @@ The brief left these open, so they were decided here:
 - **Better and worse.** For an earthquake, caught off the stops beats caught at a stop, which beats missed. For a tram or footsteps, correctly ignored beats a false alarm. Nothing else counts.
 - **Choosing an event in the list** opens its close-up, and brings that into view.
 
+The ticket left these open, so they were decided here:
+
+- The notebook is at the foot of the page, under the table or the report, which has a link to it. Open moves the view and the focus to the report, and Fit these parts moves them to the shelf.
+- Open counts as choosing a good day, so it clears the alert about a bad one. It starts a report afresh, even the one that's showing.
+- If another tab pushes out the line that's being compared with, the choice becomes "Nothing". Its other runs only join the choices.
+- The other run's ink is a pale band with dots along it, this run's is solid and dark, and the ground's is thin. In each event, the narrower of the ground and the other ink lies on the wider. This run's ink is always on top, so where it fills a block of the paper, it hides anything narrower.
+- A line keeps the figures that its run had, while a report is worked out afresh. So after a change to the physics or the judging, an old line can differ from its report until it's run again.
+
 ## What's proved
 
 These are about the functions in rules/, for any ink, instrument, place and day. They don't say that the ink is true to the physics, or that the page shows what those functions return.
@@ -67,6 +75,10 @@ These are about the functions in rules/, for any ink, instrument, place and day.
 - **Best stars.** An award leaves its place with the better of the old and new stars, and the other places as they were. No method of that record can lower a place's stars. Saved awards, in any order, give each place the best that was won there. That the page awards the right stars to the right place, and saves them, is only tested. Each award is saved by itself, so two tabs can't erase each other's, and a damaged one costs no others. Clearing the browser's storage loses them all.
 - **Hints.** Working out the advice and its words never panics. A record counts as clean exactly when it has no miss, no false alarm and no swing at the stop. Otherwise the advice blames the faintest miss, or else the loudest false alarm, or else a swing at the stop. Unless the instrument has all of the winner's parts, there's a hint, which changes just one part, and leaves one fewer that differs from the winner. That the winner wins is only tested.
 - **The close-up's first event** is the one that the advice blames, or on a clean record, the first earthquake. Which of two that tie is blamed, that the advice's words name it, and that the page opens on it, are only tested.
+- **A run's record.** Whatever a report or a comparison is given holds the ink and verdicts of its own parts, place and day, however it was come by. A new line has that record's figures and stars. That levers of equal leverage draw the same ink is only tested.
+- **The notebook** has at most 12 lines, never two for one run, and never shrinks. A new line goes on top, in place of any for the same run, and the rest keep their order. Of thirteen, the lowest that isn't then Best goes. Best is as defined above, and its line is only lost to a run with as many stars, or to the same run's new line. That the same run earns the same stars again is only tested, where its levers differ.
+- **Saved lines.** A notebook that's read has only lines that were saved for its place. With fewer than 12, it has every run that was saved there. It always has a line with the most stars saved, unless two saved lines disagree about one run's stars. The lines picked for erasing are exactly that place's that it doesn't have. Their order, and the saving itself, are only tested.
+- **Comparing.** The choices are exactly the lines of that place and day whose parts differ, in the notebook's order. Each event is paired once with itself, as each run judged it alone, and is better or worse exactly as the rule says. A miss or a false alarm is never better, and a faultless event never worse. There are as many differences as parts that differ. Their words and order, and the count of better and worse, are only tested.
 
 ## What's only tested
 
@@ -76,16 +88,18 @@ These are about the functions in rules/, for any ink, instrument, place and day.
 - **That each place's winner earns three stars.** slow/every_day.stet tries all 9,999 days, and leaves a fingerprint only if all are won. A test checks that fingerprint, which covers every day's timetable and the winner's ink, verdicts and stars on the first twelve. A change that altered none of those wouldn't force a new run. The tests also play those twelve days, those on which the winner came closest to losing, and some at random.
 - That a seed repeats its day, the ground's motion, and that each place has the earthquakes of its brief.
 - Which part a hint picks, and its words. The tests follow those words to three stars, from instruments drawn at random, and check that the next run doesn't belie a hint's reason.
+- **The notebook against a plain list,** with runs drawn at random, and with two tabs that miss each other's saves. On the page, two tabs run in turn and at once, and lines are damaged or dated far in the future.
+- **Comparing on the page:** its words, the list, the other ink's pixels, the keyboard, and windows from 320 pixels wide. That the three lines can be told apart in gray was judged by eye.
 - All that the page shows and does. Its tests play every place, and read back the figures, the list, the goals, the saved stars, and pixels of the drum, the sheet, the close-up and the chart. One plays a whole round by the keyboard alone. Another plays instruments, places and days drawn at random, and compares the close-up and the sheet with the advice's words, and the background's time and mark with the bare ink.
 - That every picture is drawn afresh when the screen's pixel density changes. A test changes it in Chromium, and measures each canvas. A real zoom, a second screen and a real screen reader haven't been tried.
 
 ## What's checked as the page runs
 
-- Whatever was saved is checked against its type as it's read. An instrument or outing that doesn't fit gives way to the first one, and an award is left out. Stars that an earlier version saved are one value, which is read or left out as a whole. A typed day has to be from 1 to 9999.
+- Whatever was saved is checked against its type as it's read. An instrument or outing that doesn't fit gives way to the first one, and an award or a notebook's line is left out. A line whose figures are wrong but possible is believed. Stars that an earlier version saved are one value, which is read or left out as a whole. A typed day has to be from 1 to 9999.
 - The drawing, the views and the bench have indexes and sums that aren't proved safe. Each is checked when it's reached.
 
 ## The code
 
 In site/src, rules/ has the physics and the judging, with no vars or views. workshop.stet has what's saved, and game.stet what's happening now. draw/ paints the canvases, and views/ has the markup.
 
-It uses Stet's look, tabs, dialog, tooltips, icons and data table. It leaves out extra/zoomable, which would only enlarge the sheet's pixels, where the close-up draws an event afresh. It also leaves out toasts, since results stay in the report, and shortcuts, since there's only one main command.
+It uses Stet's look, tabs, dialog, tooltips, icons and data table. "Compare with" is the browser's own select, since at most 12 plain choices need neither widgets/menus nor widgets/combobox, and extra/diff_view is for documents and code, not five parts. It leaves out extra/zoomable, which would only enlarge the sheet's pixels, where the close-up draws an event afresh. It also leaves out toasts, since results stay in the report, and shortcuts, since there's only one main command.
