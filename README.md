@@ -51,6 +51,7 @@ The brief left these open, so they were decided here:
 - **A run's ink, verdicts and stars are the same** whether it's just been played, opened or compared with. Each run is judged against its own background.
 - **A report can be compared with the notebook's other lines for its place and day,** and starts on the latest of them. Comparing lists every event exactly once, and never changes this run's verdicts, stars or hint, or the close-up's event.
 - **Better and worse.** For an earthquake, caught off the stops beats caught at a stop, which beats missed. For a tram or footsteps, correctly ignored beats a false alarm. Nothing else counts.
+- **While comparing, the close-up's words** give the other run's figure first, and then say "This run's ink" in place of "The ink".
 - **Choosing an event in the list** opens its close-up, and brings that into view.
 
 The ticket left these open, so they were decided here:
@@ -60,6 +61,24 @@ The ticket left these open, so they were decided here:
 - If another tab pushes out the line that's being compared with, the choice becomes "Nothing". Its other runs only join the choices.
 - The other run's ink is a pale band with dots along it, this run's is solid and dark, and the ground's is thin. In each event, the narrower of the ground and the other ink lies on the wider. This run's ink is always on top, so where it fills a block of the paper, it hides anything narrower.
 - A line keeps the figures that its run had, while a report is worked out afresh. So after a change to the physics or the judging, an old line can differ from its report until it's run again.
+
+### Clearing earlier attempts
+
+**A question for the owner: should clearing remove a Best line?** The ticket clears every earlier attempt, but a notebook must never lose its Best line, except to a run with at least as many stars. The ticket doesn't name that rule, so it was kept. Run a winner and then a worse build on the same day, and both lines stay.
+
+- **"Clear earlier attempts"** removes each line of this place's notebook that has a later line for the same day above it, unless it's Best. It doesn't ask first, and the rest keep their order.
+- **Clearing never removes a day's latest line, or a line of another place.**
+- **A removed line stays gone,** in every tab and after a reload, until those parts are run on that day again.
+- **The button is off** while a day plays, and when it has nothing to remove. Pressing it leaves the focus in the notebook.
+- **It says how many it removed,** as "Removed 4 lines." or "Removed 1 line.", to a screen reader too. Those words go when a day starts or the place changes.
+- **A report stays, on the same event,** even if its own line goes. Removed lines leave "Compare with", and if one was chosen, the choice becomes "Nothing". The fitted parts, Day and the stars don't change.
+
+The ticket left these open, so they were decided here:
+
+- Only the notebook's one Best line is spared, and not the best of each day. Once another line is Best, it can be cleared.
+- The words show only in the tab where the button was pressed, and don't outlast a reload. Changing Day or opening a line leaves them.
+- A choice that has become "Nothing" stays so, even if another tab runs those parts again.
+- Lines that were pushed out of a full notebook don't come back when clearing makes room.
 
 ## What's proved
 
