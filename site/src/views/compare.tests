@@ -43,7 +43,7 @@ test "a report starts on the latest other run, and gives its figures beside its 
   expect summary(tab) == ["Link: Steel rod → Cord", "Events: 7 better, 1 worse."]
   expect tab.texts(css(".closer h3")) == ["Regional earthquake at 10:21"]
   expect close_up_words(tab)
-    .starts_with("The other run drew 4.4 mm: Caught. The ink reached 2.8 mm.")
+    .starts_with("The other run drew 4.4 mm: Caught. This run's ink reached 2.8 mm.")
   expect rows(tab).size == 8
   expect row_at(tab, "10:21")
     == "10:21 Regional earthquake 0.217 mm 2.8 mm Missed 4.4 mm Caught Worse"
@@ -104,6 +104,9 @@ test "an earthquake off the stops beats one at a stop, from either run's side" {
   open_line(tab, 1, soft)
   expect summary(tab) == ["Spring: Firm → Soft", "Events: 0 better, 1 worse."]
   expect row_at(tab, "11:51").ends_with(" 25.0 mm Caught 17.8 mm Caught Worse")
+  expect close_up_words(tab).starts_with(
+    "The other run drew 17.8 mm: Caught. This run's ink was cut off by the stop at 25.0 mm."
+  )
 }
 
 test "another tab's runs join the choices, and leave the one that's chosen" {

@@ -78,7 +78,7 @@ view CloseUp(trial: Frozen<Trial>, comparison: Comparison?, edit chosen: Int, sh
     </div>
     <p class="explanation" aria-live="polite">
       if comparison is some(compared) { "{recall(compared.pairs[@chosen].other)} " }
-      {explain(@entry, trial.logbook.threshold())}
+      {explain(@entry, trial.logbook.threshold(), comparison is not none)}
       if locate_background(trial.logbook) is some(words) { " {words}" }
     </p>
     <Picture
@@ -112,9 +112,10 @@ fn recall(other: Entry) -> Text {
   "The other run drew {millimeters(other.swing)}: {other.outcome()}."
 }
 
-fn explain(entry: Entry, threshold: Size) -> Text {
+fn explain(entry: Entry, threshold: Size, is_comparing: Bool) -> Text {
+  ink = if is_comparing { "This run's ink" } else { "The ink" }
   reach = if entry.swing == stop { "was cut off by the stop at" } else { "reached" }
-  words = "The ink {reach} {millimeters(entry.swing)}. Standing clear of the background took {to_reach(threshold)}."
+  words = "{ink} {reach} {millimeters(entry.swing)}. Standing clear of the background took {to_reach(threshold)}."
   if entry.event.kind.is_quake { return words }
   outcome = if entry.is_false_alarm() { "Either makes a false alarm." } else { "It did neither." }
   "{words} With {millimeters(entry.lead_in)} of ink in the {minutes_before} minutes before, counting as loud took {to_reach(loud_threshold(entry.lead_in))}. {outcome}"

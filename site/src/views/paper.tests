@@ -134,7 +134,7 @@ test "an event is chosen by a click on the sheet, or by stepping round the day" 
 
 test "the close-up says when the stop cut the ink off, and when nothing could have been caught" {
   entry = Entry { event: quake_of(first_day()), swing: 250, lead_in: 0, verdict: :missed }
-  expect explain(entry, 252)
+  expect explain(entry, 252, false)
     == "The ink was cut off by the stop at 25.0 mm. Standing clear of the background took 25.2 mm, which is beyond the stops."
 }
 
