@@ -70,7 +70,7 @@ pub fn Notebook.add(edit self, line: Line) {
     @lines.has(best) or line.stars >= best.stars or line.run.is_same(best.run)
   }
 
-  // A notebook never shrinks.
+  // Adding a line never shrinks a notebook.
   claim @lines.size >= (old @lines).size
 
   proof repeats_one_at_most(@lines, line.run)
@@ -97,6 +97,27 @@ proof fn repeats_one_at_most(lines: [Line], run: Run) {
       repeats_one_at_most(rest, run)
     }
   }
+}
+
+// The lines that clearing removes. A notebook must never lose its Best line to a run with fewer
+// stars, so that one is spared.
+pub fn Notebook.clearable(self) -> List<Line> {
+  claim every line in result { @lines.has(line) }
+  claim every index, line in @lines {
+    result.has(line) == (is_earlier_attempt(@lines, index) and not is_best(@lines, index))
+  }
+
+  var lines = List<Line>()
+  for index, line in @lines {
+    was_retried = @lines[..index].any(later => later.run.day == line.run.day)
+    if was_retried and @best() != index { lines.push(line) }
+  }
+
+  lines
+}
+
+spec fn is_earlier_attempt(lines: [Line], index: Int) -> Bool {
+  any higher in 0..index { lines[higher].run.day == lines[index].run.day }
 }
 
 // The lines that a run can be compared with, latest first.
@@ -199,7 +220,18 @@ pub fn spent_keys(place: Place, saved: Map<Text, Line>) -> List<Text> {
     }
   }
 
-  kept = notebook_of(place, saved.values()).lines
+  keys_except(notebook_of(place, saved.values()).lines, place, saved)
+}
+
+// The keys to erase when a place's notebook is cleared. Tabs that wrote at the same moment can
+// leave spent lines, which would come back once there was room, so those go too.
+pub fn keys_to_clear(place: Place, saved: Map<Text, Line>) -> List<Text> {
+  notebook = notebook_of(place, saved.values())
+  going = notebook.clearable()
+  keys_except(notebook.lines.filter(line => not going.has(line)), place, saved)
+}
+
+fn keys_except(kept: [Line], place: Place, saved: Map<Text, Line>) -> List<Text> {
   var keys = List<Text>()
   for key, line in saved {
     if line.run.place == place and not kept.has(line) { keys.push(key) }
