@@ -3,7 +3,7 @@ import json { Json }
 import page
 import storage
 import ./rules/day { DayNumber, last_day }
-import ./rules/notebook { Line, Notebook, notebook_of, spent_keys }
+import ./rules/notebook { Line, Notebook, keys_to_clear, notebook_of, spent_keys }
 import ./rules/parts { Instrument, Link, Oil, Ratio, Spring, Weight, first_try }
 import ./rules/places { Place }
 import ./rules/progress { Award, Progress }
@@ -71,4 +71,8 @@ pub fn write_down(recording: Recording) {
   line = notebook_of(place, @saved_lines.all.values()).next_line(recording, Clock.now())
   @saved_lines.set(page.uuid(), line)
   for key in spent_keys(place, @saved_lines.all) { @saved_lines.remove(key) }
+}
+
+pub fn clear_earlier_attempts() {
+  for key in keys_to_clear(@outing.place, @saved_lines.all) { @saved_lines.remove(key) }
 }

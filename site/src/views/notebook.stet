@@ -29,6 +29,7 @@ pub view Runs() {
   <section id="notebook" class="notebook" aria-label="Notebook" tabindex="-1">
     <header>
       <h2>"Notebook: {workshop.outing.place.label}"</h2>
+      <ClearButton/>
       if not workshop.notebook.lines.is_empty() {
         <small>"Latest first. It keeps {most_lines} runs, and never drops the best."</small>
       }
@@ -39,6 +40,40 @@ pub view Runs() {
       <p class="muted">"Nothing here yet. Run a day to its end, and it gets a line."</p>
     }
   </section>
+}
+
+view ClearButton() {
+  live clearable = workshop.notebook.clearable().size
+  var removed: Int? = none
+
+  // Each press gets new words, so that the same ones are read out again.
+  var presses = 0
+
+  task drop_the_words {
+    restart on workshop.outing.place, game.is_running
+
+    @removed = none
+  }
+
+  fn clear() {
+    @removed = @clearable
+    @presses += 1
+    workshop.clear_earlier_attempts()
+
+    // The button is about to be off, and would lose the focus.
+    Window.focus("notebook")
+  }
+
+  <div class="clearing">
+    <button class="small" disabled={game.is_running or @clearable == 0} on.click={clear()}>
+      "Clear earlier attempts"
+    </button>
+    <p role="status">
+      if @removed is some(count) {
+        <span key={@presses}>"Removed {count.with_noun("line", "lines")}."</span>
+      }
+    </p>
+  </div>
 }
 
 view Lines() {

@@ -2,7 +2,7 @@ import json
 import test_tabs { BrowserTab, css, role, wait }
 import ../helpers {
   build_a, build_b, build_c, build_d, build_e, enter_day, go_to, open_line, open_workshop, run_day,
-  run_with,
+  run_with, pen_of, tab_to,
 }
 import ../rules/notebook { Line }
 import ../rules/parts { Instrument }
@@ -204,7 +204,7 @@ test "a line's buttons are off while a day plays" {
   tab = open_workshop()
   run_day(tab)
   tab.click("Run the day")
-  expect tab.texts(css("#notebook button:disabled")) == ["Open", "Fit these parts"]
+  expect tab.texts(css("#notebook button:disabled")) == [clear, "Open", "Fit these parts"]
   tab.click("Back to the bench")
   expect tab.texts(css("#notebook button:enabled")) == ["Open", "Fit these parts"]
 }
@@ -225,4 +225,172 @@ test "the notebook fits any window, and its buttons bring what they change into 
   expect is_in_window(tab, "#report") and tab.is_focused(css("#report"))
   fit_line(tab, 1, three_levers)
   expect is_in_window(tab, "#parts") and tab.is_focused(css("#parts"))
+}
+
+const clear = "Clear earlier attempts"
+
+fn status(tab: BrowserTab) -> Text { tab.texts(css("#notebook header [role=status]")).join("") }
+fn names(tab: BrowserTab) -> List<Text> { tab.texts(css("#notebook .parts")) }
+fn name(day: Int, instrument: Instrument) -> Text { "Day {day}: {instrument.describe()}" }
+
+fn run_on(tab: BrowserTab, day: Int, instrument: Instrument) {
+  enter_day(tab, "{day}")
+  run_with(tab, instrument)
+}
+
+test "there's nothing to clear from an empty notebook, or one with a line a day" {
+  set_time_limit(120s)
+  tab = open_workshop()
+  expect tab.is_disabled(clear)
+  for day in 1..=2 { run_on(tab, day, build_a) }
+  expect days(tab) == [2, 1] and tab.is_disabled(clear) and status(tab) == ""
+}
+
+test "clearing five tries leaves the last, and its report with nothing to compare with" {
+  set_time_limit(180s)
+  tab = open_workshop()
+  for instrument in [build_a, build_b, build_c, build_d, build_e] { run_with(tab, instrument) }
+  words = css(".closer .explanation")
+  expect tab.texts(words)[0]
+    .starts_with("The other run drew 25.0 mm: Missed. This run's ink reached 11.2 mm.")
+  tab.click(clear)
+  expect status(tab) == "Removed 4 lines."
+  expect lines(tab) == ["{line_e} | Best"] and tab.is_disabled(clear)
+  expect tab.count(css(".goals .earned")) == 3
+  expect tab.has_text(css(".compare"), "Nothing to compare with")
+  expect tab.texts(words)[0].starts_with("The ink reached 11.2 mm.")
+  tab.reload()
+  expect lines(tab) == ["{line_e} | Best"] and status(tab) == ""
+}
+
+test "clearing leaves each day's latest line, in order, and its words outlast a change of day" {
+  set_time_limit(180s)
+  tab = open_workshop()
+  for (day, instrument) in [(1, build_a), (2, build_a), (1, build_c), (2, build_e), (3, build_a)] {
+    run_on(tab, day, instrument)
+  }
+
+  tab.click(clear)
+  expect status(tab) == "Removed 2 lines." and tab.value("Day") == "3"
+  expect names(tab) == [name(3, build_a), name(2, build_e), name(1, build_c)]
+  open_line(tab, 1, build_c)
+  expect status(tab) == "Removed 2 lines." and tab.value("Day") == "1"
+}
+
+test "clearing by keyboard leaves the report of a line that goes, and a new run brings it back" {
+  set_time_limit(180s)
+  tab = open_workshop()
+  for instrument in [build_a, build_c] { run_with(tab, instrument) }
+  open_line(tab, 1, build_a)
+  tab.click("Tram at 20:39")
+  report = tab.texts(css("#report"))
+  tab_to(tab, clear)
+  tab.press(each("enter", "space"))
+  expect status(tab) == "Removed 1 line." and tab.is_focused(css("#notebook"))
+  expect tab.texts(css("#report")) == report and tab.texts(css(".closer h3")) == ["Tram at 20:39"]
+  expect tab.name_of(css("#rival option:checked")) == build_c.describe()
+  expect lines(tab) == [line_c]
+  expect fitted(tab) == ["Plumb bob", "Soft", "No oil", "×8", "×6", "Cord"]
+  run_with(tab, build_a)
+  expect status(tab) == "" and lines(tab) == [line_a, line_c]
+}
+
+test "clearing leaves other places alone, and is off while a day plays" {
+  set_time_limit(180s)
+  tab = open_workshop()
+  for instrument in [build_a, build_c] { run_with(tab, instrument) }
+  go_to(tab, "The fault")
+  soft = pen_of(:flatiron, :soft, :medium, [8, 8], :cord)
+  firm = Instrument { ..soft, spring: :firm }
+  for instrument in [soft, firm] { run_with(tab, instrument) }
+  tab.click(clear)
+  expect status(tab) == "Removed 1 line." and names(tab) == [name(1, firm)]
+  go_to(tab, "The attic")
+  expect status(tab) == "" and lines(tab) == [line_c, line_a]
+  tab.click("Run the day")
+  expect tab.is_disabled(clear)
+  tab.click("Back to the bench")
+  expect tab.is_enabled(clear)
+  tab.click(clear)
+  expect status(tab) == "Removed 1 line."
+  tab.click("Run the day")
+  expect status(tab) == ""
+  tab.click("Back to the bench")
+  expect status(tab) == ""
+}
+
+test "lines that were pushed out of a full notebook don't come back when it's cleared" {
+  set_time_limit(240s)
+  tab = open_workshop()
+  build_f = Instrument { ..build_a, link: :cord }
+  for instrument in [build_a, build_f] {
+    for day in 1..=7 { run_on(tab, day, instrument) }
+  }
+
+  latest = List.filled_by(7, i => name(7 - i, build_f))
+  expect names(tab) == latest + List.filled_by(5, i => name(7 - i, build_a))
+  tab.click(clear)
+  expect status(tab) == "Removed 5 lines." and names(tab) == latest
+  tab.reload()
+  expect names(tab) == latest
+}
+
+test "clearing keeps a Best line that a worse try has followed, until another line is Best" {
+  set_time_limit(180s)
+  tab = open_workshop()
+  for instrument in [build_a, build_b, build_c] { run_with(tab, instrument) }
+  tab.click(clear)
+  expect status(tab) == "Removed 1 line." and lines(tab) == [line_c, "{line_b} | Best"]
+  expect tab.is_disabled(clear)
+  run_on(tab, 2, build_e)
+  tab.click(clear)
+  expect status(tab) == "Removed 1 line." and names(tab) == [name(2, build_e), name(1, build_c)]
+}
+
+test "a line that one tab clears is gone from the other, and its next run doesn't bring it back" {
+  set_time_limit(180s)
+  (first, second) = (open_workshop(), open_workshop())
+  for instrument in [build_a, build_c] { run_with(first, instrument) }
+  expect first.name_of(css("#rival option:checked")) == build_a.describe()
+  second.click(clear)
+  wait(500ms)
+  expect status(second) == "Removed 1 line." and status(first) == ""
+  for tab in [first, second] { expect lines(tab) == [line_c] and tab.is_disabled(clear) }
+  expect first.texts(css(".run-name")) == [name(1, build_c)]
+  expect first.has_text(css(".compare"), "Nothing to compare with")
+  run_on(first, 2, build_a)
+  for tab in [first, second] { expect names(tab) == [name(2, build_a), name(1, build_c)] }
+}
+
+test "a day that's playing in one tab while another clears still gets its line" {
+  set_time_limit(180s)
+  (first, second) = (open_workshop(), open_workshop())
+  for instrument in [build_a, build_d, build_c] { run_with(first, instrument) }
+  fit_line(first, 1, build_a)
+  first.click("Run the day")
+  second.click(clear)
+  first.click("Skip to the end")
+  wait(500ms)
+  expect status(second) == "Removed 2 lines."
+  for tab in [first, second] {
+    tab.reload()
+    expect lines(tab) == [line_a, line_c]
+  }
+}
+
+test "lines that overlapping saves left behind are cleared too, but not counted" {
+  set_time_limit(120s)
+  tab = open_workshop()
+  for day in 1..=13 {
+    tab.store_file("notebook/{day}", saved_line(day, Moment.from_seconds(day)).bytes)
+  }
+
+  retry = saved_line(13, Moment.from_seconds(14)).replace("[8,6]", "[7]")
+  tab.store_file("notebook/retry", retry.bytes)
+  wait(500ms)
+  expect days(tab) == [13] + List.filled_by(11, i => 13 - i)
+  tab.click(clear)
+  expect status(tab) == "Removed 1 line."
+  tab.reload()
+  expect days(tab) == List.filled_by(11, i => 13 - i)
 }
