@@ -156,3 +156,44 @@ test "a comparison ends when another tab pushes its line out, and the report sta
   expect choices(tab) == ["Nothing", build_b.describe()] and chosen(tab) == "Nothing"
   expect summary(tab).is_empty() and row_at(tab, "10:21").ends_with(" 2.8 mm Missed")
 }
+
+test "clearing leaves a comparison with a line that stays, though its place in the choices moves" {
+  set_time_limit(180s)
+  tab = after_runs([build_a, build_b, build_c, build_d])
+  compare_with(tab, build_b)
+  before = (summary(tab), rows(tab))
+  tab.click("Clear earlier attempts")
+  expect choices(tab) == ["Nothing", build_b.describe()] and chosen(tab) == build_b.describe()
+  expect (summary(tab), rows(tab)) == before
+}
+
+test "a comparison ends when its line is cleared, and stays ended when another tab runs it again" {
+  set_time_limit(180s)
+  tab = after_runs([build_b, build_c, build_d])
+  tab.click("Tram at 20:39")
+  expect chosen(tab) == build_c.describe()
+  tab.click("Clear earlier attempts")
+  expect choices(tab) == ["Nothing", build_b.describe()] and chosen(tab) == "Nothing"
+  expect summary(tab).is_empty() and tab.texts(css(".closer h3")) == ["Tram at 20:39"]
+  _ = after_runs([build_c])
+  expect choices(tab) == ["Nothing", build_c.describe(), build_b.describe()]
+  expect chosen(tab) == "Nothing" and summary(tab).is_empty()
+}
+
+test "the words about clearing stay in view, though the report above them shrinks" {
+  set_time_limit(180s)
+  tab = open_workshop()
+  tab.resize(each(320, 1280), 720)
+  for day in 2..=11 {
+    run = Run { place: :attic, day, instrument: build_a }
+    line = Line { run, written: Moment.epoch(), caught: 0, quakes: 1, false_alarms: 4, stars: 0 }
+    tab.store_file("notebook/{day}", json.encode(line).bytes)
+  }
+
+  for instrument in [build_a, build_c] { run_with(tab, instrument) }
+  tab.click("Go to the notebook")
+  tab.click("Clear earlier attempts")
+  wait(500ms)
+  expect 0.0 <= tab.bounding_box(css("span", text: "Removed 1 line.")).y < 700.0
+  expect not tab.overflows_horizontally(css("html, #notebook, #notebook div"))
+}

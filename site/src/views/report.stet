@@ -24,6 +24,13 @@ pub view Report(recording: Recording) {
   live other_parts = @rival.map(index => @rivals[index].run.instrument)
   live comparison = @other_parts.map(instrument => Comparison(recording, instrument))
 
+  // Otherwise the comparison would come back by itself if another tab ran those parts again.
+  task forget_a_lost_line {
+    run while @rival is none
+
+    @wanted = none
+  }
+
   <section id="report" class="report light" aria-label="The day's record" tabindex="-1">
     <Summary run={recording.run} trial={@trial}/>
     <Compare
