@@ -12,7 +12,7 @@
 .notebook h2 { margin: 0; font: 700 1.25rem var(--font-heading) }
 .notebook p { margin: 0 }
 .notebook header small { flex-basis: 100% }
-.clearing { display: flex; flex: auto; flex-wrap: wrap; align-items: baseline; gap: 0 0.75rem; margin-block: 0.3rem }
+.clearing { display: flex; flex: auto; flex-wrap: wrap; align-items: baseline; gap: 0 0.75rem; margin-block: 0.3rem; scroll-margin-top: 3.5rem }
 .buttons { display: flex; gap: 0.4rem; margin-block: 0.4rem }
 .parts { font-weight: 400 }
 .notebook :global(tbody tr:hover) { --row-background: #233a37 }

@@ -62,9 +62,12 @@ view ClearButton() {
 
     // The button is about to be off, and would lose the focus.
     Window.focus("notebook")
+
+    // A comparison that ends makes the report above shorter, which could carry the words out of view.
+    Window.scroll_into_view("clearing")
   }
 
-  <div class="clearing">
+  <div id="clearing" class="clearing">
     <button class="small" disabled={game.is_running or @clearable == 0} on.click={clear()}>
       "Clear earlier attempts"
     </button>
