@@ -36,6 +36,7 @@ test "the help gives the rules' numbers" {
   expect tab.has_text(css("dialog"), "both 10.0 mm and 3 times the widest ink in the 25 minutes")
   expect tab.has_text(css("dialog"), "It keeps 12 lines")
     and tab.has_text(css("dialog"), "compares the two runs")
+  expect tab.has_text(css("dialog"), "Clear earlier attempts leaves just each day's latest line")
   tab.click("Got it")
   expect tab.count(css("dialog")) == 0
 }

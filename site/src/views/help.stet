@@ -53,7 +53,8 @@ view Comparing() {
   <h3>"The notebook, and comparing"</h3>
   <p>
     "Each day that you run to its end gets a line in that place's notebook, at the foot of the page. "
-    "It keeps {most_lines} lines, and always the best. You can open a line's report, or fit its parts again."
+    "It keeps {most_lines} lines, and always the best. You can open a line's report, or fit its parts again. "
+    <b>"Clear earlier attempts"</b>" leaves just each day's latest line, and the one marked Best."
   </p>
   <p>
     "Change a part and run the same day again, and the report compares the two runs. "
