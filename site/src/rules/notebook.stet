@@ -226,6 +226,32 @@ pub fn spent_keys(place: Place, saved: Map<Text, Line>) -> List<Text> {
 // The keys to erase when a place's notebook is cleared. Tabs that wrote at the same moment can
 // leave spent lines, which would come back once there was room, so those go too.
 pub fn keys_to_clear(place: Place, saved: Map<Text, Line>) -> List<Text> {
+  spec shown = notebook_of(place, saved.values())
+
+  // Just the lines that stay in this place's notebook are left saved there.
+  claim every key, line in saved {
+    if line.run.place == place {
+      result.has(key) == (shown.clearable().has(line) or not shown.lines.has(line))
+    }
+  }
+
+  // Nobody loses a line of another place, a day's latest line, or their Best.
+  claim every key in result { saved.get(key) is some(line) and line.run.place == place }
+  claim every key in result {
+    every index, line in shown.lines {
+      if saved.get(key) == line {
+        is_earlier_attempt(shown.lines, index) and shown.best() != index
+      }
+    }
+  }
+
+  // Nothing is left saved that could bring a removed run back.
+  claim every gone in shown.clearable() {
+    every key, line in saved {
+      if line.run.is_same(gone.run) { result.has(key) }
+    }
+  }
+
   notebook = notebook_of(place, saved.values())
   going = notebook.clearable()
   keys_except(notebook.lines.filter(line => not going.has(line)), place, saved)

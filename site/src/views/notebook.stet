@@ -63,7 +63,8 @@ view ClearButton() {
     // The button is about to be off, and would lose the focus.
     Window.focus("notebook")
 
-    // A comparison that ends makes the report above shorter, which could carry the words out of view.
+    // A comparison that ends makes the report above shorter, which could carry the words out of
+    // view.
     Window.scroll_into_view("clearing")
   }
 
