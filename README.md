@@ -5,7 +5,7 @@ Assemble a seismograph from a weight, a spring, an oil damper, levers and a link
 1. Pick parts from the shelf. Pull the weight (drag it, or Tab to it and hold ↑ or ↓), or try a shake, to see what they do.
 2. Press **Run the day**. The table plays a seeded day while the drum turns.
 3. Read the paper. It has the true ground motion over your ink, a chart of the speeds that were magnified or missed, a verdict on each event, and a hint.
-4. Change a part, and run the day again. The report lays the new run over the last, and the **notebook** below it keeps both.
+4. Change a part, and run the day again. The report lays the new run over the last, and the **notebook** below it keeps both, until you clear earlier attempts.
 
 There are six places, with three stars to win in each. A day's number is its seed. Your instrument, your stars and your notebooks are kept in the browser.
 
@@ -95,8 +95,9 @@ These are about the functions in rules/, for any ink, instrument, place and day.
 - **Hints.** Working out the advice and its words never panics. A record counts as clean exactly when it has no miss, no false alarm and no swing at the stop. Otherwise the advice blames the faintest miss, or else the loudest false alarm, or else a swing at the stop. Unless the instrument has all of the winner's parts, there's a hint, which changes just one part, and leaves one fewer that differs from the winner. That the winner wins is only tested.
 - **The close-up's first event** is the one that the advice blames, or on a clean record, the first earthquake. Which of two that tie is blamed, that the advice's words name it, and that the page opens on it, are only tested.
 - **A run's record.** Whatever a report or a comparison is given holds the ink and verdicts of its own parts, place and day, however it was come by. A new line has that record's figures and stars. That levers of equal leverage draw the same ink is only tested.
-- **The notebook** has at most 12 lines, never two for one run, and never shrinks. A new line goes on top, in place of any for the same run, and the rest keep their order. Of thirteen, the lowest that isn't then Best goes. Best is as defined above, and its line is only lost to a run with as many stars, or to the same run's new line. That the same run earns the same stars again is only tested, where its levers differ.
-- **Saved lines.** A notebook that's read has only lines that were saved for its place. With fewer than 12, it has every run that was saved there. It always has a line with the most stars saved, unless two saved lines disagree about one run's stars. The lines picked for erasing are exactly that place's that it doesn't have. Their order, and the saving itself, are only tested.
+- **The notebook** has at most 12 lines, and never two for one run. Adding a line never shrinks it. A new line goes on top, in place of any for the same run, and the rest keep their order. Of thirteen, the lowest that isn't then Best goes. Best is as defined above, and its line is only lost to a run with as many stars, or to the same run's new line. That the same run earns the same stars again is only tested, where its levers differ.
+- **Saved lines.** A notebook that's read has only lines that were saved for its place. With fewer than 12, it has every run that was saved there. It always has a line with the most stars saved, unless two saved lines disagree about one run's stars. The lines picked for erasing after a run are exactly that place's that it doesn't have. Their order, and the saving itself, are only tested.
+- **Clearing.** The lines that go are exactly those with a later line for the same day above them, apart from Best. The saved lines picked for erasing are just those, and any others of that place that its notebook no longer has. So they never include a day's latest line in the notebook, its Best line or a line of another place, and no saved line is left that could bring a removed run back. That the rest keep their order, the number in the words, and the erasing itself, in every tab and after a reload, are only tested.
 - **Comparing.** The choices are exactly the lines of that place and day whose parts differ, in the notebook's order. Each event is paired once with itself, as each run judged it alone, and is better or worse exactly as the rule says. A miss or a false alarm is never better, and a faultless event never worse. There are as many differences as parts that differ. Their words and order, and the count of better and worse, are only tested.
 
 ## What's only tested
@@ -108,6 +109,7 @@ These are about the functions in rules/, for any ink, instrument, place and day.
 - That a seed repeats its day, the ground's motion, and that each place has the earthquakes of its brief.
 - Which part a hint picks, and its words. The tests follow those words to three stars, from instruments drawn at random, and check that the next run doesn't belie a hint's reason.
 - **The notebook against a plain list,** with runs drawn at random, and with two tabs that miss each other's saves. On the page, two tabs run in turn and at once, and lines are damaged or dated far in the future.
+- **Clearing against a plain list,** with runs drawn at random, with spent lines left saved, and with a tab that clears before it hears of another's run. On the page: the button, its words, the focus, the report and its choices, two tabs, and a window 320 pixels wide.
 - **Comparing on the page:** its words, the list, the other ink's pixels, the keyboard, and windows from 320 pixels wide. That the three lines can be told apart in gray was judged by eye.
 - All that the page shows and does. Its tests play every place, and read back the figures, the list, the goals, the saved stars, and pixels of the drum, the sheet, the close-up and the chart. One plays a whole round by the keyboard alone. Another plays instruments, places and days drawn at random, and compares the close-up and the sheet with the advice's words, and the background's time and mark with the bare ink.
 - That every picture is drawn afresh when the screen's pixel density changes. A test changes it in Chromium, and measures each canvas. A real zoom, a second screen and a real screen reader haven't been tried.
