@@ -28,7 +28,7 @@ After changing the physics, the judging or a place, run this too, and commit wha
 - **A background of over 1.0 mm has a time,** which ends the words of every close-up, and is marked on the sheet by a purple band behind the ink and a pointer under it. It's that of the day's first ink, outside all events, that's as wide as the background. Times are rounded down to the minute, so it can be the minute in which an event ends or starts.
 - **The chart has a dot for each event,** at how much its own speed was magnified on the paper. The list below it gives the average for each kind that came that day. Its figures for the other kinds, and for the sea's swell, are read off the curve, which leaves out friction and the stops.
 - **A bad entry in Day changes nothing.** The field goes back to the day that it had, and the page says "A day is a whole number from 1 to 9999.", as an alert, until a good day is chosen. The same day again counts.
-- **Each goal is worth a star, once an earthquake has been caught.** The goals are no miss, no false alarm and no swing at the stop. A place's best stars never fall.
+- **Each goal is worth a star, once an earthquake has been caught.** The goals are no miss, no false alarm and no swing at the stop. A place's best stars never fall. Two tabs can't erase each other's awards, and a damaged one costs no others. Clearing the browser's storage loses them all.
 
 The owner has decided these two. The shares are of runs with parts drawn at random.
 
@@ -82,23 +82,34 @@ The ticket left these open, so they were decided here:
 
 ## What's proved
 
-These are about the functions in rules/, for any ink, instrument, place and day. They don't say that the ink is true to the physics, or that the page shows what those functions return.
+These hold for the functions in rules/, with any ink, instrument, place and day. Three things are only tested throughout: that the ink is true to the physics, that the page shows the right answers in the right words and figures, and that the browser saves and erases what it should, in every tab and after a reload.
 
-- **Verdicts.** An event is caught exactly when its ink reaches three times the background, or it's a tram or footsteps that reaches both 10 mm and three times the ink just before it. That background is as defined above. Apart from such a tram or footsteps, nothing is caught by a mark under 3 mm, or by one that any scribble between events rivals. Whatever is correctly ignored is narrower than every earthquake that was caught that day.
-- **Figures.** An event's listed ink is its widest, and its figure for the 25 minutes before is the widest there. The line that the close-up is given for it is reached exactly when it's caught. Writing these as millimeters is only tested.
-- **The background's time.** There is one exactly when the background is over 1 mm. No event is under way at that sample, its ink is as wide as the background, and all earlier ink between events is narrower. Writing it as a time of day is only tested.
-- **The logbook** has each of the day's events once, in order, and is judged from the ink that this instrument recorded on this day. The earthquakes are the distant, regional and local ones, and just those are named so. An earthquake is never "correctly ignored", nothing else is ever "missed", and a "false alarm" is exactly a tram or footsteps that's caught.
-- **The stops.** The ink is at 25 mm exactly when the pen has struck a stop, however briefly. Otherwise it marks where the pen is, up to 24.9 mm. When the pen strikes, and where it is, are physics, and only tested. The type of ink can hold nothing beyond the stops.
-- **Days.** Each place's events fit in a day, and planning, recording and judging a day never panic. It has just the number of each kind that its place asks for, and at least one earthquake. Every event has 25 minutes on each side, within the day, with no other event in them. That the ground only trembles then is tested.
-- **Stars.** The totals count each line of the logbook once, under its own verdict. With no earthquake caught, no goal is met and there are no stars. Otherwise each goal is met exactly when the logbook is free of its fault, and there's one star for each. The star for the stops is then earned exactly when no ink is at a stop all day, even between events.
-- **Best stars.** An award leaves its place with the better of the old and new stars, and the other places as they were. No method of that record can lower a place's stars. Saved awards, in any order, give each place the best that was won there. That the page awards the right stars to the right place, and saves them, is only tested. Each award is saved by itself, so two tabs can't erase each other's, and a damaged one costs no others. Clearing the browser's storage loses them all.
-- **Hints.** Working out the advice and its words never panics. A record counts as clean exactly when it has no miss, no false alarm and no swing at the stop. Otherwise the advice blames the faintest miss, or else the loudest false alarm, or else a swing at the stop. Unless the instrument has all of the winner's parts, there's a hint, which changes just one part, and leaves one fewer that differs from the winner. That the winner wins is only tested.
-- **The close-up's first event** is the one that the advice blames, or on a clean record, the first earthquake. Which of two that tie is blamed, that the advice's words name it, and that the page opens on it, are only tested.
-- **A run's record.** Whatever a report or a comparison is given holds the ink and verdicts of its own parts, place and day, however it was come by. A new line has that record's figures and stars. That levers of equal leverage draw the same ink is only tested.
-- **The notebook** has at most 12 lines, and never two for one run. Adding a line never shrinks it. A new line goes on top, in place of any for the same run, and the rest keep their order. Of thirteen, the lowest that isn't then Best goes. Best is as defined above, and its line is only lost to a run with as many stars, or to the same run's new line. That the same run earns the same stars again is only tested, where its levers differ.
-- **Saved lines.** A notebook that's read has only lines that were saved for its place. With fewer than 12, it has every run that was saved there. It always has a line with the most stars saved, unless two saved lines disagree about one run's stars. The lines picked for erasing after a run are exactly that place's that it doesn't have. Their order, and the saving itself, are only tested.
-- **Clearing.** The lines that go are exactly those with a later line for the same day above them, apart from Best. The saved lines picked for erasing are just those, and any others of that place that its notebook no longer has. So they never include a day's latest line in the notebook, its Best line or a line of another place, and no saved line is left that could bring a removed run back. That the rest keep their order, the number in the words, and the erasing itself, in every tab and after a reload, are only tested.
-- **Comparing.** The choices are exactly the lines of that place and day whose parts differ, in the notebook's order. Each event is paired once with itself, as each run judged it alone, and is better or worse exactly as the rule says. A miss or a false alarm is never better, and a faultless event never worse. There are as many differences as parts that differ. Their words and order, and the count of better and worse, are only tested.
+### Judging a day
+
+- **Verdicts.** An event is caught exactly when its ink reaches three times the background, or it's a loud tram or footsteps: one that reaches both 10 mm and three times the ink just before it. Apart from those loud ones, nothing is caught by a mark under 3 mm, or by one that the scribble between events rivals. Whatever is correctly ignored is narrower than every earthquake that was caught that day.
+- **Figures.** The background is as the rules above define it. An event's figures are its widest ink, and the widest in the 25 minutes before. Its ink reaches the close-up's threshold exactly when it's caught.
+- **The background's time.** There is one exactly when the background is over 1 mm. It's the first moment between events when the ink is that wide.
+- **The list of events** has each of the day's events once, in order, judged from this instrument's ink on this day. Just the distant, regional and local ones count as earthquakes, or are named so. An earthquake is never "correctly ignored", nothing else is ever "missed", and a "false alarm" is exactly a tram or footsteps that's caught.
+- **The stops.** No ink is beyond them. Each mark of the pen is at 25 mm exactly when the pen struck a stop while making it, however briefly. Where the pen is, when it strikes, and that the day's paper is made of those marks, are only tested.
+- **Days.** Planning, recording and judging a day never panic. A day has just the number of each kind of event that its place asks for, and at least one earthquake. Every event has 25 minutes of the day on each side, with no other event in them. That the ground only trembles then is only tested.
+
+### Stars and hints
+
+- **Stars.** The totals count each event once, under its own verdict. With no earthquake caught, there are no stars. Otherwise there's one each for no miss, no false alarm, and no ink at a stop all day, even between events.
+- **Best stars.** A place has the most stars of any saved award there, in whatever order they're read. An award never lowers them, or changes another place's. That a day's stars are awarded to the right place is only tested.
+- **Hints.** Working out the advice never panics. A record is clean exactly when it has no miss, no false alarm and no swing at the stop. Otherwise the advice blames the faintest miss, or else the loudest false alarm, or else a swing at the stop. Its hint swaps just one part for the winner's, unless all of those are fitted already. Which part it picks, and that the winner wins, are only tested.
+- **The close-up's first event** is the one that the advice blames, or on a clean record, the first earthquake. Which of two that tie is blamed is only tested.
+
+### The notebook, clearing and comparing
+
+**That the latest run is on top is only tested.** The page rebuilds a notebook from its saved lines, sorted by when they were written, and no claim covers those times or that sorting. So "latest" below means highest in the notebook. That levers of equal leverage draw the same ink, and so earn the same stars, is only tested too.
+
+- **A run's record.** A run's ink and verdicts are those of its own parts, place and day, whether it's played, opened or compared with. A new line has that run's figures and stars.
+- **The notebook** has at most 12 lines, and never two for one run. Best is as the rules above define it.
+- **Adding a line** puts it on top, removes any other for the same run, and keeps the rest in order. Of thirteen, the lowest that isn't then Best goes. A Best line is lost only to a run with at least as many stars, or to the same run's new line.
+- **Reading a notebook** gives only lines that were saved for its place. If it has fewer than 12, no saved run is missing. It always has a line with the most stars saved, unless two saved lines disagree about one run's stars. After a run, the only lines picked for erasing are that place's that its notebook no longer has.
+- **Clearing** picks exactly the lines that have a later line for the same day above them, apart from Best. So it never picks a day's latest line, the Best line or a line of another place. It also picks any leftover saved lines of that place, so none can bring a removed run back. That the rest keep their order is only tested.
+- **Comparing.** The choices are exactly the lines of that place and day whose parts differ, in the notebook's order. Each event is listed once, as each run judged it alone, and is better or worse exactly as the rule says. A miss or a false alarm is never better, and a faultless event never worse. There are as many differences as parts that differ. Which parts they name, and the count of better and worse, are only tested.
 
 ## What's only tested
 
