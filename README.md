@@ -23,7 +23,7 @@ After changing the physics, the judging or a place, run this too, and commit wha
 - **Every event is listed exactly once,** as caught, missed or correctly ignored.
 - **A pen that hits its stop records nothing beyond it.** The stops are 25 mm to each side.
 - **A tram or footsteps is a false alarm** when it stands clearly above the background, and also when its ink reaches both 10 mm and three times the widest ink in the 25 minutes just before it.
-- **Following the hints wins, and never leads back to an instrument already tried.** A hint names the worst fault on the paper, and asks for one change to one part. The levers count as one part, and the hint gives their leverage. Each place has a known winner, and the hint fits whichever of its parts does most good on that day, so it takes at most five hints. The same instrument, place and day always give the same hint. If a winner ever lost a day, the report would name the fault and suggest another day.
+- **Following the hints wins, and never leads back to an instrument already tried.** A hint names the worst fault on the paper, and asks for one change to one part. The levers count as one part, and the hint gives their leverage. Each place has a known winner, and each hint fits one of its parts, so it takes at most five hints. The same instrument, place and day always give the same hint. If a winner ever lost a day, the report would name the fault and suggest another day.
 - **The close-up opens on the event that the advice names,** and the sheet outlines it. Of events that tie, that's the earliest. A clean record opens on its first earthquake.
 - **A background of over 1.0 mm has a time,** which ends the words of every close-up, and is marked on the sheet by a purple band behind the ink and a pointer under it. It's that of the day's first ink, outside all events, that's as wide as the background. Times are rounded down to the minute, so it can be the minute in which an event ends or starts.
 - **The chart has a dot for each event,** at how much its own speed was magnified on the paper. The list below it gives the average for each kind that came that day. Its figures for the other kinds, and for the sea's swell, are read off the curve, which leaves out friction and the stops.
@@ -34,6 +34,15 @@ The owner has decided these two. The shares are of runs with parts drawn at rand
 
 - **A tram or footsteps that passes while the pen is already swinging to the stop is "correctly ignored".** That ink is the weight's ringing, and nobody could pick out the tram. So an ignored event can be listed with 25.0 mm, as one is in about 3% of runs. Such a day earns no stars. At the stop, it's still a false alarm unless both the background and the ink in the 25 minutes before it are over 8.3 mm. Try Tram street, day 12, with Cannonball, Limp, No oil, levers 7 and 8, and Cord.
 - **Ringing between events, even an earthquake's own, is background for the whole day.** That's what the oil is for. It counts against earthquakes that came hours earlier too, and once it's over 8.3 mm, none can be caught. So in about 7% of runs, an earthquake is missed though it draws 10 mm and three times the ink just before it, which would make a tram a false alarm. Try the fault, day 10, with Flatiron, Soft, No oil, levers 6 and 7, and Cord.
+
+The owner has also decided these:
+
+- **A hint is aimed at the fault that it names,** and can cost stars on the way to a win.
+- **"Missed" for a speed means under ×2,** and isn't a verdict.
+- **A number typed in Day takes effect on leaving the field.** Changing the day or the place abandons a day that's playing.
+- **An early version's stars are read or left out as a whole.**
+- **While comparing, this run's ink is on top,** even where it hides the ground.
+- **Clearing spares the Best line, and doesn't ask first.** Run a winner and then a worse build on the same day, and both lines stay.
 
 The brief left these open, so they were decided here:
 
@@ -59,14 +68,12 @@ The ticket left these open, so they were decided here:
 - The notebook is at the foot of the page, under the table or the report, which has a link to it. Open moves the view and the focus to the report, and Fit these parts moves them to the shelf.
 - Open counts as choosing a good day, so it clears the alert about a bad one. It starts a report afresh, even the one that's showing.
 - If another tab pushes out the line that's being compared with, the choice becomes "Nothing". Its other runs only join the choices.
-- The other run's ink is a pale band with dots along it, this run's is solid and dark, and the ground's is thin. In each event, the narrower of the ground and the other ink lies on the wider. This run's ink is always on top, so where it fills a block of the paper, it hides anything narrower.
+- The other run's ink is a pale band with dots along it, this run's is solid and dark, and the ground's is thin. In each event, the narrower of the ground and the other ink lies on the wider.
 - A line keeps the figures that its run had, while a report is worked out afresh. So after a change to the physics or the judging, an old line can differ from its report until it's run again.
 
 ### Clearing earlier attempts
 
-**A question for the owner: should clearing remove a Best line?** The ticket clears every earlier attempt, but a notebook must never lose its Best line, except to a run with at least as many stars. The ticket doesn't name that rule, so it was kept. Run a winner and then a worse build on the same day, and both lines stay.
-
-- **"Clear earlier attempts"** removes each line of this place's notebook that has a later line for the same day above it, unless it's Best. It doesn't ask first, and the rest keep their order.
+- **"Clear earlier attempts"** removes each line of this place's notebook that has a later line for the same day above it, unless it's Best. The rest keep their order.
 - **Clearing never removes a day's latest line, or a line of another place.**
 - **A removed line stays gone,** in every tab and after a reload, until those parts are run on that day again.
 - **The button is off** while a day plays, and when it has nothing to remove. Pressing it leaves the focus in the notebook.
@@ -127,7 +134,7 @@ These hold for the functions in rules/, with any ink, instrument, place and day.
 
 ## What's checked as the page runs
 
-- Whatever was saved is checked against its type as it's read. An instrument or outing that doesn't fit gives way to the first one, and an award or a notebook's line is left out. A line whose figures are wrong but possible is believed. Stars that an earlier version saved are one value, which is read or left out as a whole. A typed day has to be from 1 to 9999.
+- Whatever was saved is checked against its type as it's read. An instrument or outing that doesn't fit gives way to the first one, and an award or a notebook's line is left out. A line whose figures are wrong but possible is believed. A typed day has to be from 1 to 9999.
 - The drawing, the views and the bench have indexes and sums that aren't proved safe. Each is checked when it's reached.
 
 ## The code
