@@ -12,6 +12,31 @@ pub fn open_workshop() -> BrowserTab {
   tab
 }
 
+pub fn open_on_a_phone() -> BrowserTab {
+  tab = open_blank_tab()
+  tab.set_frame_rate(4)
+  tab.add_touch_screen()
+  tab.resize(390, 800)
+  tab.visit("/")
+  wait(500ms)
+  tab
+}
+
+// A point of the window, in pixels from its top left corner.
+pub type Spot = (F64, F64)
+
+pub fn middle_of(tab: BrowserTab, target: Str) -> Spot {
+  area = tab.bounding_box(target)
+  (area.x + area.width / 2.0, area.y + area.height / 2.0)
+}
+
+// Scrolls until the target's middle is this far down the window, or as near as the page allows.
+pub fn scroll_until(tab: BrowserTab, target: Str, depth: F64) -> Spot {
+  tab.hover(target)
+  tab.scroll_by(target, 0.0, middle_of(tab, target).1 - depth)
+  middle_of(tab, target)
+}
+
 // The color at a point of the scene, which is 960 wide.
 pub fn scene_color(tab: BrowserTab, x: F64, y: F64) -> TestColor {
   scale = tab.bounding_box(css(".scene")).width / 960.0
@@ -44,6 +69,8 @@ pub fn open_line(tab: BrowserTab, day: Int, instrument: Instrument) {
   tab.click("Open: day {day}, {instrument.describe()}")
   wait(500ms)
 }
+
+pub fn fitted(tab: BrowserTab) -> List<Text> { tab.texts(css(".choice:has(:checked), .lever span")) }
 
 pub fn compare_with(tab: BrowserTab, instrument: Instrument?) {
   tab.type("Compare with", instrument?.describe() else "Nothing")

@@ -1,7 +1,7 @@
 import json
 import test_tabs { BrowserTab, css, role, wait }
 import ../helpers {
-  build_a, build_b, build_c, build_d, build_e, enter_day, go_to, open_line, open_workshop, run_day,
+  build_a, build_b, build_c, build_d, build_e, enter_day, fitted, go_to, open_line, open_workshop, run_day,
   run_with, pen_of, tab_to,
 }
 import ../rules/notebook { Line }
@@ -141,8 +141,6 @@ test "new lines go above one that's dated far in the future" {
 fn fit_line(tab: BrowserTab, day: Int, instrument: Instrument) {
   tab.click("Fit these parts: day {day}, {instrument.describe()}")
 }
-
-fn fitted(tab: BrowserTab) -> List<Text> { tab.texts(css(".choice:has(:checked), .lever span")) }
 
 test "Open shows a line's report on its own day, and Fit these parts fits them and leaves it" {
   set_time_limit(180s)
