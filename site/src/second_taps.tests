@@ -1,7 +1,7 @@
-import test_tabs { BrowserTab, css, wait }
+import test_tabs { BoundingBox, BrowserTab, css, wait }
 import ./helpers {
-  Spot, build_a, build_b, build_c, build_d, build_e, fitted, middle_of, open_on_a_phone, run_with,
-  scroll_until,
+  Spot, build_a, build_b, build_c, build_d, build_e, fitted, go_to, middle_of, open_on_a_phone,
+  run_with, scroll_until,
 }
 import ./rules/parts { Instrument }
 
@@ -68,5 +68,64 @@ test "two presses on Fit these parts fit just those parts, wherever the button i
     expect fitted(tab) == ["Cannonball", "Soft", "Olive oil", "×8", "×6", "Cord"]
     expect is_in_view(tab, "#parts") and tab.is_visible("Run the day")
     wait(2s)
+  }
+}
+
+// The buttons that move the view, or take away what covered it.
+type Mover =
+  | go_to_notebook
+  | back_to_parts
+  | next_place
+  | event
+  | open
+  | fit
+  | clear
+  | skip
+  | got_it
+
+// Brings the page to where it has that button, and returns the button.
+fn bring_up(tab: BrowserTab, mover: Mover) -> Text {
+  go_to(tab, "The attic")
+  for instrument in [build_a, if mover == :next_place { build_e } else { build_c }] {
+    wait(1s)
+    run_with(tab, instrument)
+  }
+
+  wait(1s)
+  if mover == :skip { tab.click("Run the day") }
+  if mover == :got_it { tab.click("How it works") }
+  wait(1s)
+  match mover {
+    :go_to_notebook => "Go to the notebook"
+    :back_to_parts => "Back to the parts"
+    :next_place => "Next: Tram street"
+    :event => "Tram at 13:28"
+    :open => "Open: day 1, {build_a.describe()}"
+    :fit => fit_button(build_a)
+    :clear => "Clear earlier attempts"
+    :skip => "Skip to the end"
+    :got_it => "Got it"
+  }
+}
+
+// All that a press could change: what the page says, how far it's scrolled, and the focus.
+fn state_of(tab: BrowserTab) -> (Text, F64, List<BoundingBox>) {
+  (tab.screen(), tab.bounding_box(css("html")).y, tab.bounding_boxes(css("html, :focus")))
+}
+
+test "whichever button moves the view, and from wherever, two presses do just what one does" {
+  set_time_limit(300s)
+  (mover, pointer) = (each(Mover.all), each(Pointer.all))
+  tab = open_on_a_phone()
+  for turn in 0..8 {
+    middle = scroll_until(tab, bring_up(tab, mover), 60.0 + 95.0 * F64(turn))
+    press_at(tab, middle, pointer)
+    wait([150ms, 450ms, 950ms][turn % 3])
+    after_one = state_of(tab)
+
+    // A finger never lands in quite the same place.
+    press_at(tab, (middle.0 + F64(3 * turn - 10), middle.1 + F64(turn % 2 * 16 - 8)), pointer)
+    expect state_of(tab) == after_one
+    wait(1s)
   }
 }
