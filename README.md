@@ -51,6 +51,15 @@ The brief left these open, so they were decided here:
 - Events are at least 25 minutes apart, and a day is squeezed into 144 seconds of shaking.
 - The sizes and speeds were chosen for play. The picture exaggerates how far the table and the weight move.
 
+### Taps and swipes
+
+- **A second tap doesn't work what has come under it.** When a tap or a click moves the view, a press that lands within **1 second** and **30 pixels** of it does nothing. Taps elsewhere and the keyboard work at once, and a swipe from that spot still scrolls.
+
+The ticket left these open, so they were decided here:
+
+- Any click that leaves something else under the finger counts as moving the view, as opening or closing the help does.
+- A button that's still under the finger can be pressed again. "Run the day" and "Skip to the end" are one button, which ignores only the second half of a double click.
+
 ### The notebook, and comparing
 
 - **Each day that's played or skipped to its end gets a line in its place's notebook,** latest first. An abandoned day gets none. The same parts on the same day move their line to the top. Levers of equal leverage count as the same, and the line takes the newer ones.

@@ -1,6 +1,7 @@
 import widgets/tabs
 import widgets/tooltips
 import ./game
+import ./second_taps { ignore_second_taps }
 import ./views/controls { Controls, RunButton }
 import ./views/help { Help }
 import ./views/notebook { Runs }
@@ -10,7 +11,7 @@ import ./views/shelf { Shelf }
 import ./views/stage { Stage }
 
 view Page() {
-  <div class="page dark">
+  <div class="page dark" on.mount={ignore_second_taps()}>
     <header id="top" class="masthead">
       <h1>"Build an Earthquake Pen"</h1>
       <Help/>

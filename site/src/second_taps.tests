@@ -1,7 +1,7 @@
 import test_tabs { BoundingBox, BrowserTab, css, wait }
 import ./helpers {
-  Spot, build_a, build_b, build_c, build_d, build_e, fitted, go_to, middle_of, open_on_a_phone,
-  run_with, scroll_until,
+  Spot, build_a, build_b, build_c, build_d, build_e, fitted, go_to, middle_of, open_line,
+  open_on_a_phone, run_with, scroll_until,
 }
 import ./rules/parts { Instrument }
 
@@ -11,8 +11,9 @@ type Pointer = finger | mouse
 
 // Presses whatever is at that point of the window.
 fn press_at(tab: BrowserTab, spot: Spot, pointer: Pointer = :finger) {
-  page = css("html")
-  (x, y) = (spot.0, spot.1 - tab.bounding_box(page).y)
+  page = css(if tab.count(css("dialog")) == 0 { "html" } else { "dialog" })
+  area = tab.bounding_box(page)
+  (x, y) = (spot.0 - area.x, spot.1 - area.y)
   match pointer {
     :finger => {
       tab.finger_down(page, x, y)
@@ -85,15 +86,17 @@ type Mover =
 
 // Brings the page to where it has that button, and returns the button.
 fn bring_up(tab: BrowserTab, mover: Mover) -> Text {
-  go_to(tab, "The attic")
-  for instrument in [build_a, if mover == :next_place { build_e } else { build_c }] {
-    wait(1s)
-    run_with(tab, instrument)
+  match mover {
+    :next_place => {
+      go_to(tab, "The attic")
+      open_line(tab, 1, build_e)
+    }
+    :clear => run_with(tab, if fitted(tab).has("Cord") { build_a } else { build_c })
+    :skip => tab.click("Run the day")
+    :got_it => tab.click("How it works")
+    else => {}
   }
 
-  wait(1s)
-  if mover == :skip { tab.click("Run the day") }
-  if mover == :got_it { tab.click("How it works") }
   wait(1s)
   match mover {
     :go_to_notebook => "Go to the notebook"
@@ -117,7 +120,9 @@ test "whichever button moves the view, and from wherever, two presses do just wh
   set_time_limit(300s)
   (mover, pointer) = (each(Mover.all), each(Pointer.all))
   tab = open_on_a_phone()
+  for instrument in [build_e, build_a, build_c] { run_with(tab, instrument) }
   for turn in 0..8 {
+    wait(1s)
     middle = scroll_until(tab, bring_up(tab, mover), 60.0 + 95.0 * F64(turn))
     press_at(tab, middle, pointer)
     wait([150ms, 450ms, 950ms][turn % 3])
@@ -126,6 +131,44 @@ test "whichever button moves the view, and from wherever, two presses do just wh
     // A finger never lands in quite the same place.
     press_at(tab, (middle.0 + F64(3 * turn - 10), middle.1 + F64(turn % 2 * 16 - 8)), pointer)
     expect state_of(tab) == after_one
-    wait(1s)
+  }
+}
+
+test "a tap elsewhere works at once, and one on the same spot after a second" {
+  set_time_limit(180s)
+  (offset, gap) = each((31.0, 0ms), (0.0, 1050ms))
+  tab = after_five_runs()
+  spot = scroll_until(tab, fit_button(build_e), 300.0)
+  press_at(tab, spot)
+  parts = fitted(tab)
+  wait(gap)
+  press_at(tab, (spot.0 + offset, spot.1))
+  expect fitted(tab) != parts
+}
+
+test "Enter works a button at once, even after a second tap was ignored" {
+  set_time_limit(120s)
+  tab = open_on_a_phone()
+  for instrument in [build_a, build_c] { run_with(tab, instrument) }
+  wait(1s)
+  spot = middle_of(tab, "Go to the notebook")
+  for _ in 0..2 { press_at(tab, spot) }
+  tab.press_in("Clear earlier attempts", "enter")
+  expect line_count(tab) == 1
+}
+
+test "where nothing has moved, quick presses on neighbors all count" {
+  set_time_limit(120s)
+  pointer = each(Pointer.all)
+  tab = open_on_a_phone()
+  x = scroll_until(tab, "Add a lever", 400.0).0
+  (add, remove) = (tab.bounding_box("Add a lever"), tab.bounding_box("Remove a lever"))
+  upper = (x, add.y + add.height - 4.0)
+  lower = (x, remove.y + 4.0)
+  expect lower.1 - upper.1 < most_pixels
+  for (spot, levers) in [(lower, 1), (upper, 2), (upper, 3), (lower, 2)] {
+    press_at(tab, spot, pointer)
+    expect tab.count(css(".lever")) == levers
+    wait(150ms)
   }
 }
