@@ -1,5 +1,5 @@
-import test_tabs { css, open_blank_tab, wait }
-import ../helpers { open_workshop }
+import test_tabs { BrowserTab, css, open_blank_tab, wait }
+import ../helpers { open_on_a_phone, open_workshop, scroll_until }
 
 with test_tabs
 
@@ -56,4 +56,39 @@ test "the icons are redrawn for a sharper screen" {
   tab.resize(1280, 800, pixel_ratio: 2.0)
   wait(500ms)
   expect tab.attribute(icon, "width") == "120"
+}
+
+fn levers(tab: BrowserTab) -> List<Text> { tab.texts(css(".lever span")) }
+fn scroll(tab: BrowserTab) -> F64 { -tab.bounding_box(css("html")).y }
+
+// Puts a finger this share of the way along the first lever, and moves it by each step in turn.
+fn start_swipe(tab: BrowserTab, share: F64, steps: [(F64, F64)]) {
+  lever = tab.bounding_box("Lever 1")
+  var x = share * lever.width, y = lever.y + lever.height / 2.0
+  tab.finger_down("Lever 1", x, y - lever.y)
+  for (right, down) in steps {
+    x += right
+    y += down
+    tab.finger_move("Lever 1", x, y - tab.bounding_box("Lever 1").y)
+  }
+}
+
+test "a swipe up from a lever scrolls and leaves it, and a drag sideways sets it" {
+  set_time_limit(120s)
+  tab = open_on_a_phone()
+  for share in [0.5, 0.05, 0.95] {
+    _ = scroll_until(tab, "Lever 1", 700.0)
+    before = scroll(tab)
+    start_swipe(tab, share, [(0.0, -200.0)])
+    tab.finger_up()
+    expect scroll(tab) > before and levers(tab) == ["×5", "×4"] and tab.value("Lever 1") == "5"
+  }
+
+  tab.reload()
+  expect levers(tab) == ["×5", "×4"]
+  start_swipe(tab, 0.3, [(150.0, 0.0)])
+  expect levers(tab) == ["×10", "×4"]
+  tab.finger_up()
+  tab.reload()
+  expect levers(tab) == ["×10", "×4"]
 }
