@@ -1,5 +1,5 @@
 import test_tabs { BrowserTab, css, open_blank_tab, wait }
-import ../helpers { open_on_a_phone, open_workshop, scroll_until }
+import ../helpers { fitted, open_on_a_phone, open_workshop, scroll_until }
 
 with test_tabs
 
@@ -61,15 +61,15 @@ test "the icons are redrawn for a sharper screen" {
 fn levers(tab: BrowserTab) -> List<Text> { tab.texts(css(".lever span")) }
 fn scroll(tab: BrowserTab) -> F64 { -tab.bounding_box(css("html")).y }
 
-// Puts a finger this share of the way along the first lever, and moves it by each step in turn.
-fn start_swipe(tab: BrowserTab, share: F64, steps: [(F64, F64)]) {
-  lever = tab.bounding_box("Lever 1")
-  var x = share * lever.width, y = lever.y + lever.height / 2.0
-  tab.finger_down("Lever 1", x, y - lever.y)
+// Puts a finger this share of the way along the target, and moves it by each step in turn.
+fn start_swipe(tab: BrowserTab, target: Str, share: F64, steps: [(F64, F64)]) {
+  area = tab.bounding_box(target)
+  var x = share * area.width, y = area.y + area.height / 2.0
+  tab.finger_down(target, x, y - area.y)
   for (right, down) in steps {
     x += right
     y += down
-    tab.finger_move("Lever 1", x, y - tab.bounding_box("Lever 1").y)
+    tab.finger_move(target, x, y - tab.bounding_box(target).y)
   }
 }
 
@@ -79,16 +79,69 @@ test "a swipe up from a lever scrolls and leaves it, and a drag sideways sets it
   for share in [0.5, 0.05, 0.95] {
     _ = scroll_until(tab, "Lever 1", 700.0)
     before = scroll(tab)
-    start_swipe(tab, share, [(0.0, -200.0)])
+    start_swipe(tab, "Lever 1", share, [(0.0, -200.0)])
     tab.finger_up()
     expect scroll(tab) > before and levers(tab) == ["×5", "×4"] and tab.value("Lever 1") == "5"
   }
 
   tab.reload()
   expect levers(tab) == ["×5", "×4"]
-  start_swipe(tab, 0.3, [(150.0, 0.0)])
+  start_swipe(tab, "Lever 1", 0.3, [(150.0, 0.0)])
   expect levers(tab) == ["×10", "×4"]
   tab.finger_up()
   tab.reload()
   expect levers(tab) == ["×10", "×4"]
+}
+
+// Straight, slanting, bent, and there and back. Each step is so far right and so far down.
+const swipes: List<List<(F64, F64)>> = [
+  [(0.0, -120.0)],
+  [(0.0, 120.0)],
+  [(60.0, -90.0)],
+  [(-60.0, 90.0)],
+  [(80.0, -81.0)],
+  [(10.0, 0.0), (0.0, -120.0)],
+  [(0.0, -40.0), (100.0, 0.0)],
+  [(0.0, -80.0), (30.0, 70.0)],
+]
+
+test "no swipe that scrolls changes a part, even for a moment, wherever on the shelf it starts" {
+  set_time_limit(180s)
+  target = each("Lever 1", "Lever 2", "Add a lever", "Remove a lever", "Flatiron", "Wire")
+  tab = open_on_a_phone()
+  parts = fitted(tab)
+  for i, steps in swipes {
+    _ = scroll_until(tab, target, 650.0)
+    before = scroll(tab)
+    always(
+      () => fitted(tab) == parts,
+      () => {
+        start_swipe(tab, target, [0.35, 0.5, 0.65][i % 3], steps)
+        tab.finger_up()
+      },
+    )
+
+    expect scroll(tab) != before
+  }
+
+  expect tab.stored(:local, "instrument") is none
+  expect (tab.value("Lever 1"), tab.value("Lever 2")) == ("5", "4")
+}
+
+test "after a swipe, a lever is still set by a tap, the mouse and the keys" {
+  set_time_limit(120s)
+  tab = open_on_a_phone()
+  _ = scroll_until(tab, "Lever 1", 700.0)
+  start_swipe(tab, "Lever 1", 0.5, [(0.0, -100.0)])
+  tab.finger_up()
+  tab.press_in("Lever 1", "right")
+  expect levers(tab) == ["×6", "×4"]
+  start_swipe(tab, "Lever 1", 0.98, [])
+  tab.finger_up()
+  expect levers(tab) == ["×10", "×4"] and tab.value("Lever 1") == "10"
+  tab.point_at("Lever 1", 205.0, 12.0)
+  tab.pointer_down()
+  tab.point_at("Lever 1", 2.0, 12.0)
+  expect levers(tab) == ["×3", "×4"]
+  tab.pointer_up()
 }
