@@ -54,10 +54,12 @@ The brief left these open, so they were decided here:
 ### Taps and swipes
 
 - **A second tap doesn't work what has come under it.** When a tap or a click moves the view, a press that lands within **1 second** and **30 pixels** of it does nothing. Taps elsewhere and the keyboard work at once, and a swipe from that spot still scrolls.
+- **A swipe that scrolls leaves the levers alone.** A tap sets one as the finger lifts, and a drag once it has gone over 15 pixels sideways. The mouse and the keys set them at once.
 
 The ticket left these open, so they were decided here:
 
 - Any click that leaves something else under the finger counts as moving the view, as opening or closing the help does.
+- A touch that stops a gliding page doesn't set the lever that it lands on.
 - A button that's still under the finger can be pressed again. "Run the day" and "Skip to the end" are one button, which ignores only the second half of a double click.
 
 ### The notebook, and comparing

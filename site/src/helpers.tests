@@ -70,7 +70,9 @@ pub fn open_line(tab: BrowserTab, day: Int, instrument: Instrument) {
   wait(500ms)
 }
 
-pub fn fitted(tab: BrowserTab) -> List<Text> { tab.texts(css(".choice:has(:checked), .lever span")) }
+pub fn fitted(tab: BrowserTab) -> List<Text> {
+  tab.texts(css(".choice:has(:checked), .lever span"))
+}
 
 pub fn compare_with(tab: BrowserTab, instrument: Instrument?) {
   tab.type("Compare with", instrument?.describe() else "Nothing")

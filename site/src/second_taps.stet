@@ -18,6 +18,7 @@ var is_stray = false
 pub fn ignore_second_taps() {
   window.on_pointerdown(press => judge(press), capture: true)
   window.on_mousedown(event => if is_of_stray_press(event) { ignore(event) }, capture: true)
+  window.on_pointerup(event => if @is_stray { event.stop_propagation() }, capture: true)
   window.on_click(event => screen(event), capture: true)
   window.on_click(_ => finish_click())
 }

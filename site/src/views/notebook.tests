@@ -1,8 +1,8 @@
 import json
 import test_tabs { BrowserTab, css, role, wait }
 import ../helpers {
-  build_a, build_b, build_c, build_d, build_e, enter_day, fitted, go_to, open_line, open_workshop, run_day,
-  run_with, pen_of, tab_to,
+  build_a, build_b, build_c, build_d, build_e, enter_day, fitted, go_to, open_line, open_workshop,
+  run_day, run_with, pen_of, tab_to,
 }
 import ../rules/notebook { Line }
 import ../rules/parts { Instrument }

@@ -30,5 +30,4 @@
 
 .levers { grid-column: span 3; display: grid; grid-template-rows: repeat(3, 1.5rem) }
 .lever { display: grid; grid-template-columns: 1fr 2.2rem; gap: 0.5rem; align-items: center }
-.lever input { width: 100%; min-width: 0; height: 1.5rem; min-height: 0; accent-color: var(--brass) }
 .lever-buttons { display: grid; gap: 0.35rem }

@@ -2,8 +2,9 @@
 import icons { Icon }
 import ../draw/part_icons { link_icon, oil_icon, spring_icon, weight_icon }
 import ../game
-import ../rules/parts { Link, Oil, Spring, Weight, least_ratio, most_levers, most_ratio }
+import ../rules/parts { Link, Oil, Spring, Weight, most_levers }
 import ../workshop
+import ./lever { Lever }
 import ./picture { Picture }
 
 pub view Shelf() {
@@ -92,14 +93,7 @@ view Levers() {
     <div class="levers">
       for i, ratio in @levers key i {
         <div class="lever">
-          <input
-            type="range"
-            aria-label="Lever {i + 1}"
-            min={least_ratio}
-            max={most_ratio}
-            value={ratio}
-            on.input={workshop.set_ratio(i, value)}
-          />
+          <Lever label="Lever {i + 1}" ratio={ratio} on.set={workshop.set_ratio(i, value)}/>
           <span>"×{ratio}"</span>
         </div>
       }

@@ -61,13 +61,14 @@ test "the icons are redrawn for a sharper screen" {
 fn levers(tab: BrowserTab) -> List<Text> { tab.texts(css(".lever span")) }
 fn scroll(tab: BrowserTab) -> F64 { -tab.bounding_box(css("html")).y }
 
-// Puts a finger this share of the way along the target, and moves it by each step in turn.
+// Puts a finger this share of the way along the target, and moves it by each step in turn, or as
+// far as the phone's right edge.
 fn start_swipe(tab: BrowserTab, target: Str, share: F64, steps: [(F64, F64)]) {
   area = tab.bounding_box(target)
   var x = share * area.width, y = area.y + area.height / 2.0
   tab.finger_down(target, x, y - area.y)
   for (right, down) in steps {
-    x += right
+    x = min(x + right, 385.0 - area.x)
     y += down
     tab.finger_move(target, x, y - tab.bounding_box(target).y)
   }
