@@ -1,3 +1,4 @@
+import ../helpers { build_d, pen_of }
 import ./day { Day }
 import ./parts { Instrument, Levers, Link, Oil, Ratio, Spring, Weight, first_try }
 import ./places { recipe }
@@ -111,6 +112,38 @@ test "an anvil that would triple the scribble isn't said to be stirred less" {
 
   hint = hint_for(light, :tramway)
   expect hint.ends_with("when it should be left behind. Try a heavier weight: Anvil.")
+}
+
+test "an earthquake's ringing isn't blamed on quick rattles" {
+  build_f = pen_of(:cannonball, :limp, :dry, [7, 8], :cord)
+  hint = advice_for(Trial(build_f, Day(recipe(:tramway), 12)), :tramway)
+  expect hint.starts_with(
+    "The distant earthquake at 01:01 drew 25.0 mm, and didn't stand clear of 25.0 mm of background scribble."
+  )
+  expect not hint.contains("rattles")
+  expect not hint_for(pen_of(:anvil, :stiff, :dry, [8, 7], :cord), :attic).contains("rattles")
+}
+
+test "a weight that creeps through the oil isn't said to swing" {
+  (levers, link, opening): (Levers, Link, Str) = each(
+    ([10, 9], :wire, "The footsteps at 08:26 drew 3.2 mm, and raised a false alarm."),
+    (
+      [10, 10, 10],
+      :cord,
+      "The local earthquake at 11:58 drew 11.6 mm, and didn't stand clear of 5.3 mm of background scribble.",
+    ),
+  )
+  hint = hint_for(pen_of(:plumb_bob, :limp, :medium, levers, link), :lighthouse)
+  expect hint.starts_with(opening)
+  expect not hint.contains("swings too freely") and not hint.contains("goes on swinging")
+}
+
+test "rattles are still blamed after footsteps, and swinging when there's no oil" {
+  expect hint_for(pen_of(:flatiron, :stiff, :dry, [8, 7], :rod), :attic).ends_with(
+    "A weight that bounced more slowly would be stirred less by quick rattles. Try a heavier weight: Cannonball."
+  )
+  expect hint_for(build_d, :attic)
+    .ends_with("The weight goes on swinging between events. Try thicker oil: Olive oil.")
 }
 
 // Each reason that a hint can give promises either more ink or less.
