@@ -5,6 +5,7 @@ import ./faults { Fault, Severity, Trouble, worst_fault }
 import ./places { Place, winner }
 import ./score { stars }
 import ./trial { Trial }
+import ./verdicts { Logbook }
 
 // `does_help` says whether the change eases the fault by itself, and `is_quieter` whether it keeps
 // down the ink that was in the way. `stars` and `severity` are what the day would come to after it.
@@ -76,8 +77,32 @@ fn Hint.describe(self, trial: Trial) -> Text {
 
 // A part is only blamed if changing it helps, and for a reason that the next run will bear out.
 fn Hint.cause(self, trial: Trial) -> Str? {
+  // Nobody is told that rattles made scribble that an earthquake left, or that came before any
+  // event.
+  claim if result is some(reason) and reason.contains("rattles") and @fault.trouble == :buried {
+    is_scribble_after_a_rattle(trial.logbook)
+  }
+
+  // Nobody reads on the shelf that the weight doesn't bounce, and in the hint that it does.
+  claim if result is some(reason)
+      and (reason.contains("swings too freely") or reason.contains("goes on swinging")) {
+    trial.instrument.settling().label is not "Settles at once" | "Creeps through the oil"
+  }
+
   if not @does_help { return none }
   cause_of(@fault.trouble, @change.way_from(trial.instrument), @is_quieter)
+}
+
+// The last event before the background's time is a tram or footsteps.
+spec fn is_scribble_after_a_rattle(logbook: Logbook) -> Bool {
+  at = logbook.background_at else return false
+  any last in logbook.entries {
+    last.event.kind is :tram | :footsteps
+      and last.event.end <= at
+      and every other in logbook.entries {
+        other.event.end <= last.event.end or at < other.event.end
+      }
+  }
 }
 
 table cause_of(trouble: Trouble, cure: Way, is_quieter: Bool) -> Str? {

@@ -161,9 +161,23 @@ const less_ink: [Str] = [
   "getting through", "too freely", "larger than it needs",
 ]
 
+// This goes by the report's own words, and by the parts' figures.
+fn expect_no_contradiction(words: Str, trial: Trial) {
+  if words.contains("background scribble") and words.contains("rattles") {
+    at = trial.logbook.background_at else panic("the scribble has no time")
+    last = trial.logbook.entries.last_where(entry => entry.event.start < at)
+    expect last?.event.kind is some(:tram | :footsteps)
+  }
+
+  if words.contains("too freely") or words.contains("on swinging") {
+    expect trial.instrument.damping() < 0.4
+  }
+}
+
 fn expect_a_true_reason(start: Instrument, place: Place, number: Int) {
   trial = Trial(start, Day(recipe(place), number))
   :hint(hint) = advise(trial, place) else return
+  expect_no_contradiction(hint.describe(trial), trial)
   reason = hint.cause(trial) else return
   (before, after) = (trial.logbook, trial.rerun(hint.change.applied_to(start)).logbook)
   growth = after.entries[hint.fault.index].swing - before.entries[hint.fault.index].swing

@@ -72,6 +72,21 @@ pub fn Instrument.damping(self) -> F64 {
   @oil.drag / (2.0 * (@spring.stiffness * @weight.kilograms).sqrt())
 }
 
+// What the shelf says of the damping. The hints go by it too.
+pub table Settling | label: Str {
+  rings | "Rings on and on"
+  bounces | "Settles in a few bounces"
+  at_once | "Settles at once"
+  creeps | "Creeps through the oil"
+}
+
+pub fn Instrument.settling(self) -> Settling {
+  damping = @damping()
+  if damping < 0.1 { return :rings }
+  if damping < 0.4 { return :bounces }
+  if damping < 1.0 { :at_once } else { :creeps }
+}
+
 // Such as "Plumb bob, Stiff, No oil, levers 5 and 4, Steel rod", in the shelf's order.
 pub fn Instrument.describe(self) -> Text {
   "{@weight.label}, {@spring.label}, {@oil.label}, {describe_levers(@levers)}, {@link.label}"

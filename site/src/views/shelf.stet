@@ -48,7 +48,7 @@ view Springs() {
 }
 
 view Oils() {
-  <Rack title="Damper" note={describe_damping(workshop.instrument.damping())}>
+  <Rack title="Damper" note={workshop.instrument.settling().label}>
     for oil in Oil.all {
       <Choice
         rack="oil"
@@ -60,12 +60,6 @@ view Oils() {
       </Choice>
     }
   </Rack>
-}
-
-fn describe_damping(damping: F64) -> Str {
-  if damping < 0.1 { return "Rings on and on" }
-  if damping < 0.4 { return "Settles in a few bounces" }
-  if damping < 1.0 { "Settles at once" } else { "Creeps through the oil" }
 }
 
 view Links() {
