@@ -24,6 +24,7 @@ After changing the physics, the judging or a place, run this too, and commit wha
 - **A pen that hits its stop records nothing beyond it.** The stops are 25 mm to each side.
 - **A tram or footsteps is a false alarm** when it stands clearly above the background, and also when its ink reaches both 10 mm and three times the widest ink in the 25 minutes just before it.
 - **Following the hints wins, and never leads back to an instrument already tried.** A hint names the worst fault on the paper, and asks for one change to one part. The levers count as one part, and the hint gives their leverage. Each place has a known winner, and each hint fits one of its parts, so it takes at most five hints. The same instrument, place and day always give the same hint. If a winner ever lost a day, the report would name the fault and suggest another day.
+- **A hint's reason agrees with the paper and the shelf.** It blames quick rattles for background scribble only if the last event before the background's time is a tram or footsteps. It never says that the weight swings too freely, or goes on swinging, of parts that the shelf says settle at once or creep. Such a hint gives no reason, or asks for another of the winner's parts that has one.
 - **The close-up opens on the event that the advice names,** and the sheet outlines it. Of events that tie, that's the earliest. A clean record opens on its first earthquake.
 - **A background of over 1.0 mm has a time,** which ends the words of every close-up, and is marked on the sheet by a purple band behind the ink and a pointer under it. It's that of the day's first ink, outside all events, that's as wide as the background. Times are rounded down to the minute, so it can be the minute in which an event ends or starts.
 - **The chart has a dot for each event,** at how much its own speed was magnified on the paper. The list below it gives the average for each kind that came that day. Its figures for the other kinds, and for the sea's swell, are read off the curve, which leaves out friction and the stops.
@@ -116,6 +117,7 @@ These hold for the functions in rules/, with any ink, instrument, place and day.
 - **Stars.** The totals count each event once, under its own verdict. With no earthquake caught, there are no stars. Otherwise there's one each for no miss, no false alarm, and no ink at a stop all day, even between events.
 - **Best stars.** A place has the most stars of any saved award there, in whatever order they're read. An award never lowers them, or changes another place's. That a day's stars are awarded to the right place is only tested.
 - **Hints.** Working out the advice never panics. A record is clean exactly when it has no miss, no false alarm and no swing at the stop. Otherwise the advice blames the faintest miss, or else the loudest false alarm, or else a swing at the stop. Its hint swaps just one part for the winner's, unless all of those are fitted already. Which part it picks, and that the winner wins, are only tested.
+- **A hint's reason** never blames rattles for scribble unless a tram or footsteps came last before the background's time, and never says that a weight swings on or too freely when the shelf's words for its parts are "Settles at once" or "Creeps through the oil". That true reasons are still given, and that the other reasons are true, are only tested.
 - **The close-up's first event** is the one that the advice blames, or on a clean record, the first earthquake. Which of two that tie is blamed is only tested.
 
 ### The notebook, clearing and comparing

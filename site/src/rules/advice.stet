@@ -1,6 +1,7 @@
 // What to try next, going by the worst thing on the paper. Each hint fits one more part of the
 // place's winner, so hints can't go in circles. Which part is found by trying each on the same day.
 import ./changes { Change, Way, is_step_toward, parts_apart, steps_toward }
+import ./events { Kind }
 import ./faults { Fault, Severity, Trouble, worst_fault }
 import ./places { Place, winner }
 import ./score { stars }
@@ -90,7 +91,25 @@ fn Hint.cause(self, trial: Trial) -> Str? {
   }
 
   if not @does_help { return none }
-  cause_of(@fault.trouble, @change.way_from(trial.instrument), @is_quieter)
+  way = @change.way_from(trial.instrument)
+  if @is_quieter and is_belied(@fault.trouble, way, trial) { return none }
+  cause_of(@fault.trouble, way, @is_quieter)
+}
+
+// A change can quiet the ink for another reason than the usual one, which this run may rule out.
+fn is_belied(trouble: Trouble, cure: Way, trial: Trial) -> Bool {
+  match (trouble, cure) {
+    (_, :thicker) => trial.instrument.settling() is :at_once | :creeps
+    (:buried, :heavier | :softer | :softer_link) =>
+      last_before_background(trial.logbook) is not some(:tram | :footsteps)
+    else => false
+  }
+}
+
+fn last_before_background(logbook: Logbook) -> Kind? {
+  at = try logbook.background_at
+  earlier = logbook.entries.filter(entry => entry.event.end <= at)
+  earlier.max_by(entry => entry.event.end)?.event.kind
 }
 
 // The last event before the background's time is a tram or footsteps.
