@@ -41,6 +41,11 @@ def contrast(one, other):
     return (light + 0.05) / (dark + 0.05)
 
 
+def inside(box):
+    """Leaves out any border, which could pass for the words in it."""
+    return dict(x=box["x"] + 1.5, y=box["y"] + 3, width=min(box["width"] - 3, 60), height=box["height"] - 6)
+
+
 def backdrop(pixels):
     return collections.Counter(pixels.values()).most_common(1)[0][0]
 
@@ -106,9 +111,39 @@ def check_a_win(tab):
         expect(f"{theme}, keys unlike their lines", [name for name in lines if lines[name] not in keys[name]], [])
         chosen = "#report [aria-current=true]"
         expect("the chosen event", tab.texts(chosen), ["Regional earthquake"])
-        box = shot.boxes(chosen)[0]
-        name = shot.pixels(dict(x=box["x"] + 3, y=box["y"] + 3, width=box["width"] - 6, height=box["height"] - 6))
+        name = shot.pixels(inside(shot.boxes(chosen)[0]))
         expect(f"{theme}, the chosen event is readable", is_readable(name), True)
+
+
+# The box of each piece of text that shows, apart from that of a control that's off.
+WORDS = """(() => {
+    const words = [], walker = document.createTreeWalker(document.body, NodeFilter.SHOW_TEXT);
+    while (walker.nextNode()) {
+        const text = walker.currentNode, holder = text.parentElement, range = new Range();
+        range.selectNode(text);
+        const box = range.getClientRects()[0];
+        if (box?.width > 4 && /\\w/.test(text.data) && !holder.closest(":disabled, .sr-only")
+            && holder.checkVisibility({visibilityProperty: true})) words.push([text.data, box.toJSON()]);
+    }
+    return words;
+})()"""
+
+
+def check_everything(tab):
+    """Whatever the page has on it, the eye gets what a screen reader or the usual colors give."""
+    usual_keys = key_colors(set_theme(tab, "light", forced_colors="none"))
+    labels = tab.evaluate(f"{matches('.stars')}.map(it => it.ariaLabel)")
+    stars = [("★" * int(label[0])).ljust(3, "☆") for label in labels]
+    for theme in ["light", "dark"]:
+        shot = set_theme(tab, theme)
+        expect(f"{theme}, the stars", stars_seen(shot, "main"), stars)
+        expect(f"{theme}, the fitted parts", parts_seen_fitted(shot), tab.texts(".choice:has(:checked)"))
+
+        # That includes the paper behind a key, without which dark ink would be lost in the dark.
+        keys = key_colors(shot)
+        expect(f"{theme}, keys that have changed", [name for name in keys if not usual_keys[name] <= keys[name]], [])
+        faint = [words for words, box in tab.evaluate(WORDS) if not is_readable(shot.pixels(inside(box)))]
+        expect(f"{theme}, words that can't be read", faint, [])
 
 
 failures = []
@@ -117,5 +152,17 @@ with open_page() as tab:
     tab.run_with(BUILD_A)
     tab.run_with(BUILD_E)
     check_a_win(tab)
+
+    # These give a line with two stars, and every key that a legend can have.
+    tab.run_with(dict(BUILD_A, spring="soft", levers=[8, 6]))
+    tab.run_with(dict(BUILD_E, oil="dry"))
+    tab.press("Tram at 05:08")
+    tab.fit(dict(BUILD_E, weight="anvil", oil="thick", link="rubber"))
+    expect("the kinds of key", len(set(tab.evaluate(f"{matches('.legend li')}.map(it => it.className)"))), 10)
+    check_everything(tab)
+
+    # The chosen place has its own colors, so it's tried without stars too.
+    tab.evaluate(f"{matches('[role=tab]')}[1].click()")
+    check_everything(tab)
 
 assert not failures, "\n" + "\n".join(failures)
