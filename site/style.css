@@ -47,3 +47,11 @@ html, body, .page { background: var(--wall) }
 .key-bench::before { border-top: 3px dashed #1878c8 }
 .legend .key-dot::before { width: 10px; height: 10px; border-radius: 50%; background: #73684f }
 .legend .key-widest::before { width: 12px; height: 8px; background: #a625c4; clip-path: polygon(50% 0, 100% 100%, 0 100%) }
+
+/* Forced colors leave a canvas alone, so its keys keep their colors too, each on a scrap of paper. */
+@media (forced-colors: active) {
+  .legend li { position: relative; isolation: isolate; gap: 0.6rem; padding-left: 0.25rem }
+  .legend li::before, .legend li::after { forced-color-adjust: none; flex: none }
+  .legend li::after { content: ""; position: absolute; z-index: -1; left: 0; width: 1.8rem; height: 1rem; border-radius: 3px; background: var(--paper) }
+  .legend :is(.key-dot, .key-widest)::after { width: 1.2rem }
+}

@@ -79,11 +79,11 @@ def parts_seen_fitted(shot):
 
 
 def key_colors(shot):
-    """The colors in each legend's keys, apart from the blends at their edges."""
+    """Each key's own color and the one behind it, without the blends at its edges."""
     keys = {}
     for name, box in zip(shot.tab.texts(".legend li"), shot.boxes(".legend li")):
-        pixels = shot.pixels(dict(x=box["x"], y=box["y"] + box["height"] / 2 - 5, width=9, height=10))
-        keys[name] = {color for color, count in collections.Counter(pixels.values()).items() if count >= 12}
+        pixels = shot.pixels(dict(x=box["x"], y=box["y"] + box["height"] / 2 - 5, width=16, height=10))
+        keys[name] = {color for color, _ in collections.Counter(pixels.values()).most_common(2)}
     return keys
 
 
@@ -141,7 +141,7 @@ def check_everything(tab):
 
         # That includes the paper behind a key, without which dark ink would be lost in the dark.
         keys = key_colors(shot)
-        expect(f"{theme}, keys that have changed", [name for name in keys if not usual_keys[name] <= keys[name]], [])
+        expect(f"{theme}, keys that have changed", [name for name in keys if keys[name] != usual_keys[name]], [])
         faint = [words for words, box in tab.evaluate(WORDS) if not is_readable(shot.pixels(inside(box)))]
         expect(f"{theme}, words that can't be read", faint, [])
 

@@ -15,3 +15,7 @@
 progress { flex: 1 1 8rem; width: auto }
 .run { position: sticky; bottom: 0.5rem; min-height: 2.9rem; background: var(--brass); color: #2a1c05; font-size: 1.05rem; font-weight: 700 }
 .run:hover { background: #f3d58a }
+
+@media (forced-colors: active) {
+  progress { forced-color-adjust: none; outline: 1px solid CanvasText }
+}

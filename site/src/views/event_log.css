@@ -5,3 +5,7 @@
 
 .other-run { display: flex; flex-wrap: wrap; align-items: baseline; gap: 0 0.5rem }
 button.row-link { text-decoration: underline; text-underline-offset: 0.2em }
+
+@media (forced-colors: active) {
+  button.row-link[aria-current=true] { forced-color-adjust: none; background: Highlight; color: HighlightText }
+}

@@ -30,3 +30,10 @@
   .brief p { font-size: 1rem }
   .refusal { right: auto; left: 0 }
 }
+
+/* Stars are all one color here, so those that aren't won are hollow. */
+@media (forced-colors: active) {
+  .stars, .earned { color: inherit; font-size: 1rem }
+  .stars span:not(.earned) { position: relative; visibility: hidden }
+  .stars span:not(.earned)::before { content: "☆"; position: absolute; visibility: visible }
+}

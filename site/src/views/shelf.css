@@ -31,3 +31,11 @@
 .levers { grid-column: span 3; display: grid; grid-template-rows: repeat(3, 1.5rem) }
 .lever { display: grid; grid-template-columns: 1fr 2.2rem; gap: 0.5rem; align-items: center }
 .lever-buttons { display: grid; gap: 0.35rem }
+
+@media (forced-colors: active) {
+  .choice:has(:checked) { forced-color-adjust: none; border-color: Highlight; background: Highlight; color: HighlightText }
+  .choice:has(:focus-visible) { outline-color: CanvasText }
+
+  /* The icons are painted for a dark shelf. */
+  .choice :global(canvas) { forced-color-adjust: none; border-radius: 4px; background: var(--panel) }
+}
