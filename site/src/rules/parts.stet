@@ -74,10 +74,10 @@ pub fn Instrument.damping(self) -> F64 {
 
 // What the shelf says of the damping. The hints go by it too.
 pub table Settling | label: Str {
-  rings | "Rings on and on"
-  bounces | "Settles in a few bounces"
-  at_once | "Settles at once"
-  creeps | "Creeps through the oil"
+  rings            | "Rings on and on"
+  bounces          | "Settles in a few bounces"
+  at_once          | "Settles at once"
+  creeps           | "Creeps through the oil"
 }
 
 pub fn Instrument.settling(self) -> Settling {
