@@ -63,9 +63,10 @@ The ticket left these open, so they were decided here:
 - A touch that stops a gliding page doesn't set the lever that it lands on.
 - A button that's still under the finger can be pressed again. "Run the day" and "Skip to the end" are one button, which ignores only the second half of a double click.
 
-### High contrast
+### High contrast, and lost pictures
 
-With forced colors, a star that's won is solid, and one that isn't is hollow. The fitted parts and the chosen event have the theme's highlight. The pictures keep their own colors, so each key does too, on a scrap of the paper.
+- **With forced colors,** a star that's won is solid, and one that isn't is hollow. The fitted parts and the chosen event have the theme's highlight. The pictures keep their own colors, so each key does too, on a scrap of the paper.
+- **After the browser's graphics restart,** every picture comes back by itself, as it was.
 
 ### The notebook, and comparing
 

@@ -13,18 +13,21 @@ task watch_density {
   }
 }
 
-// A canvas that asks to be painted again whenever its subject, its size or the density changes.
+// A canvas that asks to be painted again whenever its subject, its size or the density changes, and
+// when the browser has wiped it by restarting its graphics.
 pub view Picture<T: Equal + Owned + Copy>(subject: T, on.paint: Brush, ...canvas) {
   var surface: HTMLCanvasElement? = none
   var width = 0
+  var wipes = 0
 
   fn watch(canvas: HTMLCanvasElement) {
     @surface = canvas
     ResizeObserver(_ => @width = canvas.client_width).observe(canvas)
+    canvas.on_contextrestored(_ => @wipes += 1)
   }
 
   task repaint {
-    restart on subject, @width, @density
+    restart on subject, @width, @density, @wipes
 
     canvas = @surface else return
     if fresh_brush(canvas) is some(brush) { on.paint(brush) }
