@@ -11,7 +11,7 @@ There are six places, with three stars to win in each. A day's number is its see
 
     stet run --watch                  # serves the page, and needs Node 22.15 or later
     stet prove --thorough
-    stet test --thorough --scripts    # the page tests need Chromium
+    stet test --thorough --scripts    # needs Chromium, and Python 3.10 or later for test/
 
 After changing the physics, the judging or a place, run this too, and commit what it writes. It takes a few minutes, and a test fails until you have.
 
@@ -143,11 +143,13 @@ These hold for the functions in rules/, with any ink, instrument, place and day.
 - **The dots and the list of speeds.** Away from friction, the stops and a lightly damped bounce, each dot is within a fifth and 0.1 mm of the curve. A speed that came in the day is listed among its dots.
 - **That each place's winner earns three stars.** slow/every_day.stet tries all 9,999 days, and leaves a fingerprint only if all are won. A test checks that fingerprint, which covers every day's timetable and the winner's ink, verdicts and stars on the first twelve. A change that altered none of those wouldn't force a new run. The tests also play those twelve days, those on which the winner came closest to losing, and some at random.
 - That a seed repeats its day, the ground's motion, and that each place has the earthquakes of its brief.
-- Which part a hint picks, and its words. The tests follow those words to three stars, from instruments drawn at random, and check that the next run doesn't belie a hint's reason.
+- Which part a hint picks, and its words. The tests follow those words to three stars, from instruments drawn at random, and check that neither the paper, the shelf nor the next run belies a hint's reason.
 - **The notebook against a plain list,** with runs drawn at random, and with two tabs that miss each other's saves. On the page, two tabs run in turn and at once, and lines are damaged or dated far in the future.
 - **Clearing against a plain list,** with runs drawn at random, with spent lines left saved, and with a tab that clears before it hears of another's run. On the page: the button, its words, the focus, the report and its choices, two tabs, and a window 320 pixels wide.
 - **Comparing on the page:** its words, the list, the other ink's pixels, the keyboard, and windows from 320 pixels wide. That the three lines can be told apart in gray was judged by eye.
 - All that the page shows and does. Its tests play every place, and read back the figures, the list, the goals, the saved stars, and pixels of the drum, the sheet, the close-up and the chart. One plays a whole round by the keyboard alone. Another plays instruments, places and days drawn at random, and compares the close-up and the sheet with the advice's words, and the background's time and mark with the bare ink.
+- **Second taps and swipes,** by emulated touch and by mouse, in a window of 390 × 800. Each button that moves the view is pressed twice from several heights, and each kind of control on the shelf is swiped eight ways. A touch that stops a gliding page was tried only by hand, and no real phone was tried.
+- **High contrast and lost pictures.** A page test can't force colors or restart the graphics, so the scripts in test/ do that in Chromium. They read the pixels of the stars, parts, keys and words in both themes, and compare each canvas before and after. No real contrast theme was tried.
 - That every picture is drawn afresh when the screen's pixel density changes. A test changes it in Chromium, and measures each canvas. A real zoom, a second screen and a real screen reader haven't been tried.
 
 ## What's checked as the page runs
@@ -157,6 +159,6 @@ These hold for the functions in rules/, with any ink, instrument, place and day.
 
 ## The code
 
-In site/src, rules/ has the physics and the judging, with no vars or views. workshop.stet has what's saved, and game.stet what's happening now. draw/ paints the canvases, and views/ has the markup.
+In site/src, rules/ has the physics and the judging, with no vars or views. workshop.stet has what's saved, and game.stet what's happening now. second_taps.stet watches every click for one that moves the view. draw/ paints the canvases, and views/ has the markup.
 
-It uses Stet's look, tabs, dialog, tooltips, icons and data table. "Compare with" is the browser's own select, since at most 12 plain choices need neither widgets/menus nor widgets/combobox, and extra/diff_view is for documents and code, not five parts. It leaves out extra/zoomable, which would only enlarge the sheet's pixels, where the close-up draws an event afresh. It also leaves out toasts, since results stay in the report, and shortcuts, since there's only one main command.
+It uses Stet's look, tabs, dialog, tooltips, icons and data table. "Compare with" is the browser's own select, since at most 12 plain choices need neither widgets/menus nor widgets/combobox, and extra/diff_view is for documents and code, not five parts. It leaves out extra/zoomable, which would only enlarge the sheet's pixels, where the close-up draws an event afresh. The levers are the browser's own sliders, since widgets/range_slider is for two thumbs. Stet's own guard against double presses lasts only half a second, and doesn't stop a finger on a slider, so the page adds its own. It also leaves out toasts, since results stay in the report, and shortcuts, since there's only one main command.
