@@ -192,6 +192,9 @@ test "the words about clearing stay in view, though the report above them shrink
 
   for instrument in [build_a, build_c] { run_with(tab, instrument) }
   tab.click("Go to the notebook")
+
+  // On a phone, that brings the next button under the pointer.
+  wait(2s)
   tab.click("Clear earlier attempts")
   wait(500ms)
   expect 0.0 <= tab.bounding_box(css("span", text: "Removed 1 line.")).y < 700.0
