@@ -1,5 +1,6 @@
 import test_tabs { BrowserTab, css, role, wait }
-import ./helpers { build_b, build_c, open_workshop, run_day, run_with, scene_color, tab_to }
+import ./helpers { open_workshop, run_day, run_with, scene_color, tab_to }
+import ./samples { build_b, build_c }
 
 with test_tabs
 

@@ -1,6 +1,6 @@
 import json
 import test_tabs { BrowserTab, TestColor, css, open_blank_tab, wait }
-import ./rules/parts { Instrument, Levers, Link, Oil, Spring, Weight }
+import ./rules/parts { Instrument }
 import ./rules/places { Place }
 
 // Opens the page at four frames a second, which is quicker to test.
@@ -90,26 +90,6 @@ pub fn report_on(instrument: Instrument, place: Place, day: Int) -> BrowserTab {
   run_day(tab)
   tab
 }
-
-pub fn pen_of(weight: Weight, spring: Spring, oil: Oil, levers: Levers, link: Link) -> Instrument {
-  Instrument { weight, spring, oil, levers, link }
-}
-
-// This wins the attic.
-pub const good_pen = Instrument {
-  weight: :cannonball,
-  spring: :soft,
-  oil: :medium,
-  levers: [10, 4],
-  link: :cord,
-}
-
-// Each of these is nearer to winning the attic, and the last one does.
-pub const build_a = pen_of(:plumb_bob, :stiff, :dry, [5, 4], :rod)
-pub const build_b = pen_of(:plumb_bob, :soft, :dry, [8, 6], :rod)
-pub const build_c = pen_of(:plumb_bob, :soft, :dry, [8, 6], :cord)
-pub const build_d = pen_of(:cannonball, :soft, :dry, [8, 6], :cord)
-pub const build_e = pen_of(:cannonball, :soft, :medium, [8, 6], :cord)
 
 pub fn build_good_pen(tab: BrowserTab) {
   for part in ["Cannonball", "Soft", "Olive oil", "Cord"] { tab.click(part) }

@@ -1,9 +1,9 @@
 import test_tabs { BoundingBox, BrowserTab, css, wait }
 import ./helpers {
-  Spot, build_a, build_b, build_c, build_d, build_e, fitted, go_to, middle_of, open_line,
-  open_on_a_phone, run_with, scroll_until,
+  Spot, fitted, go_to, middle_of, open_line, open_on_a_phone, run_with, scroll_until,
 }
 import ./rules/parts { Instrument }
+import ./samples { build_a, build_c, build_e, five_builds }
 
 with test_tabs
 
@@ -29,7 +29,7 @@ fn press_at(tab: BrowserTab, spot: Spot, pointer: Pointer = :finger) {
 
 fn after_five_runs() -> BrowserTab {
   tab = open_on_a_phone()
-  for instrument in [build_a, build_b, build_c, build_d, build_e] { run_with(tab, instrument) }
+  for instrument in five_builds { run_with(tab, instrument) }
   wait(1s)
   tab
 }

@@ -1,4 +1,4 @@
-import ../helpers { build_d, pen_of }
+import ../samples { build_d, pen_of, ringing_cannonball }
 import ./day { Day }
 import ./parts { Instrument, Levers, Link, Oil, Ratio, Spring, Weight, first_try }
 import ./places { recipe }
@@ -115,8 +115,7 @@ test "an anvil that would triple the scribble isn't said to be stirred less" {
 }
 
 test "an earthquake's ringing isn't blamed on quick rattles" {
-  build_f = pen_of(:cannonball, :limp, :dry, [7, 8], :cord)
-  hint = advice_for(Trial(build_f, Day(recipe(:tramway), 12)), :tramway)
+  hint = advice_for(Trial(ringing_cannonball, Day(recipe(:tramway), 12)), :tramway)
   expect hint.starts_with(
     "The distant earthquake at 01:01 drew 25.0 mm, and didn't stand clear of 25.0 mm of background scribble."
   )

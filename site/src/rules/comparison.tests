@@ -1,11 +1,8 @@
-import ../helpers { build_a, build_b, build_c, build_d, build_e, pen_of }
-import ./events { Event, Kind }
+import ../samples { build_a, build_b, build_c, build_d, build_e, entry_of, firm_iron, soft_iron }
+import ./events { Kind }
 import ./pen { Swing }
 import ./places { Place }
 import ./verdicts { Verdict }
-
-const soft_iron = pen_of(:flatiron, :soft, :medium, [8, 8], :cord)
-const firm_iron = pen_of(:flatiron, :firm, :medium, [8, 8], :cord)
 
 fn summary(place: Place, own: Instrument, other: Instrument) -> Text {
   comparison = Comparison(Recording(Run { place, day: 1, instrument: own }), other)
@@ -27,11 +24,7 @@ test "all five parts can differ, and other levers of equal leverage don't" {
 }
 
 fn shift(kind: Kind, own: (Verdict, Swing), other: (Verdict, Swing)) -> Shift {
-  event = Event { kind, start: 0, end: 1, hertz: 1.0, microns: 1.0 }
-  pair_of(
-    Entry { event, swing: own.1, lead_in: 0, verdict: own.0 },
-    Entry { event, swing: other.1, lead_in: 0, verdict: other.0 },
-  ).shift
+  pair_of(entry_of(kind, own.0, own.1), entry_of(kind, other.0, other.1)).shift
 }
 
 test shift {

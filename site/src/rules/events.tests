@@ -1,6 +1,6 @@
-fn tram(start: Sample, end: Sample) -> Event {
-  Event { kind: :tram, start, end, hertz: 7.0, microns: 1.0 }
-}
+import ../samples { event_of }
+
+fn tram(start: Sample, end: Sample) -> Event { event_of(:tram, start, end) }
 
 test "an event that starts before the last has ended is refused" {
   var timetable = Timetable()

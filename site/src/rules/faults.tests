@@ -1,11 +1,6 @@
-import ./events { Event, Kind }
-import ./pen { Swing }
+import ../samples { entry_of }
+import ./events { Kind }
 import ./verdicts { Entry, Verdict }
-
-fn entry(hour: Int, kind: Kind, verdict: Verdict, swing: Swing) -> Entry {
-  event = Event { kind, start: 600 * hour, end: 600 * hour + 1, hertz: 1.0, microns: 1.0 }
-  Entry { event, swing, lead_in: 0, verdict }
-}
 
 fn worst(entries: [Entry]) -> Text? {
   logbook = Logbook { background: 15, entries }
@@ -13,18 +8,21 @@ fn worst(entries: [Entry]) -> Text? {
 }
 
 test "each worse fault takes the place of the last" {
-  var entries: List<Entry> = [entry(1, :local, :caught, 249), entry(2, :tram, :ignored, 44)]
+  var entries: List<Entry> = [
+    entry_of(:local, :caught, 249, hour: 1),
+    entry_of(:tram, :ignored, 44, hour: 2),
+  ]
   expect worst(entries) is none
-  entries.push(entry(3, :regional, :caught, 250))
+  entries.push(entry_of(:regional, :caught, 250, hour: 3))
   expect worst(entries) == "The regional earthquake at 03:00 drove the pen into its stop."
-  entries.push(entry(4, :tram, :caught, 45))
+  entries.push(entry_of(:tram, :caught, 45, hour: 4))
   expect worst(entries) == "The tram at 04:00 drew 4.5 mm, and raised a false alarm."
-  entries.push(entry(5, :footsteps, :caught, 46))
+  entries.push(entry_of(:footsteps, :caught, 46, hour: 5))
   expect worst(entries) == "The footsteps at 05:00 drew 4.6 mm, and raised a false alarm."
-  entries.push(entry(6, :local, :missed, 30))
+  entries.push(entry_of(:local, :missed, 30, hour: 6))
   expect worst(entries)
     == "The local earthquake at 06:00 drew 3.0 mm, and didn't stand clear of 1.5 mm of background scribble."
-  entries.push(entry(7, :distant, :missed, 29))
+  entries.push(entry_of(:distant, :missed, 29, hour: 7))
   expect worst(entries) == "The distant earthquake at 07:00 drew 2.9 mm, too little to be caught."
 }
 
@@ -35,9 +33,9 @@ test "of events that tie, the advice and the close-up both take the earlier" {
     (Kind.local, Verdict.caught, 250),
   )
   entries: List<Entry> = [
-    entry(1, :regional, :caught, 100),
-    entry(2, kind, verdict, swing),
-    entry(3, kind, verdict, swing),
+    entry_of(:regional, :caught, 100, hour: 1),
+    entry_of(kind, verdict, swing, hour: 2),
+    entry_of(kind, verdict, swing, hour: 3),
   ]
   expect worst(entries)?.contains(" at 02:00 ") == true
   expect most_telling(Logbook { background: 15, entries }) == 1

@@ -1,4 +1,4 @@
-import ../helpers { build_a, build_b, build_c, build_e }
+import ../samples { build_a, build_b, build_c, build_e }
 import ./parts { Instrument, Levers, first_try }
 
 fn note(edit notebook: Notebook, instrument: Instrument, day: Int) {

@@ -1,4 +1,4 @@
-import ../helpers { pen_of }
+import ../samples { good_pen, ringing_cannonball, ringing_iron }
 import ./events { clock_time }
 import ./parts { first_try }
 import ./places { Place, recipe }
@@ -61,28 +61,20 @@ test "a light weight in thick oil draws a tram at its full size" {
 }
 
 test "a heavy weight in olive oil draws the attic's earthquake at 9.2 mm, for three stars" {
-  good = Instrument {
-    weight: :cannonball,
-    spring: :soft,
-    oil: :medium,
-    levers: [10, 4],
-    link: :cord,
-  }
-
-  logbook = logbook_of(good, :attic, 1)
+  logbook = logbook_of(good_pen, :attic, 1)
   expect is_about(logbook.entries.filter(entry => entry.event.kind.is_quake)[0].swing, 9.2)
   expect stars(logbook) == 3
 }
 
 test "a tram that passes while the pen is swinging to the stop is ignored, on a day with no stars" {
-  logbook = logbook_of(pen_of(:cannonball, :limp, :dry, [7, 8], :cord), :tramway, 12)
+  logbook = logbook_of(ringing_cannonball, :tramway, 12)
   tram = entry_at(logbook, "04:19")
   expect (tram.event.kind, tram.swing, tram.verdict) == (:tram, 250, :ignored)
   expect stars(logbook) == 0
 }
 
 test "an earthquake's own ringing is background for the whole day" {
-  logbook = logbook_of(pen_of(:flatiron, :soft, :dry, [6, 7], :cord), :fault, 10)
+  logbook = logbook_of(ringing_iron, :fault, 10)
   expect logbook.background == 250 and entry_at(logbook, "11:45").swing == 69
   expect tally(logbook.entries).missed == 4
 }

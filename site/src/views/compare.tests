@@ -1,10 +1,8 @@
-import json
 import test_tabs { BrowserTab, css, role, wait }
-import ../helpers {
-  build_a, build_b, build_c, build_d, build_e, compare_with, enter_day, go_to, open_line,
-  open_workshop, pen_of, run_day, run_with,
+import ../helpers { compare_with, enter_day, go_to, open_line, open_workshop, run_day, run_with }
+import ../samples {
+  build_a, build_b, build_c, build_d, build_e, firm_iron, five_builds, saved_line, soft_iron,
 }
-import ../rules/run { Run }
 
 with test_tabs
 
@@ -69,7 +67,7 @@ test "choosing a comparison changes neither this run's findings nor the close-up
 
 test "each run is judged against its own background, and is never compared with itself" {
   set_time_limit(180s)
-  tab = after_runs([build_a, build_b, build_c, build_d, build_e])
+  tab = after_runs(five_builds)
   expect summary(tab) == ["Damper: No oil → Olive oil", "Events: 1 better, 0 worse."]
   expect row_at(tab, "10:21").ends_with(" 11.2 mm Caught 25.0 mm Missed Better")
   expect row_at(tab, "13:28").ends_with(" 0.4 mm Correctly ignored 25.0 mm Correctly ignored")
@@ -93,15 +91,14 @@ test "each run is judged against its own background, and is never compared with 
 
 test "an earthquake off the stops beats one at a stop, from either run's side" {
   set_time_limit(120s)
-  soft = pen_of(:flatiron, :soft, :medium, [8, 8], :cord)
   tab = after_runs([build_a])
   go_to(tab, "The fault")
-  run_with(tab, soft)
+  run_with(tab, soft_iron)
   expect tab.is_visible(nothing_yet)
-  run_with(tab, Instrument { ..soft, spring: :firm })
+  run_with(tab, firm_iron)
   expect summary(tab) == ["Spring: Soft → Firm", "Events: 1 better, 0 worse."]
   expect row_at(tab, "11:51").ends_with(" 17.8 mm Caught 25.0 mm Caught Better")
-  open_line(tab, 1, soft)
+  open_line(tab, 1, soft_iron)
   expect summary(tab) == ["Spring: Firm → Soft", "Events: 0 better, 1 worse."]
   expect row_at(tab, "11:51").ends_with(" 25.0 mm Caught 17.8 mm Caught Worse")
   expect close_up_words(tab).starts_with(
@@ -146,10 +143,8 @@ test "a comparison ends when another tab pushes its line out, and the report sta
   tab = after_runs([build_a, build_b, build_c])
   compare_with(tab, build_a)
   for day in 2..=11 {
-    run = Run { place: :attic, day, instrument: build_a }
     written = Moment.from_seconds(4_000_000_000 + day)
-    line = Line { run, written, caught: 0, quakes: 1, false_alarms: 4, stars: 0 }
-    tab.store_file("notebook/{day}", json.encode(line).bytes)
+    tab.store_file("notebook/{day}", saved_line(day, written, stars: 0).bytes)
   }
 
   wait(500ms)
@@ -185,9 +180,7 @@ test "the words about clearing stay in view, though the report above them shrink
   tab = open_workshop()
   tab.resize(each(320, 1280), 720)
   for day in 2..=11 {
-    run = Run { place: :attic, day, instrument: build_a }
-    line = Line { run, written: Moment.epoch(), caught: 0, quakes: 1, false_alarms: 4, stars: 0 }
-    tab.store_file("notebook/{day}", json.encode(line).bytes)
+    tab.store_file("notebook/{day}", saved_line(day, stars: 0).bytes)
   }
 
   for instrument in [build_a, build_c] { run_with(tab, instrument) }

@@ -1,5 +1,6 @@
 import test_tabs { BrowserTab, css, role, wait }
-import ../helpers { build_b, build_c, open_workshop, run_day, run_with }
+import ../helpers { open_workshop, run_day, run_with }
+import ../samples { build_b, build_c }
 
 with test_tabs
 

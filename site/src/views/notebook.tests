@@ -1,12 +1,9 @@
-import json
 import test_tabs { BrowserTab, css, role, wait }
-import ../helpers {
-  build_a, build_b, build_c, build_d, build_e, enter_day, fitted, go_to, open_line, open_workshop,
-  run_day, run_with, pen_of, tab_to,
-}
-import ../rules/notebook { Line }
+import ../helpers { enter_day, fitted, go_to, open_line, open_workshop, run_day, run_with, tab_to }
 import ../rules/parts { Instrument }
-import ../rules/run { Run }
+import ../samples {
+  build_a, build_b, build_c, build_d, build_e, firm_iron, five_builds, saved_line, soft_iron,
+}
 
 with test_tabs
 
@@ -101,17 +98,12 @@ test "two tabs share one notebook, whether they run in turn or at once" {
   expect days(first) == days(second) and days(first).sorted() == [1, 2, 3, 4]
 }
 
-fn saved_line(day: Int, written: Moment) -> Text {
-  run = Run { place: :attic, day, instrument: build_b }
-  json.encode(Line { run, written, caught: 1, quakes: 1, false_alarms: 7, stars: 2 })
-}
-
 test "a damaged line costs no others, and stars from before the notebook have no line" {
   set_time_limit(120s)
   tab = open_workshop()
   tab.store_file("awards/attic-3", `{"place":"attic","stars":3}`.bytes)
-  tab.store_file("notebook/sound", saved_line(1, Moment.epoch()).bytes)
-  other = saved_line(2, Moment.epoch())
+  tab.store_file("notebook/sound", saved_line(1).bytes)
+  other = saved_line(2)
   damaged = [
     other[..40],
     other.replace(`"stars":2`, `"stars":4`),
@@ -189,7 +181,7 @@ test "an opened report is word for word the one that was played, even in place o
 test "Open awards no stars, and counts as choosing a good day" {
   set_time_limit(120s)
   tab = open_workshop()
-  tab.store_file("notebook/sound", saved_line(1, Moment.epoch()).bytes)
+  tab.store_file("notebook/sound", saved_line(1).bytes)
   enter_day(tab, "0")
   expect tab.count(role(:alert)) == 1
   open_line(tab, 1, build_b)
@@ -247,7 +239,7 @@ test "there's nothing to clear from an empty notebook, or one with a line a day"
 test "clearing five tries leaves the last, and its report with nothing to compare with" {
   set_time_limit(180s)
   tab = open_workshop()
-  for instrument in [build_a, build_b, build_c, build_d, build_e] { run_with(tab, instrument) }
+  for instrument in five_builds { run_with(tab, instrument) }
   words = css(".closer .explanation")
   expect tab.texts(words)[0]
     .starts_with("The other run drew 25.0 mm: Missed. This run's ink reached 11.2 mm.")
@@ -298,11 +290,9 @@ test "clearing leaves other places alone, and is off while a day plays" {
   tab = open_workshop()
   for instrument in [build_a, build_c] { run_with(tab, instrument) }
   go_to(tab, "The fault")
-  soft = pen_of(:flatiron, :soft, :medium, [8, 8], :cord)
-  firm = Instrument { ..soft, spring: :firm }
-  for instrument in [soft, firm] { run_with(tab, instrument) }
+  for instrument in [soft_iron, firm_iron] { run_with(tab, instrument) }
   tab.click(clear)
-  expect status(tab) == "Removed 1 line." and names(tab) == [name(1, firm)]
+  expect status(tab) == "Removed 1 line." and names(tab) == [name(1, firm_iron)]
   go_to(tab, "The attic")
   expect status(tab) == "" and lines(tab) == [line_c, line_a]
   tab.click("Run the day")
@@ -320,12 +310,12 @@ test "clearing leaves other places alone, and is off while a day plays" {
 test "lines that were pushed out of a full notebook don't come back when it's cleared" {
   set_time_limit(240s)
   tab = open_workshop()
-  build_f = Instrument { ..build_a, link: :cord }
-  for instrument in [build_a, build_f] {
+  corded = Instrument { ..build_a, link: :cord }
+  for instrument in [build_a, corded] {
     for day in 1..=7 { run_on(tab, day, instrument) }
   }
 
-  latest = List.filled_by(7, i => name(7 - i, build_f))
+  latest = List.filled_by(7, i => name(7 - i, corded))
   expect names(tab) == latest + List.filled_by(5, i => name(7 - i, build_a))
   tab.click(clear)
   expect status(tab) == "Removed 5 lines." and names(tab) == latest

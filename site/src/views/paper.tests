@@ -1,13 +1,16 @@
 import test_tabs { BrowserTab, TestColor, css, wait }
 import ../helpers {
-  build_a, build_b, build_d, build_e, compare_with, run_with, build_good_pen, good_pen, is_ink,
-  open_workshop, pen_of, report_on, run_day,
+  build_good_pen, compare_with, is_ink, open_workshop, report_on, run_day, run_with,
 }
 import ../rules/day { Day, DayNumber }
 import ../rules/events { Event }
-import ../rules/parts { Instrument, Spring, first_try }
+import ../rules/parts { Instrument, first_try }
 import ../rules/pen { record }
 import ../rules/places { Place, recipe }
+import ../samples {
+  build_a, build_b, build_d, build_e, entry_of, firm_iron, good_pen, pen_of, ringing_cannonball,
+  ringing_iron, soft_iron,
+}
 
 with test_tabs
 
@@ -133,7 +136,7 @@ test "an event is chosen by a click on the sheet, or by stepping round the day" 
 }
 
 test "the close-up says when the stop cut the ink off, and when nothing could have been caught" {
-  entry = Entry { event: quake_of(first_day()), swing: 250, lead_in: 0, verdict: :missed }
+  entry = entry_of(:regional, :missed, 250)
   expect explain(entry, 252, false)
     == "The ink was cut off by the stop at 25.0 mm. Standing clear of the background took 25.2 mm, which is beyond the stops."
 }
@@ -183,7 +186,7 @@ fn outlined(tab: BrowserTab, day: Day) -> List<Text> {
 
 test "the close-up opens on the loudest false alarm, which the hint names, and can go on from it" {
   set_time_limit(120s)
-  tab = report_on(pen_of(:plumb_bob, :soft, :dry, [8, 6], :rod), :attic, 1)
+  tab = report_on(build_b, :attic, 1)
   expect tab.has_text(css(".advice"), "The tram at 20:39 drew 7.7 mm")
   expect tab.texts(css(".closer h3")) == ["Tram at 20:39"]
   expect tab.has_text(css(".closer"), "The ink reached 7.7 mm.")
@@ -206,11 +209,11 @@ test "the close-up opens on the faintest miss, which the hint names" {
 
 test "the close-up opens on a swing at the stop, or on a clean record's first earthquake" {
   set_time_limit(120s)
-  (spring, advice, title) = each(
-    (Spring.soft, "at 11:51 drove the pen into its stop", "Regional earthquake at 11:51"),
-    (Spring.firm, "A clean record", "Local earthquake at 00:49"),
+  (instrument, advice, title) = each(
+    (soft_iron, "at 11:51 drove the pen into its stop", "Regional earthquake at 11:51"),
+    (firm_iron, "A clean record", "Local earthquake at 00:49"),
   )
-  tab = report_on(pen_of(:flatiron, spring, :medium, [8, 8], :cord), :fault, 1)
+  tab = report_on(instrument, :fault, 1)
   expect tab.has_text(css(".advice"), advice) and tab.texts(css(".closer h3")) == [title]
   expect outlined(tab, Day(recipe(:fault), 1)) == [title]
 }
@@ -228,7 +231,7 @@ fn step_to(tab: BrowserTab, title: Str) {
 
 test "a miss that's blamed on later scribble says when that came, as every other event does" {
   set_time_limit(120s)
-  tab = report_on(pen_of(:flatiron, :soft, :dry, [6, 7], :cord), :fault, 10)
+  tab = report_on(ringing_iron, :fault, 10)
   expect tab.texts(css(".closer h3")) == ["Local earthquake at 11:45"]
   expect close_up_words(tab)
     == "The ink reached 6.9 mm. Standing clear of the background took 75.0 mm, which is beyond the stops. The day's background was widest at 19:21, at 25.0 mm."
@@ -240,7 +243,7 @@ test "a miss that's blamed on later scribble says when that came, as every other
 
 test "of many swings to the stop between events, the close-up gives the first" {
   set_time_limit(120s)
-  tab = report_on(pen_of(:cannonball, :limp, :dry, [7, 8], :cord), :tramway, 12)
+  tab = report_on(ringing_cannonball, :tramway, 12)
   step_to(tab, "Tram at 04:19")
   expect tab.texts(css(".closer .badge")) == ["Correctly ignored"]
   expect close_up_words(tab).starts_with("The ink was cut off by the stop at 25.0 mm.")
@@ -311,10 +314,7 @@ test "whatever is built, the paper opens on the advice's event, and shows where 
 
 test "a background of 1.0 mm has no sentence, mark or legend entry" {
   set_time_limit(120s)
-  (instrument, place) = each(
-    (pen_of(:plumb_bob, :soft, :dry, [8, 6], :rod), Place.attic),
-    (pen_of(:flatiron, :firm, :medium, [8, 8], :cord), Place.fault),
-  )
+  (instrument, place) = each((build_b, Place.attic), (firm_iron, Place.fault))
   tab = report_on(instrument, place, 1)
   expect tab.has_text(css("#report"), "scribble stayed within 1.0 mm")
   expect_the_background(tab, instrument, Day(recipe(place), 1))
@@ -322,7 +322,7 @@ test "a background of 1.0 mm has no sentence, mark or legend entry" {
 
 test "the sheet marks 19:21 on its last line, with or without the overlay, and on a phone" {
   set_time_limit(120s)
-  tab = report_on(pen_of(:flatiron, :soft, :dry, [6, 7], :cord), :fault, 10)
+  tab = report_on(ringing_iron, :fault, 10)
   tab.resize(each(1280, 360), 800, pixel_ratio: 2.0)
   wait(500ms)
   sample = 19 * 600 + 215

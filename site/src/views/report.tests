@@ -1,9 +1,10 @@
 import test_tabs { BrowserTab, css, role, wait }
-import ../helpers { build_good_pen, go_to, good_pen, open_workshop, report_on, run_day }
+import ../helpers { build_good_pen, go_to, open_workshop, report_on, run_day }
 import ../rules/day { Day }
 import ../rules/parts { Instrument, first_try }
 import ../rules/pen { record }
 import ../rules/places { recipe, winner }
+import ../samples { good_pen }
 
 with test_tabs
 

@@ -1,9 +1,10 @@
 import math { tau }
 import test_tabs { BrowserTab, css, wait }
-import ../helpers { build_good_pen, good_pen, is_ink, open_workshop, scene_color, tab_to }
+import ../helpers { build_good_pen, is_ink, open_workshop, scene_color, tab_to }
 import ../rules/day { Day }
 import ../rules/pen { record }
 import ../rules/places { recipe }
+import ../samples { good_pen }
 
 with test_tabs
 
