@@ -1,5 +1,7 @@
 import test_tabs { BrowserTab, css, role, wait }
-import ./helpers { open_workshop, run_day, run_with, scene_color, tab_to }
+import ./helpers {
+  fit_button, is_in_view, open_button, open_workshop, run_day, run_each, scene_color, tab_to,
+}
 import ./samples { build_b, build_c }
 
 with test_tabs
@@ -10,10 +12,6 @@ test "the instrument on the table has the link that's fitted" {
   expect (rod.r, rod.g, rod.b) == (0xc5, 0xce, 0xd4)
   tab.click("Rubber")
   expect scene_color(tab, 596.0, 320.0) != rod
-}
-
-fn is_in_view(tab: BrowserTab, selector: Str) -> Bool {
-  -1.0 <= tab.bounding_box(css(selector)).y < 400.0
 }
 
 test "the page fits its window, and shows the table for a run and the report after it" {
@@ -84,7 +82,7 @@ test "the keyboard alone can try the bench, build a pen, run a day, read the pap
 test "the keyboard alone can compare two runs, pick an event, and use the notebook" {
   set_time_limit(180s)
   tab = open_workshop()
-  for instrument in [build_b, build_c] { run_with(tab, instrument) }
+  run_each(tab, [build_b, build_c])
   use_keys(tab, "Compare with", ["up"])
   expect tab.count(css(".shifts")) == 0
   tab.press("down")
@@ -92,12 +90,12 @@ test "the keyboard alone can compare two runs, pick an event, and use the notebo
   use_keys(tab, "Tram at 05:08", ["enter", "tab", "tab", "enter"])
   expect tab.texts(css(".closer h3")) == ["Footsteps at 08:41"]
 
-  use_keys(tab, "Open: day 1, {build_b.describe()}", ["enter", "tab"])
+  use_keys(tab, open_button(1, build_b), ["enter", "tab"])
   expect tab.texts(css(".shifts")) == ["Events: 1 better, 7 worse."]
   expect tab.is_focused("Go to the notebook")
   tab.press("enter")
   expect tab.is_focused(css("#notebook"))
-  use_keys(tab, "Fit these parts: day 1, {build_b.describe()}", ["space", "tab"])
+  use_keys(tab, fit_button(1, build_b), ["space", "tab"])
   expect tab.is_checked("Steel rod") and tab.is_focused("Plumb bob")
 }
 
@@ -109,6 +107,6 @@ test "clicking about at random breaks nothing" {
 test "clicking about at random in a comparison and a notebook breaks nothing" {
   set_time_limit(180s)
   tab = open_workshop()
-  for instrument in [build_b, build_c] { run_with(tab, instrument) }
+  run_each(tab, [build_b, build_c])
   tab.run_random_steps(40)
 }

@@ -1,8 +1,9 @@
+// "Skip to the end" moves the view too, so a test waits a second after its runs before it presses.
 import test_tabs { BoundingBox, BrowserTab, css, wait }
 import ./helpers {
-  Spot, fitted, go_to, middle_of, open_line, open_on_a_phone, run_with, scroll_until,
+  Spot, fit_button, fitted, go_to, is_in_view, middle_of, open_button, open_line, open_on_a_phone,
+  run_each, run_with, scroll_until,
 }
-import ./rules/parts { Instrument }
 import ./samples { build_a, build_c, build_e, five_builds }
 
 with test_tabs
@@ -27,23 +28,13 @@ fn press_at(tab: BrowserTab, spot: Spot, pointer: Pointer = :finger) {
   }
 }
 
-fn after_five_runs() -> BrowserTab {
-  tab = open_on_a_phone()
-  for instrument in five_builds { run_with(tab, instrument) }
-  wait(1s)
-  tab
-}
-
 fn line_count(tab: BrowserTab) -> Int { tab.count(css("#notebook tbody tr")) }
-fn fit_button(instrument: Instrument) -> Text { "Fit these parts: day 1, {instrument.describe()}" }
-
-fn is_in_view(tab: BrowserTab, selector: Str) -> Bool {
-  -1.0 <= tab.bounding_box(css(selector)).y < 400.0
-}
 
 test "a second tap on Go to the notebook clears nothing, and a later one does" {
   set_time_limit(180s)
-  tab = after_five_runs()
+  tab = open_on_a_phone()
+  run_each(tab, five_builds)
+  wait(1s)
   spot = middle_of(tab, "Go to the notebook")
   press_at(tab, spot)
   wait(600ms)
@@ -57,11 +48,13 @@ test "a second tap on Go to the notebook clears nothing, and a later one does" {
 test "two presses on Fit these parts fit just those parts, wherever the button is" {
   set_time_limit(240s)
   pointer = each(Pointer.all)
-  tab = after_five_runs()
+  tab = open_on_a_phone()
+  run_each(tab, five_builds)
+  wait(1s)
   for (depth, gap) in [(400.0, 150ms), (300.0, 450ms), (375.0, 450ms), (600.0, 450ms)] {
-    tab.click(fit_button(build_a))
+    tab.click(fit_button(1, build_a))
     wait(2s)
-    spot = scroll_until(tab, fit_button(build_e), depth)
+    spot = scroll_until(tab, fit_button(1, build_e), depth)
     expect (spot.1 - depth).abs() < 1.0
     press_at(tab, spot, pointer)
     wait(gap)
@@ -103,8 +96,8 @@ fn bring_up(tab: BrowserTab, mover: Mover) -> Text {
     :back_to_parts => "Back to the parts"
     :next_place => "Next: Tram street"
     :event => "Tram at 13:28"
-    :open => "Open: day 1, {build_a.describe()}"
-    :fit => fit_button(build_a)
+    :open => open_button(1, build_a)
+    :fit => fit_button(1, build_a)
     :clear => "Clear earlier attempts"
     :skip => "Skip to the end"
     :got_it => "Got it"
@@ -120,7 +113,7 @@ test "whichever button moves the view, and from wherever, two presses do just wh
   set_time_limit(300s)
   (mover, pointer) = (each(Mover.all), each(Pointer.all))
   tab = open_on_a_phone()
-  for instrument in [build_e, build_a, build_c] { run_with(tab, instrument) }
+  run_each(tab, [build_e, build_a, build_c])
   for turn in 0..8 {
     wait(1s)
     middle = scroll_until(tab, bring_up(tab, mover), 60.0 + 95.0 * F64(turn))
@@ -137,8 +130,10 @@ test "whichever button moves the view, and from wherever, two presses do just wh
 test "a tap elsewhere works at once, and one on the same spot after a second" {
   set_time_limit(180s)
   (offset, gap) = each((31.0, 0ms), (0.0, 1050ms))
-  tab = after_five_runs()
-  spot = scroll_until(tab, fit_button(build_e), 300.0)
+  tab = open_on_a_phone()
+  run_each(tab, five_builds)
+  wait(1s)
+  spot = scroll_until(tab, fit_button(1, build_e), 300.0)
   press_at(tab, spot)
   parts = fitted(tab)
   wait(gap)
@@ -149,7 +144,7 @@ test "a tap elsewhere works at once, and one on the same spot after a second" {
 test "Enter works a button at once, even after a second tap was ignored" {
   set_time_limit(120s)
   tab = open_on_a_phone()
-  for instrument in [build_a, build_c] { run_with(tab, instrument) }
+  run_each(tab, [build_a, build_c])
   wait(1s)
   spot = middle_of(tab, "Go to the notebook")
   for _ in 0..2 { press_at(tab, spot) }

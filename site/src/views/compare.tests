@@ -1,5 +1,8 @@
 import test_tabs { BrowserTab, css, role, wait }
-import ../helpers { compare_with, enter_day, go_to, open_line, open_workshop, run_day, run_with }
+import ../helpers {
+  close_up_words, compare_with, compared_with, enter_day, go_to, open_line, open_workshop, run_day,
+  run_each, run_with,
+}
 import ../samples {
   build_a, build_b, build_c, build_d, build_e, firm_iron, five_builds, saved_line, soft_iron,
 }
@@ -8,15 +11,8 @@ with test_tabs
 
 const nothing_yet = "Nothing to compare with yet. Change a part, and run this day again."
 
-fn after_runs(instruments: [Instrument]) -> BrowserTab {
-  tab = open_workshop()
-  for instrument in instruments { run_with(tab, instrument) }
-  tab
-}
-
 fn summary(tab: BrowserTab) -> List<Text> { tab.texts(css(".differences li, .shifts")) }
 fn rows(tab: BrowserTab) -> List<Text> { tab.texts(css("#report tbody tr")) }
-fn close_up_words(tab: BrowserTab) -> Text { tab.texts(css(".closer .explanation")).join("") }
 
 fn row_at(tab: BrowserTab, time: Str) -> Text {
   rows(tab).filter(row => row.starts_with(time)).join("\n")
@@ -29,15 +25,14 @@ fn choices(tab: BrowserTab) -> List<Text> {
   )
 }
 
-fn chosen(tab: BrowserTab) -> Text { tab.name_of(css("#rival option:checked")) }
-
 test "a report starts on the latest other run, and gives its figures beside its own" {
   set_time_limit(120s)
-  tab = after_runs([build_a])
+  tab = open_workshop()
+  run_with(tab, build_a)
   expect tab.is_visible(nothing_yet) and tab.count(css("#rival")) == 0
-  for instrument in [build_b, build_c] { run_with(tab, instrument) }
+  run_each(tab, [build_b, build_c])
   expect choices(tab) == ["Nothing", build_b.describe(), build_a.describe()]
-  expect chosen(tab) == build_b.describe() and not tab.is_visible(nothing_yet)
+  expect compared_with(tab) == build_b.describe() and not tab.is_visible(nothing_yet)
   expect summary(tab) == ["Link: Steel rod → Cord", "Events: 7 better, 1 worse."]
   expect tab.texts(css(".closer h3")) == ["Regional earthquake at 10:21"]
   expect close_up_words(tab)
@@ -51,7 +46,8 @@ test "a report starts on the latest other run, and gives its figures beside its 
 
 test "choosing a comparison changes neither this run's findings nor the close-up's event" {
   set_time_limit(120s)
-  tab = after_runs([build_a, build_b, build_c])
+  tab = open_workshop()
+  run_each(tab, [build_a, build_b, build_c])
   tab.click("Tram at 20:39")
   own = css(".summary, .totals, .closer .heading, .bands, #report tbody tr > :nth-child(-n + 5)")
   findings = tab.texts(own)
@@ -67,7 +63,8 @@ test "choosing a comparison changes neither this run's findings nor the close-up
 
 test "each run is judged against its own background, and is never compared with itself" {
   set_time_limit(180s)
-  tab = after_runs(five_builds)
+  tab = open_workshop()
+  run_each(tab, five_builds)
   expect summary(tab) == ["Damper: No oil → Olive oil", "Events: 1 better, 0 worse."]
   expect row_at(tab, "10:21").ends_with(" 11.2 mm Caught 25.0 mm Missed Better")
   expect row_at(tab, "13:28").ends_with(" 0.4 mm Correctly ignored 25.0 mm Correctly ignored")
@@ -91,7 +88,8 @@ test "each run is judged against its own background, and is never compared with 
 
 test "an earthquake off the stops beats one at a stop, from either run's side" {
   set_time_limit(120s)
-  tab = after_runs([build_a])
+  tab = open_workshop()
+  run_with(tab, build_a)
   go_to(tab, "The fault")
   run_with(tab, soft_iron)
   expect tab.is_visible(nothing_yet)
@@ -108,19 +106,22 @@ test "an earthquake off the stops beats one at a stop, from either run's side" {
 
 test "another tab's runs join the choices, and leave the one that's chosen" {
   set_time_limit(180s)
-  tab = after_runs([build_a, build_b, build_c])
+  tab = open_workshop()
+  run_each(tab, [build_a, build_b, build_c])
   compare_with(tab, build_a)
   before = (summary(tab), rows(tab))
-  other_tab = after_runs([build_d])
+  other_tab = open_workshop()
+  run_with(other_tab, build_d)
   expect choices(tab)[1..] == [build_d, build_b, build_a].map(other => other.describe())
-  expect chosen(tab) == build_a.describe() and (summary(tab), rows(tab)) == before
+  expect compared_with(tab) == build_a.describe() and (summary(tab), rows(tab)) == before
   run_with(other_tab, Instrument { ..build_a, levers: [4, 5] })
-  expect chosen(tab).contains("levers 4 and 5") and (summary(tab), rows(tab)) == before
+  expect compared_with(tab).contains("levers 4 and 5") and (summary(tab), rows(tab)) == before
 }
 
 test "the list can be sorted by what's better, and keeps every event when that column goes" {
   set_time_limit(120s)
-  tab = after_runs([build_b, build_c])
+  tab = open_workshop()
+  run_each(tab, [build_b, build_c])
   by_time = rows(tab)
   tab.click(role(:button, "This run"))
   expect rows(tab)[7].ends_with("Worse") and rows(tab).sorted() == by_time
@@ -130,7 +131,8 @@ test "the list can be sorted by what's better, and keeps every event when that c
 
 test "a comparison fits any window, with nothing to scroll sideways" {
   set_time_limit(120s)
-  tab = after_runs([build_a, Instrument { ..build_a, levers: [10, 10, 10] }])
+  tab = open_workshop()
+  run_each(tab, [build_a, Instrument { ..build_a, levers: [10, 10, 10] }])
   for width in [320, 360, 700, 860, 941, 1100, 1232, 1240, 1280, 1600] {
     tab.resize(width, 720)
     wait(250ms)
@@ -140,7 +142,8 @@ test "a comparison fits any window, with nothing to scroll sideways" {
 
 test "a comparison ends when another tab pushes its line out, and the report stays" {
   set_time_limit(120s)
-  tab = after_runs([build_a, build_b, build_c])
+  tab = open_workshop()
+  run_each(tab, [build_a, build_b, build_c])
   compare_with(tab, build_a)
   for day in 2..=11 {
     written = Moment.from_seconds(4_000_000_000 + day)
@@ -148,31 +151,34 @@ test "a comparison ends when another tab pushes its line out, and the report sta
   }
 
   wait(500ms)
-  expect choices(tab) == ["Nothing", build_b.describe()] and chosen(tab) == "Nothing"
+  expect choices(tab) == ["Nothing", build_b.describe()] and compared_with(tab) == "Nothing"
   expect summary(tab).is_empty() and row_at(tab, "10:21").ends_with(" 2.8 mm Missed")
 }
 
 test "clearing leaves a comparison with a line that stays, though its place in the choices moves" {
   set_time_limit(180s)
-  tab = after_runs([build_a, build_b, build_c, build_d])
+  tab = open_workshop()
+  run_each(tab, [build_a, build_b, build_c, build_d])
   compare_with(tab, build_b)
   before = (summary(tab), rows(tab))
   tab.click("Clear earlier attempts")
-  expect choices(tab) == ["Nothing", build_b.describe()] and chosen(tab) == build_b.describe()
+  expect choices(tab) == ["Nothing", build_b.describe()]
+    and compared_with(tab) == build_b.describe()
   expect (summary(tab), rows(tab)) == before
 }
 
 test "a comparison ends when its line is cleared, and stays ended when another tab runs it again" {
   set_time_limit(180s)
-  tab = after_runs([build_b, build_c, build_d])
+  tab = open_workshop()
+  run_each(tab, [build_b, build_c, build_d])
   tab.click("Tram at 20:39")
-  expect chosen(tab) == build_c.describe()
+  expect compared_with(tab) == build_c.describe()
   tab.click("Clear earlier attempts")
-  expect choices(tab) == ["Nothing", build_b.describe()] and chosen(tab) == "Nothing"
+  expect choices(tab) == ["Nothing", build_b.describe()] and compared_with(tab) == "Nothing"
   expect summary(tab).is_empty() and tab.texts(css(".closer h3")) == ["Tram at 20:39"]
-  _ = after_runs([build_c])
+  run_with(open_workshop(), build_c)
   expect choices(tab) == ["Nothing", build_c.describe(), build_b.describe()]
-  expect chosen(tab) == "Nothing" and summary(tab).is_empty()
+  expect compared_with(tab) == "Nothing" and summary(tab).is_empty()
 }
 
 test "the words about clearing stay in view, though the report above them shrinks" {
@@ -183,7 +189,7 @@ test "the words about clearing stay in view, though the report above them shrink
     tab.store_file("notebook/{day}", saved_line(day, stars: 0).bytes)
   }
 
-  for instrument in [build_a, build_c] { run_with(tab, instrument) }
+  run_each(tab, [build_a, build_c])
   tab.click("Go to the notebook")
 
   // On a phone, that brings the next button under the pointer.

@@ -1,5 +1,5 @@
 import test_tabs { BrowserTab, css, role, wait }
-import ../helpers { open_workshop, run_day, run_with }
+import ../helpers { open_workshop, run_day, run_each }
 import ../samples { build_b, build_c }
 
 with test_tabs
@@ -13,7 +13,7 @@ test "choosing an event in the list opens its close-up and brings it into view, 
   set_time_limit(120s)
   tab = open_workshop()
   tab.resize(each(360, 1280), 640)
-  for instrument in [build_b, build_c] { run_with(tab, instrument) }
+  run_each(tab, [build_b, build_c])
   for _ in 0..2 {
     tab.focus("Footsteps at 22:23")
     expect not is_close_up_in_view(tab)

@@ -1,5 +1,8 @@
 import test_tabs { BrowserTab, css, role, wait }
-import ../helpers { enter_day, fitted, go_to, open_line, open_workshop, run_day, run_with, tab_to }
+import ../helpers {
+  best_stars, close_up_words, compared_with, enter_day, fit_button, fitted, go_to, is_in_view,
+  open_line, open_workshop, run_day, run_each, run_with, tab_to,
+}
 import ../rules/parts { Instrument }
 import ../samples {
   build_a, build_b, build_c, build_d, build_e, firm_iron, five_builds, saved_line, soft_iron,
@@ -47,9 +50,9 @@ test "a day gets a line when it's played to its end, and none if it's abandoned"
 test "the latest line is first, a repeat moves to the top, and each place keeps its own" {
   set_time_limit(180s)
   tab = open_workshop()
-  for instrument in [build_a, build_b, build_c] { run_with(tab, instrument) }
+  run_each(tab, [build_a, build_b, build_c])
   expect lines(tab) == [line_c, "{line_b} | Best", line_a]
-  for instrument in [build_d, build_e, three_levers] { run_with(tab, instrument) }
+  run_each(tab, [build_d, build_e, three_levers])
   newer_e = "Day 1: Cannonball, Soft, Olive oil, levers 4, 4 and 3, Cord | 1 of 1 | 0 | 3★ | Best"
   expect lines(tab) == [newer_e, line_d, line_c, line_b, line_a]
 
@@ -115,7 +118,7 @@ test "a damaged line costs no others, and stars from before the notebook have no
   tab.reload()
   run_day(tab)
   expect lines(tab) == [line_a, "{line_b} | Best"]
-  expect tab.name_of(css("[aria-selected=true] .stars")) == "3 of 3 stars"
+  expect best_stars(tab) == "3 of 3 stars"
 }
 
 test "new lines go above one that's dated far in the future" {
@@ -125,19 +128,15 @@ test "new lines go above one that's dated far in the future" {
   // The second is the last moment of the year 9999.
   written = Moment.from_ms(each(4_000_000_000_000, 253_402_300_799_999))
   tab.store_file("notebook/future", saved_line(1, written).bytes)
-  for instrument in [build_c, build_a] { run_with(tab, instrument) }
+  run_each(tab, [build_c, build_a])
   tab.reload()
   expect lines(tab) == [line_a, line_c, "{line_b} | Best"]
-}
-
-fn fit_line(tab: BrowserTab, day: Int, instrument: Instrument) {
-  tab.click("Fit these parts: day {day}, {instrument.describe()}")
 }
 
 test "Open shows a line's report on its own day, and Fit these parts fits them and leaves it" {
   set_time_limit(180s)
   tab = open_workshop()
-  for instrument in [build_a, build_b, build_c, build_d, three_levers] { run_with(tab, instrument) }
+  run_each(tab, [build_a, build_b, build_c, build_d, three_levers])
   enter_day(tab, "2")
   run_day(tab)
   before = lines(tab)
@@ -148,16 +147,16 @@ test "Open shows a line's report on its own day, and Fit these parts fits them a
     == ["Day 1: Plumb bob, Soft, No oil, levers 8 and 6, Steel rod"]
   expect tab.has_text(css(".advice"), "The tram at 20:39")
   expect fitted(tab) == ["Cannonball", "Soft", "Olive oil", "×4", "×4", "×3", "Cord"]
-  expect tab.name_of(css("[aria-selected=true] .stars")) == "3 of 3 stars"
+  expect best_stars(tab) == "3 of 3 stars"
   expect lines(tab) == before and before.size == 6
 
   advice = tab.texts(css(".advice"))
-  fit_line(tab, 1, build_b)
+  tab.click(fit_button(1, build_b))
   expect fitted(tab) == ["Plumb bob", "Soft", "No oil", "×8", "×6", "Steel rod"]
   expect tab.texts(css(".advice")) == advice and lines(tab) == before
 
   // Another day's line leaves the day and the report too.
-  fit_line(tab, 2, three_levers)
+  tab.click(fit_button(2, three_levers))
   expect tab.value("Day") == "1" and tab.texts(css(".advice")) == advice
   enter_day(tab, "2")
   expect tab.count(css("#report")) == 0
@@ -172,7 +171,7 @@ test "an opened report is word for word the one that was played, even in place o
   enter_day(tab, "7")
   run_with(tab, build_e)
   tab.click("Next event")
-  fit_line(tab, 1, build_b)
+  tab.click(fit_button(1, build_b))
   expect tab.texts(css("#report")) != played
   open_line(tab, 1, build_b)
   expect tab.texts(css("#report")) == played
@@ -186,7 +185,7 @@ test "Open awards no stars, and counts as choosing a good day" {
   expect tab.count(role(:alert)) == 1
   open_line(tab, 1, build_b)
   expect tab.count(css(".goals .earned")) == 2 and tab.texts(role(:alert)).is_empty()
-  expect tab.name_of(css("[aria-selected=true] .stars")) == "0 of 3 stars"
+  expect best_stars(tab) == "0 of 3 stars"
 }
 
 test "a line's buttons are off while a day plays" {
@@ -199,22 +198,19 @@ test "a line's buttons are off while a day plays" {
   expect tab.texts(css("#notebook button:enabled")) == ["Open", "Fit these parts"]
 }
 
-fn is_in_window(tab: BrowserTab, selector: Str) -> Bool {
-  -1.0 <= tab.bounding_box(css(selector)).y < 700.0
-}
-
+// The notebook is at the foot of the page, so it can't come as far up the window as the rest can.
 test "the notebook fits any window, and its buttons bring what they change into view" {
   set_time_limit(120s)
   tab = open_workshop()
   tab.resize(each(360, 700, 941, 1100, 1280), 720)
   run_with(tab, three_levers)
   tab.click("Go to the notebook")
-  expect is_in_window(tab, "#notebook") and tab.is_focused(css("#notebook"))
+  expect is_in_view(tab, "#notebook", within: 700.0) and tab.is_focused(css("#notebook"))
   expect not tab.overflows_horizontally(css("html, #notebook, #notebook div"))
   open_line(tab, 1, three_levers)
-  expect is_in_window(tab, "#report") and tab.is_focused(css("#report"))
-  fit_line(tab, 1, three_levers)
-  expect is_in_window(tab, "#parts") and tab.is_focused(css("#parts"))
+  expect is_in_view(tab, "#report", within: 700.0) and tab.is_focused(css("#report"))
+  tab.click(fit_button(1, three_levers))
+  expect is_in_view(tab, "#parts", within: 700.0) and tab.is_focused(css("#parts"))
 }
 
 const clear = "Clear earlier attempts"
@@ -239,16 +235,15 @@ test "there's nothing to clear from an empty notebook, or one with a line a day"
 test "clearing five tries leaves the last, and its report with nothing to compare with" {
   set_time_limit(180s)
   tab = open_workshop()
-  for instrument in five_builds { run_with(tab, instrument) }
-  words = css(".closer .explanation")
-  expect tab.texts(words)[0]
+  run_each(tab, five_builds)
+  expect close_up_words(tab)
     .starts_with("The other run drew 25.0 mm: Missed. This run's ink reached 11.2 mm.")
   tab.click(clear)
   expect status(tab) == "Removed 4 lines."
   expect lines(tab) == ["{line_e} | Best"] and tab.is_disabled(clear)
   expect tab.count(css(".goals .earned")) == 3
   expect tab.has_text(css(".compare"), "Nothing to compare with")
-  expect tab.texts(words)[0].starts_with("The ink reached 11.2 mm.")
+  expect close_up_words(tab).starts_with("The ink reached 11.2 mm.")
   tab.reload()
   expect lines(tab) == ["{line_e} | Best"] and status(tab) == ""
 }
@@ -270,7 +265,7 @@ test "clearing leaves each day's latest line, in order, and its words outlast a 
 test "clearing by keyboard leaves the report of a line that goes, and a new run brings it back" {
   set_time_limit(180s)
   tab = open_workshop()
-  for instrument in [build_a, build_c] { run_with(tab, instrument) }
+  run_each(tab, [build_a, build_c])
   open_line(tab, 1, build_a)
   tab.click("Tram at 20:39")
   report = tab.texts(css("#report"))
@@ -278,7 +273,7 @@ test "clearing by keyboard leaves the report of a line that goes, and a new run 
   tab.press(each("enter", "space"))
   expect status(tab) == "Removed 1 line." and tab.is_focused(css("#notebook"))
   expect tab.texts(css("#report")) == report and tab.texts(css(".closer h3")) == ["Tram at 20:39"]
-  expect tab.name_of(css("#rival option:checked")) == build_c.describe()
+  expect compared_with(tab) == build_c.describe()
   expect lines(tab) == [line_c]
   expect fitted(tab) == ["Plumb bob", "Soft", "No oil", "×8", "×6", "Cord"]
   run_with(tab, build_a)
@@ -288,9 +283,9 @@ test "clearing by keyboard leaves the report of a line that goes, and a new run 
 test "clearing leaves other places alone, and is off while a day plays" {
   set_time_limit(180s)
   tab = open_workshop()
-  for instrument in [build_a, build_c] { run_with(tab, instrument) }
+  run_each(tab, [build_a, build_c])
   go_to(tab, "The fault")
-  for instrument in [soft_iron, firm_iron] { run_with(tab, instrument) }
+  run_each(tab, [soft_iron, firm_iron])
   tab.click(clear)
   expect status(tab) == "Removed 1 line." and names(tab) == [name(1, firm_iron)]
   go_to(tab, "The attic")
@@ -326,7 +321,7 @@ test "lines that were pushed out of a full notebook don't come back when it's cl
 test "clearing keeps a Best line that a worse try has followed, until another line is Best" {
   set_time_limit(180s)
   tab = open_workshop()
-  for instrument in [build_a, build_b, build_c] { run_with(tab, instrument) }
+  run_each(tab, [build_a, build_b, build_c])
   tab.click(clear)
   expect status(tab) == "Removed 1 line." and lines(tab) == [line_c, "{line_b} | Best"]
   expect tab.is_disabled(clear)
@@ -338,8 +333,8 @@ test "clearing keeps a Best line that a worse try has followed, until another li
 test "a line that one tab clears is gone from the other, and its next run doesn't bring it back" {
   set_time_limit(180s)
   (first, second) = (open_workshop(), open_workshop())
-  for instrument in [build_a, build_c] { run_with(first, instrument) }
-  expect first.name_of(css("#rival option:checked")) == build_a.describe()
+  run_each(first, [build_a, build_c])
+  expect compared_with(first) == build_a.describe()
   second.click(clear)
   wait(500ms)
   expect status(second) == "Removed 1 line." and status(first) == ""
@@ -353,8 +348,8 @@ test "a line that one tab clears is gone from the other, and its next run doesn'
 test "a day that's playing in one tab while another clears still gets its line" {
   set_time_limit(180s)
   (first, second) = (open_workshop(), open_workshop())
-  for instrument in [build_a, build_d, build_c] { run_with(first, instrument) }
-  fit_line(first, 1, build_a)
+  run_each(first, [build_a, build_d, build_c])
+  first.click(fit_button(1, build_a))
   first.click("Run the day")
   second.click(clear)
   first.click("Skip to the end")

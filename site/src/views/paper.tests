@@ -1,6 +1,7 @@
 import test_tabs { BrowserTab, TestColor, css, wait }
 import ../helpers {
-  build_good_pen, compare_with, is_ink, open_workshop, report_on, run_day, run_with,
+  build_good_pen, close_up_words, compare_with, is_ink, open_workshop, report_on, run_day, run_each,
+  run_with,
 }
 import ../rules/day { Day, DayNumber }
 import ../rules/events { Event }
@@ -218,8 +219,6 @@ test "the close-up opens on a swing at the stop, or on a clean record's first ea
   expect outlined(tab, Day(recipe(:fault), 1)) == [title]
 }
 
-fn close_up_words(tab: BrowserTab) -> Text { tab.texts(css(".closer .explanation")).join("") }
-
 fn step_to(tab: BrowserTab, title: Str) {
   for _ in 0..12 {
     if tab.texts(css(".closer h3")) == [title] { return }
@@ -371,7 +370,7 @@ test "the other run's ink is at the same scale, behind this one's, and goes with
   set_time_limit(120s)
   small = Instrument { ..build_e, levers: [4, 4] }
   tab = report_on(build_b, :attic, 1)
-  for instrument in [build_e, small] { run_with(tab, instrument) }
+  run_each(tab, [build_e, small])
   quake = quake_of(first_day())
   (own, other) = (ink_of(small), ink_of(build_e))
   top = crest(other, quake)

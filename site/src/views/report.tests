@@ -1,5 +1,5 @@
 import test_tabs { BrowserTab, css, role, wait }
-import ../helpers { build_good_pen, go_to, open_workshop, report_on, run_day }
+import ../helpers { best_stars, build_good_pen, go_to, open_workshop, report_on, run_day }
 import ../rules/day { Day }
 import ../rules/parts { Instrument, first_try }
 import ../rules/pen { record }
@@ -33,8 +33,6 @@ fn expected_log(instrument: Instrument, day: Day) -> (List<Text>, Int) {
 
   (rows, background)
 }
-
-fn best_stars(tab: BrowserTab) -> Text { tab.name_of(css("[aria-selected=true] .stars")) }
 
 // How many stars are lit on each place's tab.
 fn all_best_stars(tab: BrowserTab) -> List<Int> {
