@@ -13,7 +13,7 @@ import tempfile
 import threading
 import time
 
-# These are as in helpers.tests.
+# These are as in samples.tests.
 BUILD_A = dict(weight="plumb_bob", spring="stiff", oil="dry", levers=[5, 4], link="rod")
 BUILD_E = dict(weight="cannonball", spring="soft", oil="medium", levers=[8, 6], link="cord")
 

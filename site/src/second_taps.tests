@@ -2,7 +2,7 @@
 import test_tabs { BoundingBox, BrowserTab, css, wait }
 import ./helpers {
   Spot, fit_button, fitted, go_to, is_in_view, middle_of, open_button, open_line, open_on_a_phone,
-  run_each, run_with, scroll_until,
+  open_workshop, run_each, run_with, scroll_until,
 }
 import ./samples { build_a, build_c, build_e, five_builds }
 
@@ -166,4 +166,15 @@ test "where nothing has moved, quick presses on neighbors all count" {
     expect tab.count(css(".lever")) == levers
     wait(150ms)
   }
+}
+
+test "Run the day stays under the finger, so a slow second tap skips the day" {
+  set_time_limit(120s)
+  tab = open_workshop()
+  spot = middle_of(tab, "Run the day")
+  press_at(tab, spot)
+  wait(600ms)
+  press_at(tab, spot)
+  wait(500ms)
+  expect tab.is_visible("Run the day") and tab.count(css("#report")) == 1 and line_count(tab) == 1
 }

@@ -116,25 +116,16 @@ test "an anvil that would triple the scribble isn't said to be stirred less" {
 
 test "an earthquake's ringing isn't blamed on quick rattles" {
   hint = advice_for(Trial(ringing_cannonball, Day(recipe(:tramway), 12)), :tramway)
-  expect hint.starts_with(
-    "The distant earthquake at 01:01 drew 25.0 mm, and didn't stand clear of 25.0 mm of background scribble."
-  )
-  expect not hint.contains("rattles")
+  expect hint
+    == "The distant earthquake at 01:01 drew 25.0 mm, and didn't stand clear of 25.0 mm of background scribble. The weight goes on swinging between events. Try thicker oil: Olive oil."
   expect not hint_for(pen_of(:anvil, :stiff, :dry, [8, 7], :cord), :attic).contains("rattles")
 }
 
 test "a weight that creeps through the oil isn't said to swing" {
-  (levers, link, opening): (Levers, Link, Str) = each(
-    ([10, 9], :wire, "The footsteps at 08:26 drew 3.2 mm, and raised a false alarm."),
-    (
-      [10, 10, 10],
-      :cord,
-      "The local earthquake at 11:58 drew 11.6 mm, and didn't stand clear of 5.3 mm of background scribble.",
-    ),
-  )
-  hint = hint_for(pen_of(:plumb_bob, :limp, :medium, levers, link), :lighthouse)
-  expect hint.starts_with(opening)
-  expect not hint.contains("swings too freely") and not hint.contains("goes on swinging")
+  expect hint_for(pen_of(:plumb_bob, :limp, :medium, [10, 9], :wire), :lighthouse)
+    == "The footsteps at 08:26 drew 3.2 mm, and raised a false alarm. Quick rattles are getting through to the pen. Try a softer link: Cord."
+  expect hint_for(pen_of(:plumb_bob, :limp, :medium, [10, 10, 10], :cord), :lighthouse)
+    == "The local earthquake at 11:58 drew 11.6 mm, and didn't stand clear of 5.3 mm of background scribble. Try thicker oil: Gear oil."
 }
 
 test "rattles are still blamed after footsteps, and swinging when there's no oil" {

@@ -199,3 +199,21 @@ test "the words about clearing stay in view, though the report above them shrink
   expect 0.0 <= tab.bounding_box(css("span", text: "Removed 1 line.")).y < 700.0
   expect not tab.overflows_horizontally(css("html, #notebook, #notebook div"))
 }
+
+test "a new report starts afresh, but choosing a comparison leaves the overlay as it is" {
+  set_time_limit(120s)
+  overlay = "Overlay the true ground motion"
+  tab = open_workshop()
+  run_with(tab, build_a)
+  tab.click(overlay)
+  run_with(tab, build_b)
+  expect tab.is_checked(overlay)
+  tab.click(overlay)
+  compare_with(tab, none)
+  tab.click("Next event")
+  expect not tab.is_checked(overlay) and tab.texts(css(".closer h3")) == ["Footsteps at 22:23"]
+  open_line(tab, 1, build_b)
+  expect tab.is_checked(overlay) and tab.texts(css(".closer h3")) == ["Tram at 20:39"]
+  expect compared_with(tab) == build_a.describe()
+  expect summary(tab) == ["Spring: Stiff → Soft", "Levers: ×20 → ×48", "Events: 1 better, 3 worse."]
+}

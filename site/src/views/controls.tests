@@ -36,3 +36,12 @@ test "a double click starts the day without skipping it" {
   tab.double_click("Run the day")
   expect tab.is_visible("Skip to the end")
 }
+
+test "Slow stays chosen for the next day" {
+  tab = open_workshop()
+  for button in ["Run the day", "Slow", "Back to the bench"] { tab.click(button) }
+  wait(2s)
+  tab.click("Run the day")
+  wait(3s)
+  expect tab.attribute("Slow", "aria-pressed") == "true" and clock(tab) == "00:30"
+}

@@ -1,6 +1,6 @@
 import test_tabs { BrowserTab, css, role, wait }
-import ../helpers { open_workshop, run_day, run_each }
-import ../samples { build_b, build_c }
+import ../helpers { compare_with, open_workshop, run_day, run_each, run_with }
+import ../samples { build_a, build_b, build_c, build_e }
 
 with test_tabs
 
@@ -36,4 +36,19 @@ test "anywhere in a row chooses its event, in any order, and the list marks the 
   expect tab.texts(css(".closer h3")) == ["Tram at 17:21"]
   tab.click("Next event")
   expect tab.name_of(css("#report [aria-current=true]")) == "Footsteps at 19:34"
+}
+
+// How many of the list's badges have the colors for success, a warning and danger.
+fn badge_colors(tab: BrowserTab) -> List<Int> {
+  ["success", "warning", "danger"].map(color => tab.count(css("#report tbody .badge.{color}")))
+}
+
+test "a badge has a color for an earthquake that's caught, a false alarm or a miss" {
+  set_time_limit(120s)
+  tab = open_workshop()
+  run_with(tab, build_a)
+  expect badge_colors(tab) == [0, 4, 1]
+  run_with(tab, build_e)
+  compare_with(tab, none)
+  expect badge_colors(tab) == [1, 0, 0]
 }

@@ -1,10 +1,12 @@
 import test_tabs { BrowserTab, css, role, wait }
-import ../helpers { best_stars, build_good_pen, go_to, open_workshop, report_on, run_day }
+import ../helpers {
+  best_stars, build_good_pen, go_to, is_in_view, open_workshop, report_on, run_day, tab_to,
+}
 import ../rules/day { Day }
 import ../rules/parts { Instrument, first_try }
 import ../rules/pen { record }
 import ../rules/places { recipe, winner }
-import ../samples { good_pen }
+import ../samples { firm_iron, good_pen }
 
 with test_tabs
 
@@ -234,4 +236,23 @@ test "a report names its own day and parts, whatever is fitted afterward" {
   tab.click("Anvil")
   expect tab.texts(css(".run-name"))
     == ["Day 42: Cannonball, Soft, Olive oil, levers 10 and 4, Cord"]
+}
+
+test "neither the end of a day nor Back to the parts moves the focus" {
+  set_time_limit(120s)
+  tab = open_workshop()
+  run_day(tab)
+  expect is_in_view(tab, "#report", within: 13.0) and tab.is_focused("Run the day")
+  expect not tab.is_visible("Back to the parts")
+  tab.resize(390, 800)
+  tab_to(tab, "Back to the parts")
+  tab.press("enter")
+  expect is_in_view(tab, "#parts", within: 1.0) and tab.is_focused("Back to the parts")
+}
+
+test "a win in the last place leads nowhere" {
+  set_time_limit(120s)
+  tab = report_on(firm_iron, :fault, 1)
+  expect tab.texts(css("#report h2")) == ["Caught 4 of 4 earthquakes, with no false alarms"]
+  expect tab.count(css(".goals .earned")) == 3 and tab.count(css(".findings button")) == 0
 }
