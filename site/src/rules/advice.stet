@@ -1,8 +1,9 @@
 // What to try next, going by the worst thing on the paper. Each hint fits one more part of the
 // place's winner, so hints can't go in circles. Which part is found by trying each on the same day.
-import ./changes { Change, Way, is_step_toward, parts_apart, steps_toward }
+import ./changes { Change, is_step_toward, parts_apart, steps_toward }
 import ./events { Kind }
-import ./faults { Fault, Severity, Trouble, worst_fault }
+import ./faults { Fault, Severity, worst_fault }
+import ./parts { Instrument }
 import ./places { Place, winner }
 import ./score { stars }
 import ./trial { Trial }
@@ -49,7 +50,7 @@ fn try_out(trial: Trial, fault: Fault, change: Change) -> Hint {
 
 // The least is best: one that wins, or else helps for a reason that can be given, or else helps.
 fn Hint.rank(self, trial: Trial) -> (Bool, Bool, Bool, Int, Severity) {
-  (@stars < 3, @cause(trial) is none, not @does_help, -@stars, @severity)
+  (@stars < 3, @reason(trial) is none, not @does_help, -@stars, @severity)
 }
 
 // The words at the top of the report.
@@ -70,14 +71,15 @@ fn wording(advice: Advice, trial: Trial) -> Text {
 
 fn Hint.describe(self, trial: Trial) -> Text {
   var sentences: List<Text> = [@fault.describe(trial.logbook)]
-  if @cause(trial) is some(cause) { sentences.push(cause) }
+  if @reason(trial) is some(reason) { sentences.push(reason) }
   opening = if @does_help { "Try" } else { "As a first step, try" }
   sentences.push("{opening} {@change.describe(trial.instrument)}.")
   sentences.join(" ")
 }
 
-// A part is only blamed if changing it helps, and for a reason that the next run will bear out.
-fn Hint.cause(self, trial: Trial) -> Str? {
+// A part is only blamed if changing it helps. Each reason is listed with all else that has to be
+// true before it's given, so that neither the paper, the shelf nor the next run belies it.
+fn Hint.reason(self, trial: Trial) -> Str? {
   // Nobody is told that rattles made scribble that an earthquake left, or that came before any
   // event.
   claim if result is some(reason) and reason.contains("rattles") and @fault.trouble == :buried {
@@ -91,18 +93,46 @@ fn Hint.cause(self, trial: Trial) -> Str? {
   }
 
   if not @does_help { return none }
-  way = @change.way_from(trial.instrument)
-  if @is_quieter and is_belied(@fault.trouble, way, trial) { return none }
-  cause_of(@fault.trouble, way, @is_quieter)
+  match (@fault.trouble, @change.way_from(trial.instrument)) {
+    // These blame a part for drawing too little of an earthquake.
+    (:faint | :buried, :heavier | :softer) if not @is_quieter =>
+      "The weight rides along with it, when it should be left behind."
+    (:faint | :buried, :lighter | :stiffer) if not @is_quieter =>
+      "A weight that bounced faster would swing wider with it."
+    (:faint | :buried, :firmer_link) => "The link is so soft that it soaks up an earthquake too."
+    (:faint, :thinner) => "The oil drags the weight along with it."
+    (:faint, :more_leverage) => "The levers don't enlarge it enough."
+    (:faint, :less_leverage) =>
+      "The levers magnify the nib's friction too, and that holds the weight still."
+
+    // These blame one for drawing too much.
+    (:buried, :thicker) if @is_quieter and does_bounce(trial.instrument) =>
+      "The weight goes on swinging between events."
+    (:false_alarm | :cut_off, :thicker) if @is_quieter and does_bounce(trial.instrument) =>
+      "The weight swings too freely."
+    (_, :heavier | :softer) if @is_quieter and is_from_rattles(@fault, trial.logbook) =>
+      "A weight that bounced more slowly would be stirred less by quick rattles."
+    (_, :softer_link) if @is_quieter and is_from_rattles(@fault, trial.logbook) =>
+      "Quick rattles are getting through to the pen."
+    (:buried, :lighter | :stiffer) if @is_quieter =>
+      "A weight that bounced faster would pick up less slow swaying."
+    (:cut_off, :lighter | :stiffer) if @is_quieter =>
+      "A weight that bounced faster would ride along with more of it."
+    (:cut_off, :softer_link) if @is_quieter => "The link passes too much of it to the pen."
+    (_, :less_leverage) if @is_quieter => "Everything is drawn larger than it needs to be."
+    else => none
+  }
 }
 
-// A change can quiet the ink for another reason than the usual one, which this run may rule out.
-fn is_belied(trouble: Trouble, cure: Way, trial: Trial) -> Bool {
-  match (trouble, cure) {
-    (_, :thicker) => trial.instrument.settling() is :at_once | :creeps
-    (:buried, :heavier | :softer | :softer_link) =>
-      last_before_background(trial.logbook) is not some(:tram | :footsteps)
-    else => false
+// This goes by what the shelf says of the damping.
+fn does_bounce(instrument: Instrument) -> Bool { instrument.settling() is :rings | :bounces }
+
+// Whether a tram or footsteps made the ink that's in the way.
+fn is_from_rattles(fault: Fault, logbook: Logbook) -> Bool {
+  match fault.trouble {
+    :false_alarm => true
+    :buried => last_before_background(logbook) is some(:tram | :footsteps)
+    :faint | :cut_off => false
   }
 }
 
@@ -122,23 +152,4 @@ spec fn is_scribble_after_a_rattle(logbook: Logbook) -> Bool {
         other.event.end <= last.event.end or at < other.event.end
       }
   }
-}
-
-table cause_of(trouble: Trouble, cure: Way, is_quieter: Bool) -> Str? {
-  :faint or :buried       | :heavier or :softer  | false => "The weight rides along with it, when it should be left behind."
-  :faint or :buried       | :lighter or :stiffer | false => "A weight that bounced faster would swing wider with it."
-  :faint                  | :thinner             | _     => "The oil drags the weight along with it."
-  :faint                  | :more_leverage       | _     => "The levers don't enlarge it enough."
-  :faint                  | :less_leverage       | _     => "The levers magnify the nib's friction too, and that holds the weight still."
-  :faint or :buried       | :firmer_link         | _     => "The link is so soft that it soaks up an earthquake too."
-  _                       | _                    | false => none
-  :buried                 | :thicker             | true  => "The weight goes on swinging between events."
-  :buried                 | :lighter or :stiffer | true  => "A weight that bounced faster would pick up less slow swaying."
-  :buried or :false_alarm | :heavier or :softer  | true  => "A weight that bounced more slowly would be stirred less by quick rattles."
-  :cut_off                | :lighter or :stiffer | true  => "A weight that bounced faster would ride along with more of it."
-  :cut_off                | :softer_link         | true  => "The link passes too much of it to the pen."
-  _                       | :softer_link         | true  => "Quick rattles are getting through to the pen."
-  _                       | :thicker             | true  => "The weight swings too freely."
-  _                       | :less_leverage       | true  => "Everything is drawn larger than it needs to be."
-  _                       | _                    | true  => none
 }

@@ -1,6 +1,6 @@
 import ../samples { build_d, pen_of, ringing_cannonball }
 import ./day { Day }
-import ./parts { Instrument, Levers, Link, Oil, Ratio, Spring, Weight, first_try }
+import ./parts { Levers, Link, Oil, Ratio, Spring, Weight, first_try }
 import ./places { recipe }
 
 // Does as a player would, going by the hint's words alone.
@@ -168,7 +168,7 @@ fn expect_a_true_reason(start: Instrument, place: Place, number: Int) {
   trial = Trial(start, Day(recipe(place), number))
   :hint(hint) = advise(trial, place) else return
   expect_no_contradiction(hint.describe(trial), trial)
-  reason = hint.cause(trial) else return
+  reason = hint.reason(trial) else return
   (before, after) = (trial.logbook, trial.rerun(hint.change.applied_to(start)).logbook)
   growth = after.entries[hint.fault.index].swing - before.entries[hint.fault.index].swing
   if more_ink.any(words => reason.contains(words)) {
