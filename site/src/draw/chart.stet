@@ -38,7 +38,7 @@ pub fn draw_chart(brush: Brush, trial: Trial, on_bench: Instrument) {
   for entry in trial.logbook.entries {
     at = (x_for(plot, entry.event.hertz), y_for(plot, measured_magnification(trial, entry)))
     brush.disc(at, 6.5, colors.paper)
-    brush.disc(at, 5.0, colors.of_entry(entry))
+    brush.disc(at, 5.0, colors.of_outcome(entry.outcome()))
   }
 }
 

@@ -32,7 +32,7 @@ pub fn draw_close_up(
   (start, end) = extent(entry.event)
   strip = Strip { area: box(0.0, margin, brush.width, brush.height - 2.0 * margin), start, end }
   brush.fill(box(0.0, 0.0, brush.width, brush.height), colors.paper)
-  if strip.span(entry) is some(span) { brush.fill(span, "{colors.of_entry(entry)}10") }
+  if strip.span(entry) is some(span) { brush.fill(span, "{colors.of_outcome(entry.outcome())}10") }
 
   top = strip.y(F64(trial.logbook.background))
   brush.fill(box(0.0, top, brush.width, 2.0 * (strip.area.middle() - top)), colors.background)

@@ -1,5 +1,5 @@
 // The colors that several drawings share.
-import ../rules/verdicts { Entry }
+import ../rules/verdicts { Outcome }
 
 pub const brass = "#d9a94e"
 pub const dark_brass = "#8a6524"
@@ -25,10 +25,9 @@ pub const blueprint = "#1878c8"
 pub const pencil = "#73684f"
 pub const ruling = "#e3d8b9"
 
-pub fn of_entry(entry: Entry) -> Str {
-  match entry.verdict {
-    :caught => if entry.is_false_alarm() { "#96610a" } else { success }
-    :missed => alarm
-    :ignored => pencil
-  }
+pub table of_outcome(outcome: Outcome) -> Str {
+  :quake_caught => success
+  :false_alarm  => "#96610a"
+  :missed       => alarm
+  :ignored      => pencil
 }

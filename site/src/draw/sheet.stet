@@ -1,7 +1,7 @@
 // The whole day's paper, unrolled, with a line for each turn of the drum.
 import ../rules/events { clock_time, samples_per_hour }
 import ../rules/trial { Trial }
-import ../rules/verdicts { Entry }
+import ../rules/verdicts { Entry, Outcome }
 import ./brush { Box, Brush, Point, box }
 import ./colors
 import ./drum { samples_per_turn, turns_per_day }
@@ -58,12 +58,13 @@ pub fn draw_sheet(
 
     for index, entry in trial.logbook.entries {
       span = strip.span(entry) else continue
-      brush.fill(span, "{colors.of_entry(entry)}18", radius: 4.0)
-      if index == chosen { brush.outline(span, colors.of_entry(entry), width: 2.0) }
+      color = colors.of_outcome(entry.outcome())
+      brush.fill(span, "{color}18", radius: 4.0)
+      if index == chosen { brush.outline(span, color, width: 2.0) }
 
       // An event that runs on to the next line is named only on the one that has its middle.
       middle = (entry.event.start + entry.event.end) / 2
-      if strip.start <= middle < strip.end { label_event(brush, span, entry) }
+      if strip.start <= middle < strip.end { label_event(brush, span, entry, color) }
     }
 
     strip.draw_lines(brush, trial, other, 1.4, if shows_ground { overlay } else { none })
@@ -86,16 +87,19 @@ fn mark_background(brush: Brush, strip: Strip, sample: Int) {
   brush.shape([(x, y + 1.0), (x + 6.0, y + 8.0), (x - 6.0, y + 8.0)], colors.widest_background)
 }
 
-fn label_event(brush: Brush, span: Box, entry: Entry) {
-  sign = match entry.verdict {
-    :caught => if entry.is_false_alarm() { "!" } else { "✓" }
-    :missed => "✗"
-    :ignored => ""
-  }
+table sign_for(outcome: Outcome) -> Str {
+  :quake_caught => "✓"
+  :false_alarm  => "!"
+  :missed       => "✗"
+  :ignored      => ""
+}
+
+fn label_event(brush: Brush, span: Box, entry: Entry, color: Str) {
+  sign = sign_for(entry.outcome())
 
   // The name is left out where it would run into its neighbor's, or off the sheet.
   label = "{sign} {entry.event.kind.label}"
   fits = 6.0 * F64(label.char_count()) < span.width + 8.0
   at = (span.x + span.width / 2.0, span.y - 8.0)
-  brush.text(if fits { label } else { sign }, at, colors.of_entry(entry), align: :center, size: 11)
+  brush.text(if fits { label } else { sign }, at, color, align: :center, size: 11)
 }

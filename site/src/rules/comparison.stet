@@ -67,8 +67,11 @@ fn pair_of(own: Entry, other: Entry) -> Pair {
 }
 
 fn merit(entry: Entry) -> Int {
-  if entry.verdict == :missed or entry.is_false_alarm() { return 0 }
-  if entry.event.kind.is_quake and entry.swing == stop { 1 } else { 2 }
+  match entry.outcome() {
+    :missed | :false_alarm => 0
+    :quake_caught if entry.swing == stop => 1
+    :quake_caught | :ignored => 2
+  }
 }
 
 pub fn Comparison.describe(self) -> Text {

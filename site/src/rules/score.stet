@@ -15,9 +15,9 @@ pub fn tally(entries: [Entry]) -> Tally {
 
   var totals = Tally {}
   for entry in entries {
-    match entry.verdict {
-      :caught if entry.event.kind.is_quake => totals.quakes_caught += 1
-      :caught => totals.false_alarms += 1
+    match entry.outcome() {
+      :quake_caught => totals.quakes_caught += 1
+      :false_alarm => totals.false_alarms += 1
       :missed => totals.missed += 1
       :ignored => totals.ignored += 1
     }
@@ -63,10 +63,10 @@ pub fn is_met(goal: Goal, logbook: Logbook) -> Bool {
     })
 
   entries = logbook.entries
-  has_quake = entries.any(entry => entry.verdict == :caught and entry.event.kind.is_quake)
+  has_quake = entries.any(entry => entry.outcome() == :quake_caught)
   has_quake and match goal {
-    :every_quake => entries.all(entry => entry.verdict != :missed)
-    :nothing_else => not entries.any(entry => entry.is_false_alarm())
+    :every_quake => entries.all(entry => entry.outcome() != :missed)
+    :nothing_else => entries.all(entry => entry.outcome() != :false_alarm)
     :off_the_stops => entries.all(entry => entry.swing < stop)
   }
 }

@@ -18,31 +18,39 @@ pub fn start_of_lead_in(event: Event) -> Int {
   max(event.start - minutes_before * samples_per_hour / 60, 0)
 }
 
-pub table Verdict | label: Str {
-  caught          | "Caught"
-  missed          | "Missed"
-  ignored         | "Correctly ignored"
-}
+pub type Verdict = caught | missed | ignored
 
 // `swing` is the pen's widest during the event, and `lead_in` its widest in the minutes before.
 pub data Entry { event: Event, swing: Swing, lead_in: Swing, verdict: Verdict }
 
-// A tram or a footstep that was caught could be taken for an earthquake.
+// What came of an event. A tram or a footstep that was caught could be taken for an earthquake, so
+// it's a false alarm.
+pub table Outcome | label: Str {
+  quake_caught    | "Caught"
+  false_alarm     | "Caught: false alarm"
+  missed          | "Missed"
+  ignored         | "Correctly ignored"
+}
+
+pub fn Entry.outcome(self) -> Outcome {
+  claim (result, result.label) == match @verdict {
+    :caught if @event.kind is :tram | :footsteps => (Outcome.false_alarm, "Caught: false alarm")
+    :caught => (Outcome.quake_caught, "Caught")
+    :missed => (Outcome.missed, "Missed")
+    :ignored => (Outcome.ignored, "Correctly ignored")
+  }
+
+  match @verdict {
+    :caught => if @event.kind.is_quake { :quake_caught } else { :false_alarm }
+    :missed => :missed
+    :ignored => :ignored
+  }
+}
+
 pub fn Entry.is_false_alarm(self) -> Bool {
   claim result == (@verdict == :caught and @event.kind is :tram | :footsteps)
 
-  @verdict == :caught and not @event.kind.is_quake
-}
-
-pub fn Entry.outcome(self) -> Text {
-  claim result == match @verdict {
-    :caught if @event.kind is :tram | :footsteps => "Caught: false alarm"
-    :caught => "Caught"
-    :missed => "Missed"
-    :ignored => "Correctly ignored"
-  }
-
-  if @is_false_alarm() { "{@verdict.label}: false alarm" } else { @verdict.label }
+  @outcome() == :false_alarm
 }
 
 // `background_at` is the sample at which the background was widest, unless it's only the least.

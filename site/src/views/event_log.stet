@@ -7,7 +7,8 @@ import ../rules/pen { millimeters }
 import ../rules/response { ground_swing }
 import ../rules/score { tally }
 import ../rules/trial { Trial }
-import ../rules/verdicts { Entry, clear_factor, least_loud, minutes_before }
+import ../rules/verdicts { clear_factor, least_loud, minutes_before }
+import ./outcome_badge { OutcomeBadge }
 
 // `index` is the event's place in the logbook. `shift` is blank unless there's a
 // comparison.
@@ -33,7 +34,7 @@ fn lines_of(trial: Trial, comparison: Comparison?) -> List<Line> {
       event: entry.event.kind.label,
       ground: ground_swing(trial.ground, entry.event) / 1000.0,
       ink: entry.swing,
-      verdict: entry.outcome(),
+      verdict: entry.outcome().label,
       shift: pair?.shift.label else "",
     }
   })
@@ -98,10 +99,10 @@ pub view EventLog(trial: Frozen<Trial>, comparison: Comparison?, edit chosen: In
           </button>
           "ground" => "{line.ground.to_fixed(3)} mm"
           "ink" => "{millimeters(line.ink)}"
-          "verdict" => <Outcome entry={@logbook.entries[line.index]}/>
+          "verdict" => <OutcomeBadge outcome={@logbook.entries[line.index].outcome()}/>
           "other" => if pair is some(both) {
             <span class="other-run">
-              "{millimeters(both.other.swing)} "<Outcome entry={both.other}/>
+              "{millimeters(both.other.swing)} "<OutcomeBadge outcome={both.other.outcome()}/>
             </span>
           }
           "shift" => <b class.success={pair?.shift == :better} class.danger={pair?.shift == :worse}>
@@ -112,15 +113,4 @@ pub view EventLog(trial: Frozen<Trial>, comparison: Comparison?, edit chosen: In
       }
     </data_table.Table>
   </section>
-}
-
-pub view Outcome(entry: Entry) {
-  <span
-    class="badge"
-    class.success={entry.verdict == :caught and entry.event.kind.is_quake}
-    class.warning={entry.is_false_alarm()}
-    class.danger={entry.verdict == :missed}
-  >
-    {entry.outcome()}
-  </span>
 }

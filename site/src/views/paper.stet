@@ -8,7 +8,7 @@ import ../rules/events { clock_time }
 import ../rules/pen { millimeters, stop }
 import ../rules/trial { Trial }
 import ../rules/verdicts { Entry, Logbook, loud_threshold, minutes_before }
-import ./event_log { Outcome }
+import ./outcome_badge { OutcomeBadge }
 import ./picture { Picture }
 
 // `chosen` is the index of the event that's being looked at.
@@ -66,7 +66,7 @@ view CloseUp(trial: Frozen<Trial>, comparison: Comparison?, edit chosen: Int, sh
 
   <section id="closer" class="closer" aria-label="Close-up: {@title}" tabindex="-1">
     <div class="heading">
-      <div class="row"><h3>{@title}</h3><Outcome entry={@entry}/></div>
+      <div class="row"><h3>{@title}</h3><OutcomeBadge outcome={@entry.outcome()}/></div>
       <div class="row">
         <button class="small" aria-label="Previous event" on.click={step(-1)}>
           <Icon name={icons.chevron_left}/>
@@ -109,7 +109,7 @@ view CloseUp(trial: Frozen<Trial>, comparison: Comparison?, edit chosen: Int, sh
 }
 
 fn recall(other: Entry) -> Text {
-  "The other run drew {millimeters(other.swing)}: {other.outcome()}."
+  "The other run drew {millimeters(other.swing)}: {other.outcome().label}."
 }
 
 fn explain(entry: Entry, threshold: Size, is_comparing: Bool) -> Text {
@@ -117,8 +117,8 @@ fn explain(entry: Entry, threshold: Size, is_comparing: Bool) -> Text {
   reach = if entry.swing == stop { "was cut off by the stop at" } else { "reached" }
   words = "{ink} {reach} {millimeters(entry.swing)}. Standing clear of the background took {to_reach(threshold)}."
   if entry.event.kind.is_quake { return words }
-  outcome = if entry.is_false_alarm() { "Either makes a false alarm." } else { "It did neither." }
-  "{words} With {millimeters(entry.lead_in)} of ink in the {minutes_before} minutes before, counting as loud took {to_reach(loud_threshold(entry.lead_in))}. {outcome}"
+  ending = if entry.is_false_alarm() { "Either makes a false alarm." } else { "It did neither." }
+  "{words} With {millimeters(entry.lead_in)} of ink in the {minutes_before} minutes before, counting as loud took {to_reach(loud_threshold(entry.lead_in))}. {ending}"
 }
 
 fn locate_background(logbook: Logbook) -> Text? {
