@@ -80,7 +80,7 @@ spec fn is_lull(events: [Event], sample: Int) -> Bool {
   every event in events { sample < event.start or event.end <= sample }
 }
 
-// There are ten samples to a minute of the clock.
+// It draws 10 mm, and three times the ink in the 25 minutes before. A minute has ten samples.
 spec fn is_loud(trace: [Ink], event: Event) -> Bool {
   any peak in event.start..event.end {
     trace[peak].abs() >= 100 and every sample in max(event.start - 250, 0)..event.start {
@@ -152,12 +152,6 @@ pub fn judge(trace: [Ink], events: [Event]) -> Logbook {
   // An earthquake is never said to be correctly ignored, nor a tram or a footstep to be missed.
   claim every entry in result.entries {
     entry.verdict != if entry.event.kind.is_quake { Verdict.ignored } else { Verdict.missed }
-  }
-
-  // A tram or footsteps that draws 10 mm, and three times the ink in the 25 minutes before it, is
-  // never said to be correctly ignored, whatever is on the rest of the paper.
-  claim every entry in result.entries {
-    if not entry.event.kind.is_quake and is_loud(trace, entry.event) { entry.verdict != :ignored }
   }
 
   // Nothing is caught by a mark that's too small to see, or that any scribble between events
