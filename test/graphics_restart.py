@@ -47,7 +47,7 @@ with open_page(*WITH_A_GPU) as tab:
     assert becomes_true(lambda: BLANK not in pictures(tab), 20), f"{pictures(tab).count(BLANK)} are blank"
     assert len(pictures(tab)) == 20
     assert tab.texts("#report") == words and tab.texts(".closer h3") == ["Tram at 20:39"]
-    assert tab.evaluate("document.querySelector('#rival').selectedOptions[0].text").startswith("Plumb bob, Stiff")
+    assert tab.evaluate("document.querySelector('#compare-with').selectedOptions[0].text").startswith("Plumb bob, Stiff")
 
     # While a day is paused, even the table stands still, so every canvas can be compared.
     tab.press("Run the day")

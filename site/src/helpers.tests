@@ -104,7 +104,7 @@ pub fn fitted(tab: BrowserTab) -> List<Text> {
 // The stars on the chosen place's tab, as a screen reader says them.
 pub fn best_stars(tab: BrowserTab) -> Text { tab.name_of(css("[aria-selected=true] .stars")) }
 
-pub fn compared_with(tab: BrowserTab) -> Text { tab.name_of(css("#rival option:checked")) }
+pub fn compared_with(tab: BrowserTab) -> Text { tab.name_of(css("#compare-with option:checked")) }
 pub fn close_up_words(tab: BrowserTab) -> Text { tab.texts(css(".closer .explanation")).join("") }
 
 // The color at a point of the scene, which is 960 wide.

@@ -120,17 +120,21 @@ spec fn is_earlier_attempt(lines: [Line], index: Int) -> Bool {
   any higher in 0..index { lines[higher].run.day == lines[index].run.day }
 }
 
-// The lines that a run can be compared with, latest first.
-pub fn Notebook.rivals(self, run: Run) -> List<Line> {
-  claim result == @lines.filter(line => {
-    line.run.place == run.place
-      and line.run.day == run.day
-      and parts_apart(line.run.instrument, run.instrument) > 0
+// The runs that this one can be compared with, latest first.
+pub fn Notebook.other_runs(self, own: Run) -> List<Run> {
+  spec others = @lines.filter(line => {
+    line.run.place == own.place
+      and line.run.day == own.day
+      and parts_apart(line.run.instrument, own.instrument) > 0
   })
 
-  @lines.filter(
-    line => (line.run.place, line.run.day) == (run.place, run.day) and not line.run.is_same(run)
-  )
+  claim result == others.map(line => line.run)
+
+  @lines
+    .filter(
+      line => (line.run.place, line.run.day) == (own.place, own.day) and not line.run.is_same(own)
+    )
+    .map(line => line.run)
 }
 
 // The line for a day that has just ended. It's the latest, even if the clock has been put back.

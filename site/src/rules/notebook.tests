@@ -27,13 +27,13 @@ test "a full notebook keeps its Best line at the bottom, until another has as ma
   expect notebook.best() == 0
 }
 
-test "a run's rivals are the other lines of its place and day, and never its own with other levers" {
+test "a run can be compared with the others of its place and day, but not itself with other levers" {
   var notebook = Notebook()
   for instrument in [build_a, build_e, build_b] { note(edit notebook, instrument, 1) }
   note(edit notebook, build_c, 2)
   run = Run { place: :attic, day: 1, instrument: Instrument { ..build_e, levers: [4, 4, 3] } }
-  expect notebook.rivals(run).map(line => line.run.instrument) == [build_b, build_a]
-  expect notebook.rivals(Run { ..run, place: :fault }).is_empty()
+  expect notebook.other_runs(run).map(other => other.instrument) == [build_b, build_a]
+  expect notebook.other_runs(Run { ..run, place: :fault }).is_empty()
 }
 
 test "a new line is later than the last, even when the clock has been put back" {

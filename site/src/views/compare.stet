@@ -1,35 +1,34 @@
 // Choosing another run to lay this one over, and how the two differ.
 import ../rules/comparison { Comparison, differences }
-import ../rules/notebook { Line }
-import ../rules/parts { Instrument }
+import ../rules/run { Run }
 
-const nothing = -1
+pub view Compare(own: Run, other_runs: List<Run>, comparison: Comparison?, on.choose: Run?) {
+  // An option is known by its words, since no two of the other runs have the same parts.
+  live shown = comparison?.other.run.instrument.describe() else "Nothing"
 
-// `rival` is the index of the line that's chosen, and `on.choose` gives the new one.
-pub view Compare(
-  instrument: Instrument,
-  rivals: List<Line>,
-  rival: Int?,
-  comparison: Comparison?,
-  on.choose: Line?,
-) {
+  fn choose(option: Str) {
+    on.choose(other_runs.first_where(other => other.instrument.describe() == option))
+  }
+
   <section class="compare" aria-label="Comparison">
-    if rivals.is_empty() {
+    if other_runs.is_empty() {
       <p>"Nothing to compare with yet. Change a part, and run this day again."</p>
     } else {
       <div class="chooser">
-        <label for="rival">"Compare with"</label>
-        <select id="rival" value={rival else nothing} on.change={on.choose(rivals.get(value))}>
-          <option value={nothing}>"Nothing"</option>
-          for index, line in rivals key index {
-            <option value={index}>{line.run.instrument.describe()}</option>
+        <label for="compare-with">"Compare with"</label>
+        <select id="compare-with" value={@shown} on.change={choose(value)}>
+          <option>"Nothing"</option>
+          for index, other in other_runs key index {
+            <option>{other.instrument.describe()}</option>
           }
         </select>
       </div>
       <div aria-live="polite">
         if comparison is some(compared) {
           <ul class="differences">
-            for words in differences(compared.other.run.instrument, instrument) { <li>{words}</li> }
+            for words in differences(compared.other.run.instrument, own.instrument) {
+              <li>{words}</li>
+            }
           </ul>
           <p class="shifts">{compared.describe()}</p>
         }

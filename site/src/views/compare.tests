@@ -6,6 +6,7 @@ import ../helpers {
 import ../samples {
   build_a, build_b, build_c, build_d, build_e, firm_iron, five_builds, saved_line, soft_iron,
 }
+import ../rules/parts { Instrument }
 
 with test_tabs
 
@@ -20,8 +21,8 @@ fn row_at(tab: BrowserTab, time: Str) -> Text {
 
 fn choices(tab: BrowserTab) -> List<Text> {
   List.filled_by(
-    tab.count(css("#rival option")),
-    i => tab.name_of(css("#rival option:nth-child({i + 1})")),
+    tab.count(css("#compare-with option")),
+    i => tab.name_of(css("#compare-with option:nth-child({i + 1})")),
   )
 }
 
@@ -29,7 +30,7 @@ test "a report starts on the latest other run, and gives its figures beside its 
   set_time_limit(120s)
   tab = open_workshop()
   run_with(tab, build_a)
-  expect tab.is_visible(nothing_yet) and tab.count(css("#rival")) == 0
+  expect tab.is_visible(nothing_yet) and tab.count(css("#compare-with")) == 0
   run_each(tab, [build_b, build_c])
   expect choices(tab) == ["Nothing", build_b.describe(), build_a.describe()]
   expect compared_with(tab) == build_b.describe() and not tab.is_visible(nothing_yet)

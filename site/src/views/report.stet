@@ -17,28 +17,28 @@ pub view Report(recording: Recording) {
   var chosen: Int = most_telling(recording.trial.logbook)
   live trial = recording.trial
 
-  // Another tab can reorder the lines, or push one out, so the choice is kept as a run.
-  var wanted: Run? = workshop.notebook.rivals(recording.run).first()?.run
-  live rivals = workshop.notebook.rivals(recording.run)
-  live rival = @rivals.find_where(line => @wanted is some(run) and line.run.is_same(run))
-  live other_parts = @rival.map(index => @rivals[index].run.instrument)
-  live comparison = @other_parts.map(instrument => Comparison(recording, instrument))
+  live other_runs = workshop.notebook.other_runs(recording.run)
+  var other_run: Run? = @other_runs.first()
+  live comparison = @other_run.map(other => Comparison(recording, other.instrument))
 
-  // Otherwise the comparison would come back by itself if another tab ran those parts again.
-  task forget_a_lost_line {
-    run while @rival is none
+  // The other run's line can go, or be replaced by one with other levers of equal leverage. Once
+  // it has gone, the choice stays "Nothing", even if another tab runs those parts again.
+  task follow_the_other_runs_line {
+    restart on @other_runs
 
-    @wanted = none
+    other = @other_run else return
+    if not @other_runs.has(other) {
+      @other_run = @other_runs.first_where(run => run.is_same(other))
+    }
   }
 
   <section id="report" class="report light" aria-label="The day's record" tabindex="-1">
     <Summary run={recording.run} trial={@trial}/>
     <Compare
-      instrument={recording.run.instrument}
-      rivals={@rivals}
-      rival={@rival}
+      own={recording.run}
+      other_runs={@other_runs}
       comparison={@comparison}
-      on.choose={@wanted = value?.run}
+      on.choose={@other_run = value}
     />
     <Paper trial={@trial} comparison={@comparison} chosen={edit @chosen}/>
     <Speeds trial={@trial}/>
