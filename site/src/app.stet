@@ -4,7 +4,7 @@ import ./game
 import ./second_taps { ignore_second_taps }
 import ./views/controls { Controls, RunButton }
 import ./views/help { Help }
-import ./views/notebook { Runs }
+import ./views/notebook { NotebookPanel }
 import ./views/outing { Brief, PlaceTabs }
 import ./views/report { Report }
 import ./views/shelf { Shelf }
@@ -31,7 +31,7 @@ view Page() {
         if game.finished is some(recording) {
           <Report key={game.reports_shown} recording={recording}/>
         }
-        <Runs/>
+        <NotebookPanel/>
       </div>
     </main>
     <tooltips.Tooltips/>

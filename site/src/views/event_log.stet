@@ -10,9 +10,8 @@ import ../rules/trial { Trial }
 import ../rules/verdicts { clear_factor, least_loud, minutes_before }
 import ./outcome_badge { OutcomeBadge }
 
-// `index` is the event's place in the logbook. `shift` is blank unless there's a
-// comparison.
-pub data Line {
+// `index` is the event's place in the logbook. `shift` is blank unless there's a comparison.
+pub data EventRow {
   index: Int,
   time: Text,
   event: Text,
@@ -22,13 +21,13 @@ pub data Line {
   shift: Text,
 }
 
-pub Line is fields.Fields
+pub EventRow is fields.Fields
 
-fn lines_of(trial: Trial, comparison: Comparison?) -> List<Line> {
+fn rows_of(trial: Trial, comparison: Comparison?) -> List<EventRow> {
   List.filled_by(trial.logbook.entries.size, index => {
     entry = trial.logbook.entries[index]
     pair = comparison?.pairs.get(index)
-    Line {
+    EventRow {
       index,
       time: clock_time(entry.event.start),
       event: entry.event.kind.label,
@@ -62,8 +61,8 @@ pub view EventLog(trial: Frozen<Trial>, comparison: Comparison?, edit chosen: In
   live totals = tally(@logbook.entries)
   live columns = columns_for(comparison is not none)
   live table = data_table.table(
-    lines_of(trial, comparison),
-    line => "{line.index}",
+    rows_of(trial, comparison),
+    row => "{row.index}",
     @columns,
     default_sort: "time",
   )
@@ -86,29 +85,29 @@ pub view EventLog(trial: Frozen<Trial>, comparison: Comparison?, edit chosen: In
       "{millimeters(least_loud)} and {clear_factor} times the widest ink in the {minutes_before} minutes before it."
     </p>
     <data_table.Table class.in-pane={comparison is not none} table={@table} label="Every event">
-      view cell(line, field) {
-        pair = comparison?.pairs.get(line.index)
+      view cell(row, field) {
+        pair = comparison?.pairs.get(row.index)
         match field {
           "event" => <button
             class="link row-link"
-            aria-label="{line.event} at {line.time}"
-            aria-current={line.index == @chosen}
-            on.click={look_at(line.index)}
+            aria-label="{row.event} at {row.time}"
+            aria-current={row.index == @chosen}
+            on.click={look_at(row.index)}
           >
-            {line.event}
+            {row.event}
           </button>
-          "ground" => "{line.ground.to_fixed(3)} mm"
-          "ink" => "{millimeters(line.ink)}"
-          "verdict" => <OutcomeBadge outcome={@logbook.entries[line.index].outcome()}/>
+          "ground" => "{row.ground.to_fixed(3)} mm"
+          "ink" => "{millimeters(row.ink)}"
+          "verdict" => <OutcomeBadge outcome={@logbook.entries[row.index].outcome()}/>
           "other" => if pair is some(both) {
             <span class="other-run">
               "{millimeters(both.other.swing)} "<OutcomeBadge outcome={both.other.outcome()}/>
             </span>
           }
           "shift" => <b class.success={pair?.shift == :better} class.danger={pair?.shift == :worse}>
-            {line.shift}
+            {row.shift}
           </b>
-          else => "{@table.cell_text(line, field)}"
+          else => "{@table.cell_text(row, field)}"
         }
       }
     </data_table.Table>

@@ -7,14 +7,22 @@ import ../rules/run { Run }
 import ../workshop
 import ./outing { StarRow }
 
-// `index` is the line's place in the notebook.
-pub data Row { index: Int, day: Int, parts: Text, caught: Text, false_alarms: Text, stars: Int }
-pub Row is fields.Fields
+// A line as the table shows it. `index` is its place in the notebook.
+pub data NotebookRow {
+  index: Int,
+  day: Int,
+  parts: Text,
+  caught: Text,
+  false_alarms: Text,
+  stars: Int,
+}
 
-fn rows_of(notebook: Notebook) -> List<Row> {
+pub NotebookRow is fields.Fields
+
+fn rows_of(notebook: Notebook) -> List<NotebookRow> {
   List.filled_by(notebook.lines.size, index => {
     line = notebook.lines[index]
-    Row {
+    NotebookRow {
       index,
       day: line.run.day,
       parts: line.run.instrument.describe(),
@@ -25,7 +33,7 @@ fn rows_of(notebook: Notebook) -> List<Row> {
   })
 }
 
-pub view Runs() {
+pub view NotebookPanel() {
   <section id="notebook" class="notebook" aria-label="Notebook" tabindex="-1">
     <header>
       <h2>"Notebook: {workshop.outing.place.label}"</h2>
@@ -35,7 +43,7 @@ pub view Runs() {
       }
     </header>
     if not workshop.notebook.lines.is_empty() {
-      <Lines/>
+      <NotebookTable/>
     } else if not workshop.is_reading_lines {
       <p class="muted">"Nothing here yet. Run a day to its end, and it gets a line."</p>
     }
@@ -80,7 +88,7 @@ view ClearButton() {
   </div>
 }
 
-view Lines() {
+view NotebookTable() {
   live columns = [
     data_table.column("parts", "Day and parts", sortable: false, cell_class: "wrap"),
     data_table.column("caught", "Earthquakes", sortable: false),
