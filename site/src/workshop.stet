@@ -3,11 +3,12 @@ import json { Json }
 import page
 import storage
 import ./rules/day { DayNumber, last_day }
-import ./rules/notebook { Line, Notebook, keys_to_clear, notebook_of, spent_keys }
+import ./rules/notebook { Line, Notebook }
 import ./rules/parts { Instrument, Link, Oil, Ratio, Spring, Weight, first_try }
 import ./rules/places { Place }
 import ./rules/progress { Award, Progress }
 import ./rules/run { Recording }
+import ./rules/saved_lines { keys_to_clear, notebook_of, spent_keys }
 import ./rules/score { Stars }
 
 pub data Outing { place: Place = :attic, day: DayNumber = 1 }
