@@ -34,6 +34,8 @@ html, body, .page { background: var(--wall) }
   .workshop { grid-template-columns: minmax(0, 1fr) }
 }
 
+/* The report's pictures share these. */
+.heading { display: flex; flex-wrap: wrap; align-items: center; justify-content: space-between; gap: 0.4rem 1rem; margin-bottom: 0.4rem }
 .legend { display: flex; flex-wrap: wrap; gap: 0.2rem 1.2rem; margin: 0.5rem 0 0; padding: 0; color: #655a45; font-size: 0.8rem; list-style: none }
 .legend li { display: flex; align-items: center; gap: 0.4rem; margin: 0 }
 .legend li::before { content: ""; width: 1.3rem }

@@ -3,10 +3,10 @@ import ../helpers {
   close_up_words, compare_with, compared_with, enter_day, go_to, open_line, open_workshop, run_day,
   run_each, run_with,
 }
+import ../rules/parts { Instrument }
 import ../samples {
   build_a, build_b, build_c, build_d, build_e, firm_iron, five_builds, saved_line, soft_iron,
 }
-import ../rules/parts { Instrument }
 
 with test_tabs
 

@@ -7,15 +7,19 @@ import ../rules/run { Recording, Run }
 import ../rules/score { Goal, Tally, is_met, stars, tally }
 import ../rules/trial { Trial }
 import ../workshop
+import ./close_up { CloseUp }
 import ./compare { Compare }
 import ./event_log { EventLog }
-import ./paper { Paper }
+import ./sheet { Sheet }
 import ./speeds { Speeds }
 
 // Each report has its own key, so it's never given a second recording.
 pub view Report(recording: Recording) {
-  var chosen: Int = most_telling(recording.trial.logbook)
   live trial = recording.trial
+
+  // The index of the event that's in the close-up.
+  var chosen: Int = most_telling(recording.trial.logbook)
+  var shows_ground = true
 
   live other_runs = workshop.notebook.other_runs(recording.run)
   var other_run: Run? = @other_runs.first()
@@ -40,7 +44,18 @@ pub view Report(recording: Recording) {
       comparison={@comparison}
       on.choose={@other_run = value}
     />
-    <Paper trial={@trial} comparison={@comparison} chosen={edit @chosen}/>
+    <Sheet
+      trial={@trial}
+      comparison={@comparison}
+      chosen={edit @chosen}
+      shows_ground={edit @shows_ground}
+    />
+    <CloseUp
+      trial={@trial}
+      comparison={@comparison}
+      chosen={edit @chosen}
+      shows_ground={@shows_ground}
+    />
     <Speeds trial={@trial}/>
     <EventLog trial={@trial} comparison={@comparison} chosen={edit @chosen}/>
   </section>

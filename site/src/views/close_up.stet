@@ -1,8 +1,6 @@
-// The day's paper, with the true motion of the ground laid over it.
+// One event of the paper, enlarged, with the figures that it was judged by.
 import icons { Icon }
 import ../draw/close_up { close_up_zoom, draw_close_up }
-import ../draw/sheet { draw_sheet, entry_at }
-import ../draw/strip { ground_zoom }
 import ../rules/comparison { Comparison }
 import ../rules/events { clock_time }
 import ../rules/pen { millimeters, stop }
@@ -11,52 +9,13 @@ import ../rules/verdicts { Entry, Logbook, loud_threshold, minutes_before }
 import ./outcome_badge { OutcomeBadge }
 import ./picture { Picture }
 
-// `chosen` is the index of the event that's being looked at.
-pub view Paper(trial: Frozen<Trial>, comparison: Comparison?, edit chosen: Int) {
-  var shows_ground = true
-
-  fn choose(event: PointerEvent) {
-    @chosen =
-      entry_at(trial.logbook.entries, (event.x, event.y), event.width, event.height) else return
-  }
-
-  <section>
-    <div class="heading">
-      <h3>"The paper, unrolled"</h3>
-      <label>
-        <input type="checkbox" role="switch" checked={edit @shows_ground}/>
-        "Overlay the true ground motion"
-      </label>
-    </div>
-    <div role="presentation" on.click={choose(event)}>
-      <Picture
-        class="sheet"
-        role="img"
-        aria-label="The day's ink, in four lines of six hours"
-        subject={(@chosen, copy comparison?.other.run, @shows_ground)}
-        on.paint={draw_sheet(value, trial, comparison?.other.trial, @chosen, @shows_ground)}
-      />
-    </div>
-    <ul class="legend">
-      <li class="key-ink">"Your pen's ink"</li>
-      if comparison is not none { <li class="key-other">"The other run's ink"</li> }
-      if @shows_ground {
-        <li class="key-ground">"The ground, enlarged ×{ground_zoom(trial.ground)}"</li>
-      }
-      if trial.logbook.background_at is some(sample) {
-        <li class="key-widest">"Where the background was widest, at {clock_time(sample)}"</li>
-      }
-    </ul>
-  </section>
-  <CloseUp
-    trial={trial}
-    comparison={comparison}
-    chosen={edit @chosen}
-    shows_ground={@shows_ground}
-  />
-}
-
-view CloseUp(trial: Frozen<Trial>, comparison: Comparison?, edit chosen: Int, shows_ground: Bool) {
+// `chosen` is the index of the event.
+pub view CloseUp(
+  trial: Frozen<Trial>,
+  comparison: Comparison?,
+  edit chosen: Int,
+  shows_ground: Bool,
+) {
   live count = trial.logbook.entries.size
   live entry = trial.logbook.entries[@chosen]
   live is_quake = @entry.event.kind.is_quake

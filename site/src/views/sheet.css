@@ -1,0 +1,1 @@
+.sheet { height: 408px; cursor: pointer }
