@@ -5,7 +5,7 @@ import ../game
 import ../rules/notebook { Notebook, most_lines }
 import ../rules/run { Run }
 import ../workshop
-import ./outing { StarRow }
+import ./star_row { StarRow }
 
 // A line as the table shows it. `index` is its place in the notebook.
 pub data NotebookRow {

@@ -1,8 +1,6 @@
 .places { display: grid; grid-template-columns: repeat(6, 1fr); gap: 0; width: 100% }
 .places :global([role=tab]) { display: grid; justify-content: center; gap: 0; height: auto; padding: 0.3rem 0.2rem }
 .place-name { font: 700 1rem var(--font-heading) }
-.stars { color: #4b605d; font-size: 0.85rem; letter-spacing: 0.1em }
-.earned { color: #f3c75a }
 
 .brief { display: flex; align-items: center; justify-content: space-between; gap: 0.5rem 1.5rem; min-height: 4.2rem; padding: 0.4rem 0 }
 .brief p { margin: 0; font: italic 1.15rem / 1.3 var(--font-heading) }
@@ -29,11 +27,4 @@
   .brief { flex-wrap: wrap; padding: 0.7rem 0 }
   .brief p { font-size: 1rem }
   .refusal { right: auto; left: 0 }
-}
-
-/* Stars are all one color here, so those that aren't won are hollow. */
-@media (forced-colors: active) {
-  .stars, .earned { color: inherit; font-size: 1rem }
-  .stars span:not(.earned) { position: relative; visibility: hidden }
-  .stars span:not(.earned)::before { content: "☆"; position: absolute; visibility: visible }
 }

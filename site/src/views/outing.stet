@@ -3,8 +3,8 @@ import icons { Icon }
 import widgets/tabs
 import ../rules/day { DayNumber, last_day }
 import ../rules/places { Place, brief }
-import ../rules/score { Goal, Stars }
 import ../workshop
+import ./star_row { StarRow }
 
 pub view PlaceTabs() {
   <tabs.Tabs
@@ -20,12 +20,6 @@ pub view PlaceTabs() {
       <StarRow stars={workshop.best_stars(place)}/>
     }
   </tabs.Tabs>
-}
-
-pub view StarRow(stars: Stars) {
-  <span class="stars" role="img" aria-label="{stars} of {Goal.all.size} stars">
-    for star in 0..Goal.all.size { <span class.earned={star < stars}>"★"</span> }
-  </span>
 }
 
 pub view Brief() {
