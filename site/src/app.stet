@@ -1,6 +1,7 @@
 import widgets/tabs
 import widgets/tooltips
 import ./game
+import ./moves { Landmark }
 import ./second_taps { ignore_second_taps }
 import ./views/controls { Controls, RunButton }
 import ./views/help { Help }
@@ -12,7 +13,7 @@ import ./views/stage { Stage }
 
 view Page() {
   <div class="page dark" on.mount={ignore_second_taps()}>
-    <header id="top" class="masthead">
+    <header id={Landmark.top.name} class="masthead">
       <h1>"Build an Earthquake Pen"</h1>
       <Help/>
     </header>
@@ -21,10 +22,10 @@ view Page() {
         <PlaceTabs/>
         <tabs.Panel id="places">
           <Brief/>
-          <div id="table"><Stage/><Controls/></div>
+          <div id={Landmark.table.name}><Stage/><Controls/></div>
         </tabs.Panel>
       </div>
-      <aside id="parts" class="sidebar" aria-label="The shelf" tabindex="-1">
+      <aside id={Landmark.parts.name} class="sidebar" aria-label="The shelf" tabindex="-1">
         <Shelf/><RunButton/>
       </aside>
       <div class="records">

@@ -1,4 +1,5 @@
 // What's happening on the table now.
+import ./moves
 import ./rules/bench { Bench }
 import ./rules/day { Batch }
 import ./rules/events { samples_per_day }
@@ -53,7 +54,7 @@ pub fn start_day() {
   @sample = 0
   @hand = none
   if @speed == :paused { @speed = :fast }
-  Window.scroll_into_view("table")
+  moves.to_the_playing_day()
 }
 
 pub fn finish_day() {
@@ -62,18 +63,18 @@ pub fn finish_day() {
   workshop.write_down(recording)
   return_to_bench()
   show_report(recording)
+  moves.to_a_new_report()
 }
 
 pub fn open_report(run: Run) {
   workshop.choose_day(run.day)
   show_report(Recording(run))
-  Window.focus("report")
+  moves.to_an_opened_report()
 }
 
 fn show_report(take recording: Recording) {
   @finished = recording
   @reports_shown += 1
-  Window.scroll_to("report")
 }
 
 pub fn return_to_bench() {

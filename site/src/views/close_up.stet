@@ -1,6 +1,7 @@
 // One event of the paper, enlarged, with the figures that it was judged by.
 import icons { Icon }
 import ../draw/close_up { close_up_zoom, draw_close_up }
+import ../moves { Landmark }
 import ../rules/comparison { Comparison }
 import ../rules/events { clock_time }
 import ../rules/pen { millimeters, stop }
@@ -23,7 +24,7 @@ pub view CloseUp(
 
   fn step(by: Int) { @chosen = (@chosen + by).floor_mod(@count) }
 
-  <section id="closer" class="closer" aria-label="Close-up: {@title}" tabindex="-1">
+  <section id={Landmark.closer.name} class="closer" aria-label="Close-up: {@title}" tabindex="-1">
     <div class="heading">
       <div class="row"><h3>{@title}</h3><OutcomeBadge outcome={@entry.outcome()}/></div>
       <div class="row">

@@ -1,6 +1,7 @@
 // The list of every event in the day, with its verdict.
 import fields
 import extra/data_table
+import ../moves
 import ../rules/comparison { Comparison }
 import ../rules/events { clock_time }
 import ../rules/pen { millimeters }
@@ -69,8 +70,7 @@ pub view EventLog(trial: Frozen<Trial>, comparison: Comparison?, edit chosen: In
 
   fn look_at(index: Int) {
     @chosen = index
-    Window.scroll_to("closer")
-    Window.focus("closer")
+    moves.to_the_close_up()
   }
 
   <section>

@@ -2,6 +2,7 @@
 import fields
 import extra/data_table
 import ../game
+import ../moves { Landmark }
 import ../rules/notebook { Notebook, most_lines }
 import ../rules/run { Run }
 import ../workshop
@@ -34,7 +35,7 @@ fn rows_of(notebook: Notebook) -> List<NotebookRow> {
 }
 
 pub view NotebookPanel() {
-  <section id="notebook" class="notebook" aria-label="Notebook" tabindex="-1">
+  <section id={Landmark.notebook.name} class="notebook" aria-label="Notebook" tabindex="-1">
     <header>
       <h2>"Notebook: {workshop.outing.place.label}"</h2>
       <ClearButton/>
@@ -67,16 +68,10 @@ view ClearButton() {
     @removed = @clearable
     @presses += 1
     workshop.clear_earlier_attempts()
-
-    // The button is about to be off, and would lose the focus.
-    Window.focus("notebook")
-
-    // A comparison that ends makes the report above shorter, which could carry the words out of
-    // view.
-    Window.scroll_into_view("clearing")
+    moves.after_clearing()
   }
 
-  <div id="clearing" class="clearing">
+  <div id={Landmark.clearing.name} class="clearing">
     <button class="small" disabled={game.is_running or @clearable == 0} on.click={clear()}>
       "Clear earlier attempts"
     </button>
@@ -119,11 +114,9 @@ view NotebookTable() {
 view Buttons(run: Run) {
   live name = "day {run.day}, {run.instrument.describe()}"
 
-  // On a phone the shelf is far above, and nothing would seem to have happened.
   fn fit() {
     workshop.fit_all(run.instrument)
-    Window.scroll_into_view("parts")
-    Window.focus("parts")
+    moves.to_the_fitted_parts()
   }
 
   <div class="buttons">

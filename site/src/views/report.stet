@@ -1,4 +1,5 @@
 // What the paper shows, once the day is over.
+import ../moves { Landmark }
 import ../rules/advice { advice_for }
 import ../rules/comparison { Comparison }
 import ../rules/faults { most_telling }
@@ -36,7 +37,12 @@ pub view Report(recording: Recording) {
     }
   }
 
-  <section id="report" class="report light" aria-label="The day's record" tabindex="-1">
+  <section
+    id={Landmark.report.name}
+    class="report light"
+    aria-label="The day's record"
+    tabindex="-1"
+  >
     <Summary run={recording.run} trial={@trial}/>
     <Compare
       own={recording.run}
@@ -65,15 +71,10 @@ view Summary(run: Run, trial: Frozen<Trial>) {
   live advice = advice_for(trial, run.place)
   live totals = tally(trial.logbook.entries)
 
-  fn go_to_notebook() {
-    Window.scroll_to("notebook")
-    Window.focus("notebook")
-  }
-
   <header class="summary">
     <div class="byline">
       <p class="run-name"><b>"Day {run.day}:"</b>" {run.instrument.describe()}"</p>
-      <button class="link" on.click={go_to_notebook()}>"Go to the notebook"</button>
+      <button class="link" on.click={moves.to_the_notebook()}>"Go to the notebook"</button>
     </div>
     <div class="findings">
       <h2>{headline(@totals)}</h2>
@@ -99,12 +100,12 @@ view Summary(run: Run, trial: Frozen<Trial>) {
 
 view Onward(is_won: Bool) {
   fn move_on(place: Place) {
-    Window.scroll_to("top")
+    moves.to_the_next_place()
     workshop.go_to(place)
   }
 
   if not is_won {
-    <button class="onward narrow-only" on.click={Window.scroll_to("parts")}>
+    <button class="onward narrow-only" on.click={moves.back_to_the_parts()}>
       "Back to the parts"
     </button>
   } else if Place.all.get(Int(workshop.outing.place) + 1) is some(next) {
