@@ -9,6 +9,7 @@ pub view RunButton() {
   }
 
   // The second click of a double click would skip the day that the first had just begun.
+  // second_taps.stet lets it through, since the same button is still under the pointer.
   <button class="primary run" on.click={if event.click_count < 2 { press() }}>
     if game.is_running {
       <Icon name={icons.skip_forward}/>"Skip to the end"
