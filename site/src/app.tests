@@ -6,6 +6,24 @@ import ./samples { build_b, build_c }
 
 with test_tabs
 
+test "the example in README.md runs as shown" {
+  set_time_limit(120s)
+  tab = open_workshop()
+  run_day(tab)
+  expect tab.texts(css("#report h2")) == ["Caught 0 of 1 earthquake, with 4 false alarms"]
+  expect tab.texts(css(".advice"))[0].ends_with("Try a softer spring: Soft.")
+
+  for part in ["Cannonball", "Soft", "Olive oil", "Cord"] { tab.click(part) }
+  tab.type("Lever 1", "8")
+  tab.type("Lever 2", "6")
+  run_day(tab)
+  expect tab.texts(css("#report h2")) == ["Caught 1 of 1 earthquake, with no false alarms"]
+  expect tab.count(css(".goals .earned")) == 3 and tab.count(css("#notebook tbody tr")) == 2
+  expect tab.texts(css(".shifts")) == ["Events: 5 better, 0 worse."]
+  tab.click("Next: Tram street")
+  expect tab.texts(css("[aria-selected=true] .place-name")) == ["Tram street"]
+}
+
 test "the instrument on the table has the link that's fitted" {
   tab = open_workshop()
   rod = scene_color(tab, 596.0, 320.0)
