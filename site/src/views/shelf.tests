@@ -62,16 +62,20 @@ fn levers(tab: BrowserTab) -> List<Text> { tab.texts(css(".lever span")) }
 fn scroll(tab: BrowserTab) -> F64 { -tab.bounding_box(css("html")).y }
 
 // Puts a finger this share of the way along the target, and moves it by each step in turn, or as
-// far as the phone's right edge.
-fn start_swipe(tab: BrowserTab, target: Str, share: F64, steps: [(F64, F64)]) {
-  area = tab.bounding_box(target)
-  var x = share * area.width, y = area.y + area.height / 2.0
+// far as the phone's right edge. Returns whether the page scrolled on the way, since a swipe there
+// and back can leave it just where it was.
+fn start_swipe(tab: BrowserTab, target: Str, share: F64, steps: [(F64, F64)]) -> Bool {
+  (area, before) = (tab.bounding_box(target), scroll(tab))
+  var x = share * area.width, y = area.y + area.height / 2.0, has_scrolled = false
   tab.finger_down(target, x, y - area.y)
   for (right, down) in steps {
     x = min(x + right, 385.0 - area.x)
     y += down
     tab.finger_move(target, x, y - tab.bounding_box(target).y)
+    if scroll(tab) != before { has_scrolled = true }
   }
+
+  has_scrolled
 }
 
 test "a swipe up from a lever scrolls and leaves it, and a drag sideways sets it" {
@@ -80,14 +84,14 @@ test "a swipe up from a lever scrolls and leaves it, and a drag sideways sets it
   for share in [0.5, 0.05, 0.95] {
     _ = scroll_until(tab, "Lever 1", 700.0)
     before = scroll(tab)
-    start_swipe(tab, "Lever 1", share, [(0.0, -200.0)])
+    _ = start_swipe(tab, "Lever 1", share, [(0.0, -200.0)])
     tab.finger_up()
     expect scroll(tab) > before and levers(tab) == ["×5", "×4"] and tab.value("Lever 1") == "5"
   }
 
   tab.reload()
   expect levers(tab) == ["×5", "×4"]
-  start_swipe(tab, "Lever 1", 0.3, [(150.0, 0.0)])
+  _ = start_swipe(tab, "Lever 1", 0.3, [(150.0, 0.0)])
   expect levers(tab) == ["×10", "×4"]
   tab.finger_up()
   tab.reload()
@@ -113,16 +117,14 @@ test "no swipe that scrolls changes a part, even for a moment, wherever on the s
   parts = fitted(tab)
   for i, steps in swipes {
     _ = scroll_until(tab, target, 650.0)
-    before = scroll(tab)
     always(
       () => fitted(tab) == parts,
       () => {
-        start_swipe(tab, target, [0.35, 0.5, 0.65][i % 3], steps)
+        has_scrolled = start_swipe(tab, target, [0.35, 0.5, 0.65][i % 3], steps)
         tab.finger_up()
+        expect has_scrolled
       },
     )
-
-    expect scroll(tab) != before
   }
 
   expect tab.stored(:local, "instrument") is none
@@ -133,11 +135,11 @@ test "after a swipe, a lever is still set by a tap, the mouse and the keys" {
   set_time_limit(120s)
   tab = open_on_a_phone()
   _ = scroll_until(tab, "Lever 1", 700.0)
-  start_swipe(tab, "Lever 1", 0.5, [(0.0, -100.0)])
+  _ = start_swipe(tab, "Lever 1", 0.5, [(0.0, -100.0)])
   tab.finger_up()
   tab.press_in("Lever 1", "right")
   expect levers(tab) == ["×6", "×4"]
-  start_swipe(tab, "Lever 1", 0.98, [])
+  _ = start_swipe(tab, "Lever 1", 0.98, [])
   tab.finger_up()
   expect levers(tab) == ["×10", "×4"] and tab.value("Lever 1") == "10"
   tab.point_at("Lever 1", 205.0, 12.0)
